@@ -1,0 +1,44 @@
+// The shelves of the climb, from the lowest to the highest.
+import ./geometry { Block, Vector, xy }
+
+// Every throw from a shelf starts at its `spot`, wherever the bottle landed, so that no landing can
+// leave the player without a way up.
+pub table Shelf | title: Str     | left: F64 | right: F64 | top: F64 | thickness: F64 | spot: F64 {
+  floor         | "floor"        | -40.0     | 790.0      | 0.0      | 50.0           | 50.0
+  stool         | "step stool"   | 86.0      | 138.0      | 22.0     | 5.0            | 118.0
+  chair         | "chair"        | 162.0     | 208.0      | 46.0     | 6.0            | 188.0
+  dining_table  | "table"        | 236.0     | 326.0      | 75.0     | 5.0            | 310.0
+  counter       | "counter"      | 372.0     | 660.0      | 94.0     | 94.0           | 408.0
+  microwave     | "microwave"    | 450.0     | 500.0      | 124.0    | 30.0           | 482.0
+  spice_rack    | "spice rack"   | 530.0     | 566.0      | 150.0    | 4.0            | 550.0
+  bookshelf     | "bookshelf"    | 598.0     | 626.0      | 172.0    | 4.0            | 613.0
+  fridge        | "refrigerator" | 664.0     | 744.0      | 206.0    | 206.0          | 686.0
+}
+
+pub fn Shelf.is_above(self, other: Shelf) -> Bool {
+  claim result == (@top > other.top)
+
+  Int(self) > Int(other)
+}
+
+pub fn Shelf.next(self) -> Shelf? { Shelf.all.get(Int(self) + 1) }
+
+pub fn Shelf.start(self) -> Vector { xy(@spot, @top) }
+
+pub fn Shelf.block(self) -> Block {
+  Block { left: @left, right: @right, bottom: @top - @thickness, top: @top }
+}
+
+// The course climbs from the floor to the top of the refrigerator.
+claim every shelf: Shelf {
+  not Shelf.floor.is_above(shelf) and not shelf.is_above(:fridge)
+}
+
+test "each shelf leads up and to the right, and only the refrigerator leads nowhere" {
+  shelf = each(Shelf.all)
+  expect shelf.left + 10.0 < shelf.spot < shelf.right - 10.0
+  match shelf.next() {
+    some(next) => expect next.top > shelf.top and next.left > shelf.spot
+    none => expect shelf == :fridge
+  }
+}
