@@ -1,8 +1,8 @@
 // The shell and its water, moving together.
 import ./climb { Sips }
-import ./contacts { drop_radius }
+import ./contacts { Knock, drop_radius }
 import ./geometry { Vector, xy }
-import ./referee { ticks_per_second }
+import ./referee { Reading, ticks_per_second }
 import ./shell { Shell }
 import ./water { Drop, drops_per_sip }
 
@@ -12,6 +12,11 @@ const steps_per_tick = 2
 const step_seconds = 1.0 / F64(ticks_per_second * steps_per_tick)
 const contact_rounds = 4
 const drops_per_row = 7
+
+// A bottle is still below these speeds, and upright within this angle, which is about 2 degrees.
+const still_speed = 2.0
+const still_spin = 0.15
+const upright_lean = 0.035
 
 pub type Bottle { pub readonly shell: Shell, pub readonly drops: List<Drop> }
 
@@ -53,24 +58,59 @@ pub fn Bottle.launch(edit self, velocity: Vector, spin: F64) {
   }
 }
 
-pub fn Bottle.tick(edit self) {
+// Moves the bottle on by one tick, and tells what the referee would see of it.
+pub fn Bottle.tick(edit self) -> Reading {
   claim @drops.size == old @drops.size
 
-  for _ in 0..steps_per_tick { @step() }
+  var touches = List<Knock>()
+  for _ in 0..steps_per_tick { touches.append(@step()) }
+
+  Reading {
+    angle: @shell.angle,
+    is_touching: not touches.is_empty(),
+    is_still: @shell.velocity.length() < still_speed and @shell.spin.abs() < still_spin,
+    base_on: if @is_upright() {
+      touches.first_where(touch => touch.normal.y > 0.0)?.shelf
+    } else {
+      none
+    },
+  }
 }
 
-fn Bottle.step(edit self) {
-  @accelerate()
+fn Bottle.is_upright(self) -> Bool { @shell.angle.cos() > upright_lean.cos() }
+
+// Returns the points at which the bottle touched something.
+fn Bottle.step(edit self) -> List<Knock> {
+  @shell.velocity.y -= gravity * step_seconds
+  @accelerate_water()
   splashes = contacts.splashes(@shell, @drops, step_seconds)
+  var knocks = contacts.knocks(@shell, step_seconds)
   for _ in 0..contact_rounds {
     for splash in splashes { splash.resolve(edit @shell, edit @drops[splash.drop]) }
+    for edit knock in knocks { knock.resolve(edit @shell) }
   }
 
   @move()
+  knocks.filter(knock => knock.is_touching())
 }
 
-fn Bottle.accelerate(edit self) {
-  @shell.velocity.y -= gravity * step_seconds
+// Carries the shell to a new pose in one tick, as a hand would, and lets the water slosh.
+pub fn Bottle.carry(edit self, center: Vector, angle: F64) {
+  claim @drops.size == old @drops.size
+
+  @shell.velocity = (center - @shell.center) * F64(ticks_per_second)
+  @shell.spin = (angle - @shell.angle) * F64(ticks_per_second)
+  for _ in 0..steps_per_tick {
+    @accelerate_water()
+    for splash in contacts.splashes(@shell, @drops, step_seconds) {
+      splash.resolve_held(@shell, edit @drops[splash.drop])
+    }
+
+    @move()
+  }
+}
+
+fn Bottle.accelerate_water(edit self) {
   for edit drop in @drops { drop.velocity.y -= gravity * step_seconds }
   water.jostle(edit @drops, step_seconds)
 }

@@ -14,3 +14,15 @@ pub data Block { left: F64, right: F64, bottom: F64, top: F64 }
 pub fn Block.has(self, point: Vector, margin: F64 = 0.0) -> Bool {
   @left - margin <= point.x <= @right + margin and @bottom - margin <= point.y <= @top + margin
 }
+
+// The outward normal of the side that a point is furthest beyond, and how far beyond it is. For a
+// point inside the block, that's the nearest side, and the distance is negative.
+pub fn Block.side_facing(self, point: Vector) -> (Vector, F64) {
+  across = max(@left - point.x, point.x - @right)
+  upward = max(@bottom - point.y, point.y - @top)
+  if upward >= across {
+    (xy(0.0, if 2.0 * point.y < @bottom + @top { -1.0 } else { 1.0 }), upward)
+  } else {
+    (xy(if 2.0 * point.x < @left + @right { -1.0 } else { 1.0 }, 0.0), across)
+  }
+}

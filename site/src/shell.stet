@@ -77,3 +77,22 @@ const corners = [
 
 pub const walls: List<Wall> =
   List.filled_by(corners.size, i => wall(corners[i], corners[(i + 1) % corners.size]))
+
+const right_side = [
+  xy(half_width / 3.0, base_y),
+  xy(half_width, base_y),
+  xy(half_width, -6.5),
+  xy(half_width, -3.0),
+  xy(half_width, 0.5),
+  xy(half_width, 4.0),
+  xy(half_width, shoulder_y),
+  xy(3.25, 10.5),
+  xy(neck_half_width, neck_y),
+  xy(neck_half_width, cap_y),
+]
+
+// The points at which the shell can touch furniture. No shelf is thin enough to pass between two.
+pub const outline: List<Vector> = right_side.flat_map(point => [point, xy(-point.x, point.y)])
+
+// No part of the shell is further than this from its center.
+pub const radius = cap_y.hypot(neck_half_width)
