@@ -117,5 +117,8 @@ fn Bottle.accelerate_water(edit self) {
 
 fn Bottle.move(edit self) {
   @shell.move(step_seconds)
-  for edit drop in @drops { drop.position += drop.velocity * step_seconds }
+  for edit drop in @drops {
+    drop.position += drop.velocity * step_seconds
+    contacts.confine(@shell, edit drop)
+  }
 }

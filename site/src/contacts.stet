@@ -56,6 +56,15 @@ fn Splash.excess_speed(self, body: Shell, drop: Drop) -> F64 {
   (body.velocity_at(@arm) - drop.velocity).dot(@normal) - @free_speed
 }
 
+// In a violent crash, a drop can cross a wall before it has a contact. This puts it back inside.
+pub fn confine(body: Shell, edit drop: Drop) {
+  local = body.to_local(drop.position)
+  for wall in shell.walls {
+    overlap = drop_radius / 4.0 - wall.clearance(local)
+    if overlap > 0.0 { drop.position += body.turned(wall.normal) * overlap }
+  }
+}
+
 const bounciness = 0.45
 const slowest_bounce = 40.0
 const friction = 0.45

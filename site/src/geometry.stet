@@ -9,6 +9,14 @@ pub fn xy(x: F64, y: F64) -> Vector { Vec2 { x, y } }
 // The vector of length 1 that makes this angle with the x axis.
 pub fn direction(angle: F64) -> Vector { xy(angle.cos(), angle.sin()) }
 
+pub fn mix(from: F64, to: F64, share: F64) -> F64 { from + (to - from) * share }
+
+// Goes from 0 to 1 as `share` does, but starts and stops gently.
+pub fn ease(share: F64) -> F64 {
+  within = share.clamp(0.0, 1.0)
+  within * within * (3.0 - 2.0 * within)
+}
+
 pub data Block { left: F64, right: F64, bottom: F64, top: F64 }
 
 pub fn Block.has(self, point: Vector, margin: F64 = 0.0) -> Bool {

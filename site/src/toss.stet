@@ -1,0 +1,76 @@
+// A whole throw is worked out when the bottle is let go, and the page then plays it like a film. So
+// the result can't depend on the frame rate or on the slow motion.
+import ./arc { Arc }
+import ./bottle { Bottle }
+import ./climb { Sips }
+import ./course { Shelf }
+import ./geometry { Vector, ease, xy }
+import ./pose { Pose }
+import ./referee { Reading, steady_ticks, ticks_per_second }
+import ./water { drops_per_sip }
+import ./shell
+
+pub type Flick = Int where 0 <= it <= 100
+
+// The spin of the gentlest flick and of the hardest, in radians a second.
+const gentlest_spin = 8.0
+const hardest_spin = 58.0
+
+// Before a throw, the bottle is lifted and its base is swung back. So one that touches down a
+// little short of upright has still made its full turn in the air.
+pub const backswing_ticks = 70
+const backswing_lift = 9.0
+const backswing_angle = -0.75
+
+// A bottle that's still moving after this long has missed.
+const longest_film = 4 * ticks_per_second
+
+// Takes the bottle one tick further into its backswing, from standing at `base`.
+pub fn swing_back(edit bottle: Bottle, base: Vector, tick: Int) {
+  share = ease(F64(tick) / F64(backswing_ticks))
+  bottle.carry(base + xy(0.0, backswing_lift * share - shell.base_y), backswing_angle * share)
+}
+
+// Every throw starts with calm water, so that the same arc and flick always do the same thing.
+fn ready_bottle(base: Vector, sips: Sips) -> Bottle {
+  var bottle = Bottle(base, sips)
+  for tick in 0..2 * backswing_ticks { swing_back(edit bottle, base, tick) }
+  bottle
+}
+
+// There's a pose and a reading for each tick, from the release until the bottle is at rest.
+pub type Film { pub readonly poses: List<Pose>, pub readonly readings: List<Reading> }
+  claim @poses.size == @readings.size and @poses.size > 0
+
+pub fn throw(from: Shelf, sips: Sips, arc: Arc, flick: Flick) -> Film {
+  // Not a drop is lost, at any moment of any throw.
+  claim every pose in result.poses { pose.water.size == sips * drops_per_sip }
+
+  var bottle = ready_bottle(from.start(), sips)
+  bottle.launch(arc.velocity(), geometry.mix(gentlest_spin, hardest_spin, F64(flick) / 100.0))
+
+  var poses: List<Pose> = [Pose.of(bottle)]
+  var readings: List<Reading> = [Reading { angle: bottle.shell.angle }]
+  var still_ticks = 0
+  while still_ticks < steady_ticks and readings.size < longest_film {
+    reading = bottle.tick()
+    still_ticks = if reading.is_still { still_ticks + 1 } else { 0 }
+    readings.push(reading)
+    poses.push(Pose.of(bottle))
+  }
+
+  Film { poses, readings }
+}
+
+pub fn Film.last_tick(self) -> Int { @poses.size - 1 }
+
+// The tick at which the bottle first touched anything.
+pub fn Film.touchdown(self) -> Int {
+  @readings.find_where(reading => reading.is_touching) else @last_tick()
+}
+
+// Slow motion needs the poses between ticks too.
+pub fn Film.pose_at(self, tick: F64) -> Pose {
+  before = tick.floor().to_int_clamped(0, @last_tick())
+  @poses[before].mix(@poses[min(before + 1, @last_tick())], tick - F64(before))
+}

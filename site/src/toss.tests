@@ -1,0 +1,80 @@
+import math { tau }
+
+// An arc that comes down on the next shelf from about `clearance` above it.
+fn arc_to_next(shelf: Shelf, sips: Sips, clearance: F64) -> Arc {
+  next = shelf.next() else panic("nothing is above the refrigerator")
+  rise = next.top - shelf.top + clearance - 7.0
+  distance = min(next.left + 22.0, (next.left + next.right) / 2.0) - shelf.spot
+  Arc.toward(xy(distance / (1.0 + (clearance / rise).sqrt()), rise), sips)
+}
+
+fn lands(shelf: Shelf, sips: Sips, clearance: F64, flick: Flick) -> Bool {
+  film = throw(shelf, sips, arc_to_next(shelf, sips, clearance), flick)
+  referee.judge(film.readings) is :landed(reached) and reached == shelf.next()
+}
+
+const flicks: List<Int> = List.filled_by(101, flick => flick)
+
+test "no amount of sipping leaves the player stuck on a shelf" {
+  set_time_limit(3m)
+  shelf = each(Shelf.all.filter(shelf => shelf != :fridge))
+  sips = each(0..=8)
+
+  // Starting near a flick that suits this much water only makes the search quicker.
+  likely = flicks.sorted_by(flick => (flick - [50, 8, 20, 46, 68, 75, 72, 64, 55][sips]).abs())
+  expect [30.0, 26.0, 34.0, 22.0].any(high => likely.any(flick => lands(shelf, sips, high, flick)))
+}
+
+test "a bottle with five sips forgives far more flicks than an empty one" {
+  set_time_limit(1m)
+  expect flicks.count(flick => lands(:floor, 5, 30.0, flick)) >= 14
+  expect flicks.count(flick => lands(:floor, 0, 30.0, flick)) <= 5
+}
+
+test "any throw keeps its water in, stays out of the furniture and lands only if it stands" (
+  from: Shelf,
+  sips: Sips,
+  across: u8,
+  rise: u8,
+  flick: Flick,
+) {
+  set_time_limit(3m)
+  expect_believable(throw(from, sips, Arc.toward(xy(F64(across), F64(rise)), sips), flick))
+}
+
+test "a hard flick that slams the cap into the shelf spills nothing" {
+  expect_believable(throw(:fridge, 3, Arc.toward(xy(0.0, 0.0), 3), 93))
+}
+
+fn expect_believable(film: Film) {
+  for pose in film.poses {
+    expect pose.water.all(drop => shell.walls.all(wall => wall.clearance(drop) > 0.0))
+    expect not course.solids.any(solid => solid.block.has(pose.center))
+  }
+
+  if referee.judge(film.readings) is :landed(shelf) { expect_standing(film, shelf) }
+}
+
+// This goes by the pictures alone, so it checks the readings that the referee was given.
+fn expect_standing(film: Film, shelf: Shelf) {
+  last = film.poses[film.last_tick()]
+  expect film.poses[film.touchdown()].angle - film.poses[0].angle >= tau
+  expect shelf.left < last.center.x < shelf.right
+  for pose in film.poses[film.poses.size - 96..] {
+    expect pose.angle.cos() > 0.999 and (pose.center - last.center).length() < 0.5
+    expect (pose.center.y + shell.base_y - shelf.top).abs() < 0.3
+  }
+}
+
+test "a good throw ends standing on the next shelf" {
+  shelf = each(Shelf.all.filter(shelf => shelf != :fridge))
+  expect lands(shelf, 8, 30.0, 55)
+  expect_standing(throw(shelf, 8, arc_to_next(shelf, 8, 30.0), 55), shelf.next() else :floor)
+}
+
+test "a pose between two ticks is between their poses" {
+  film = throw(:floor, 1, Arc.toward(xy(30.0, 40.0), 1), 50)
+  (before, between, after) = (film.poses[10], film.pose_at(10.25), film.poses[11])
+  expect between.angle.is_near(0.75 * before.angle + 0.25 * after.angle, 1e-9)
+  expect film.pose_at(1e6) == film.poses[film.last_tick()]
+}
