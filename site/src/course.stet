@@ -4,7 +4,7 @@ import ./geometry { Block, Vector, xy }
 // Every throw from a shelf starts at its `spot`, wherever the bottle landed, so that no landing can
 // leave the player without a way up.
 pub table Shelf | title: Str     | left: F64 | right: F64 | top: F64 | thickness: F64 | spot: F64 {
-  floor         | "floor"        | -900.0    | 790.0      | 0.0      | 50.0           | 50.0
+  floor         | "floor"        | -900.0    | 1200.0     | 0.0      | 50.0           | 50.0
   stool         | "step stool"   | 86.0      | 138.0      | 22.0     | 5.0            | 118.0
   chair         | "chair"        | 162.0     | 208.0      | 46.0     | 6.0            | 188.0
   dining_table  | "table"        | 236.0     | 326.0      | 75.0     | 5.0            | 310.0
@@ -32,7 +32,7 @@ pub fn Shelf.block(self) -> Block {
 // The lamp hangs over the gap after the table, so that throw can't be a high lob.
 pub const lamp = Block { left: 334.0, right: 366.0, bottom: 176.0, top: 192.0 }
 
-const far_wall = Block { left: 770.0, right: 870.0, bottom: -50.0, top: 500.0 }
+pub const far_wall = Block { left: 790.0, right: 1200.0, bottom: 0.0, top: 700.0 }
 
 // Anything that the bottle can hit. Legs, jars and the like stand behind it, and are only drawn.
 pub data Solid { block: Block, shelf: Shelf? = none }

@@ -1,0 +1,35 @@
+// Which part of the kitchen the canvas shows.
+import ./course { Shelf }
+import ./geometry { Vector, xy }
+
+// The camera shows at least `extent` around `focus`, and more in whichever direction there's room.
+pub data Camera { focus: Vector, extent: Vector }
+
+// Shows a shelf, and the space that a throw from it can reach.
+pub fn Camera.overlooking(shelf: Shelf) -> Camera {
+  Camera { focus: shelf.start() + xy(50.0, 46.0), extent: xy(150.0, 146.0) }
+}
+
+pub fn Camera.mix(self, other: Camera, share: F64) -> Camera {
+  Camera { focus: @focus.mix(other.focus, share), extent: @extent.mix(other.extent, share) }
+}
+
+// Pixels per centimeter, on a screen of this size.
+pub fn Camera.scale(self, screen: Vector) -> F64 { min(screen.x / @extent.x, screen.y / @extent.y) }
+
+pub fn Camera.to_screen(self, point: Vector, screen: Vector) -> Vector {
+  offset = (point - @focus) * @scale(screen)
+  screen / 2.0 + xy(offset.x, -offset.y)
+}
+
+pub fn Camera.to_world(self, pixel: Vector, screen: Vector) -> Vector {
+  offset = (pixel - screen / 2.0) / @scale(screen)
+  @focus + xy(offset.x, -offset.y)
+}
+
+test "the whole extent fits, and up in the kitchen is up on the screen" {
+  camera = Camera { focus: xy(100.0, 50.0), extent: xy(100.0, 100.0) }
+  screen = xy(800.0, 400.0)
+  expect camera.to_screen(xy(110.0, 100.0), screen) == xy(440.0, 0.0)
+  expect camera.to_world(xy(440.0, 0.0), screen) == xy(110.0, 100.0)
+}
