@@ -1,6 +1,10 @@
 // The canvas, and the loop that paints it.
 import browser
 import ./art/furniture
+import ./art/glass
+import ./bottle { Bottle }
+import ./course { Shelf }
+import ./pose { Pose }
 import ./art/pen { Pen }
 import ./art/room
 import ./camera { Camera }
@@ -15,6 +19,7 @@ fn animate(canvas: HTMLCanvasElement) {
     fit(canvas, pen)
     room.draw(pen)
     furniture.draw(pen)
+    glass.draw(pen, Pose.of(Bottle(Shelf.floor.start(), 8)))
   }
 }
 
