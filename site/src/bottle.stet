@@ -25,7 +25,7 @@ pub fn Bottle.new(base: Vector, sips: Sips) -> Bottle {
   claim result.drops.size == sips * drops_per_sip
 
   Bottle {
-    shell: Shell(base - xy(0.0, shell.base_y), 0.0),
+    shell: Shell.standing_at(base),
     drops: List.filled_by(sips * drops_per_sip, i => Drop { position: base + stacked(i) }),
   }
 }
@@ -36,6 +36,13 @@ fn stacked(index: Int) -> Vector {
   column = F64(index % drops_per_row) + F64(row % 2) / 2.0
   across = 2.0 * column / (F64(drops_per_row) - 0.5) - 1.0
   xy(across * (shell.half_width - drop_radius), drop_radius + F64(row) * water.spacing)
+}
+
+pub fn Bottle.remove_top_drop(edit self) {
+  top = @drops.map(drop => drop.position.y).max() else return
+  if @drops.find_where(drop => drop.position.y == top) is some(index) {
+    _ = @drops.swap_remove(index)
+  }
 }
 
 fn Bottle.mass(self) -> F64 { shell.mass + F64(@drops.size) }

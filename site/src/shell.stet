@@ -26,6 +26,8 @@ pub fn Shell.new(center: Vector, angle: F64) -> Shell {
   Shell { center, angle, heading: direction(angle) }
 }
 
+pub fn Shell.standing_at(base: Vector) -> Shell { Shell(base - xy(0.0, base_y), 0.0) }
+
 pub fn Shell.move(edit self, seconds: F64) {
   @center += @velocity * seconds
   @angle += @spin * seconds

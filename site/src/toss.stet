@@ -8,7 +8,7 @@ import ./geometry { Vector, ease, xy }
 import ./pose { Pose }
 import ./referee { Reading, steady_ticks, ticks_per_second }
 import ./water { drops_per_sip }
-import ./shell
+import ./shell { Shell }
 
 pub type Flick = Int where 0 <= it <= 100
 
@@ -25,21 +25,34 @@ const backswing_angle = -0.75
 // A bottle that's still moving after this long has missed.
 const longest_film = 4 * ticks_per_second
 
-// Takes the bottle one tick further into its backswing, from standing at `base`.
-pub fn swing_back(edit bottle: Bottle, base: Vector, tick: Int) {
-  share = ease(F64(tick) / F64(backswing_ticks))
-  bottle.carry(base + xy(0.0, backswing_lift * share - shell.base_y), backswing_angle * share)
+// The flight and the impact are shown at this speed, and what follows speeds up to real time.
+const slow_motion = 0.2
+const impact_ticks = 30.0
+const speed_up_ticks = 60.0
+
+// Where the shell is held at the end of the backswing.
+pub fn backswing(base: Vector) -> Shell {
+  Shell(Shell.standing_at(base).center + xy(0.0, backswing_lift), backswing_angle)
 }
 
 // Every throw starts with calm water, so that the same arc and flick always do the same thing.
-fn ready_bottle(base: Vector, sips: Sips) -> Bottle {
+pub fn ready_bottle(base: Vector, sips: Sips) -> Bottle {
   var bottle = Bottle(base, sips)
-  for tick in 0..2 * backswing_ticks { swing_back(edit bottle, base, tick) }
+  (from, to) = (Shell.standing_at(base), backswing(base))
+  for tick in 0..2 * backswing_ticks {
+    share = ease(F64(tick) / F64(backswing_ticks))
+    bottle.carry(from.center.mix(to.center, share), to.angle * share)
+  }
+
   bottle
 }
 
 // There's a pose and a reading for each tick, from the release until the bottle is at rest.
-pub type Film { pub readonly poses: List<Pose>, pub readonly readings: List<Reading> }
+pub type Film {
+  pub readonly poses: List<Pose>,
+  pub readonly readings: List<Reading>,
+  pub readonly last_bottle: Bottle,
+}
   claim @poses.size == @readings.size and @poses.size > 0
 
 pub fn throw(from: Shelf, sips: Sips, arc: Arc, flick: Flick) -> Film {
@@ -59,7 +72,7 @@ pub fn throw(from: Shelf, sips: Sips, arc: Arc, flick: Flick) -> Film {
     poses.push(Pose.of(bottle))
   }
 
-  Film { poses, readings }
+  Film { poses, readings, last_bottle: bottle }
 }
 
 pub fn Film.last_tick(self) -> Int { @poses.size - 1 }
@@ -67,6 +80,13 @@ pub fn Film.last_tick(self) -> Int { @poses.size - 1 }
 // The tick at which the bottle first touched anything.
 pub fn Film.touchdown(self) -> Int {
   @readings.find_where(reading => reading.is_touching) else @last_tick()
+}
+
+// Where the film gets to from `tick`, in `real_ticks` of the player's time. It's none at the end.
+pub fn Film.play(self, tick: F64, real_ticks: F64) -> F64? {
+  since_impact = tick - F64(@touchdown()) - impact_ticks
+  next = tick + real_ticks * geometry.mix(slow_motion, 1.0, ease(since_impact / speed_up_ticks))
+  if next < F64(@last_tick()) { next } else { none }
 }
 
 // Slow motion needs the poses between ticks too.

@@ -78,3 +78,11 @@ test "a pose between two ticks is between their poses" {
   expect between.angle.is_near(0.75 * before.angle + 0.25 * after.angle, 1e-9)
   expect film.pose_at(1e6) == film.poses[film.last_tick()]
 }
+
+test "the flight plays at a fifth of its speed, and the rest in real time" {
+  film = throw(:floor, 8, Arc.toward(xy(30.0, 40.0), 8), 20)
+  near_end = F64(film.last_tick() - 20)
+  expect film.play(50.0, 10.0) == 52.0
+  expect film.play(near_end, 10.0) == near_end + 10.0
+  expect film.play(near_end, 30.0) is none
+}

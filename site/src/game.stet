@@ -1,0 +1,132 @@
+// One climb as it's played: what each input does, and what happens as time passes.
+import ./arc { Arc }
+import ./bottle { Bottle }
+import ./climb { Climb }
+import ./course { Shelf }
+import ./geometry { Vector, xy }
+import ./hand { Hand }
+import ./outcome { Outcome }
+import ./pose { Pose }
+import ./referee { ticks_per_second }
+import ./toss { Film, Flick, backswing_ticks }
+
+pub type Input = aim(peak: Vector) | set_flick(Flick) | throw | skip | sip
+
+pub type Phase = aiming | swinging(ticks: F64) | flying(tick: F64)
+
+pub data Attempt { from: Shelf, film: Film, outcome: Outcome }
+
+pub type Game {
+  // This includes the throw that's being shown, so that leaving early can't undo a miss.
+  pub readonly climb: Climb,
+  pub readonly arc: Arc,
+  pub readonly flick: Flick = 30,
+  pub readonly phase: Phase = :aiming,
+  pub readonly attempt: Frozen<Attempt>? = none,
+  hand: Hand,
+  // The part of a tick that the last frame left over.
+  spare_ticks: F64 = 0.0,
+}
+
+// The first arc comes down on the stool, so a new player has only the flick to learn.
+const first_peak = xy(33.0, 40.0)
+
+pub fn Game.new(climb: Climb) -> Game {
+  claim result.climb == climb
+
+  hand = Hand(Bottle(climb.shelf.start(), climb.sips))
+  Game { climb, arc: Arc.toward(first_peak, climb.sips), hand }
+}
+
+pub fn Game.handle(edit self, input: Input) {
+  // Water decreases only when the player drinks, and then by exactly one sip.
+  claim @climb.sips == old @climb.sips - (if input is :sip and old @can_sip() { 1 } else { 0 })
+  claim @climb.shelf == old @climb.shelf
+
+  match (@phase, input) {
+    (:aiming, :aim(peak)) => @arc = Arc.toward(peak, @climb.sips)
+    (:aiming, :set_flick(flick)) => @flick = flick
+    (:aiming, :throw) => @swing_back()
+    (:flying(_), :skip) => @finish_flight()
+    (_, :sip) if @can_sip() => @sip()
+    else => {}
+  }
+}
+
+pub fn Game.advance(edit self, seconds: F64) {
+  claim @climb.sips == old @climb.sips
+  claim @climb.shelf.top >= (old @climb.shelf).top
+
+  // The climb moves only if the film that the player is shown ends in a landing there.
+  claim @climb.shelf == old @climb.shelf or @has_filmed_landing()
+
+  ticks = seconds * F64(ticks_per_second)
+  @move_hand(ticks)
+  match @phase {
+    :aiming => {}
+    :swinging(done) if done < F64(backswing_ticks) => @phase = :swinging(done + ticks)
+    :swinging(_) => @let_go()
+    :flying(tick) => @play_film(tick, ticks)
+  }
+}
+
+spec fn Game.has_filmed_landing(self) -> Bool {
+  @attempt is some(attempt) and climb.is_landing(attempt.film.readings, @climb.shelf)
+}
+
+pub fn Game.is_sipping(self) -> Bool { @hand.is_draining(@climb.sips) }
+
+pub fn Game.can_sip(self) -> Bool {
+  claim if result { @phase is :aiming and @climb.sips > 0 }
+
+  @phase is :aiming and @climb.sips > 0 and not @is_sipping()
+}
+
+// The shelf that the player knows about, which doesn't give away how a flight will end.
+pub fn Game.shelf(self) -> Shelf {
+  if @phase is :flying(_) and @attempt is some(attempt) { attempt.from } else { @climb.shelf }
+}
+
+pub fn Game.pose(self) -> Pose {
+  if @phase is :flying(tick) and @attempt is some(attempt) { return attempt.film.pose_at(tick) }
+  Pose.of(@hand.bottle)
+}
+
+fn Game.sip(edit self) {
+  @climb.sip()
+  @put_down()
+}
+
+fn Game.put_down(edit self) {
+  @phase = :aiming
+  @hand.stand_at(@climb.shelf.start())
+}
+
+fn Game.swing_back(edit self) {
+  @phase = :swinging(0.0)
+  @hand.move_to(toss.backswing(@climb.shelf.start()), backswing_ticks)
+}
+
+fn Game.let_go(edit self) {
+  from = @climb.shelf
+  film = toss.throw(from, @climb.sips, @arc, @flick)
+  @climb.record_throw(film.readings)
+  @hand = Hand(film.last_bottle)
+  @attempt = Frozen.of(Attempt { from, outcome: Outcome.of(film, from), film })
+  @phase = :flying(0.0)
+}
+
+fn Game.play_film(edit self, tick: F64, ticks: F64) {
+  next = @attempt?.film.play(tick, ticks) else return @finish_flight()
+  @phase = :flying(next)
+}
+
+fn Game.finish_flight(edit self) { @put_down() }
+
+fn Game.move_hand(edit self, ticks: F64) {
+  @spare_ticks += ticks
+  while @spare_ticks >= 1.0 {
+    @spare_ticks -= 1.0
+    @hand.tick(@climb.sips)
+  }
+}

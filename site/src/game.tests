@@ -1,0 +1,54 @@
+fn Game.wait(edit self, seconds: F64) {
+  for _ in 0..(seconds * 20.0).round().to_int_clamped() { @advance(0.05) }
+}
+
+fn Game.play(edit self, flick: Flick) {
+  @handle(:set_flick(flick))
+  @handle(:throw)
+  while @phase is :swinging(_) | :flying(_) { @advance(0.05) }
+  @wait(1.1)
+}
+
+fn Game.stands_at(self, x: F64, y: F64) -> Bool {
+  pose = @pose()
+  (pose.center - xy(x, y + 10.0)).length() < 0.01 and pose.angle.cos() > 0.9999
+}
+
+test "a landing moves up, and a miss comes back to that shelf" {
+  var game = Game(Climb())
+  game.play(62)
+  expect game.shelf() == :stool and game.stands_at(118.0, 22.0)
+  game.play(20)
+  expect game.shelf() == :stool and game.stands_at(118.0, 22.0)
+  expect game.climb.throws == 2 and game.pose().water.size == 80
+}
+
+test "a flight can't be changed, and doesn't give away its result" {
+  var game = Game(Climb())
+  game.handle(:set_flick(62))
+  game.handle(:throw)
+  game.wait(1.0)
+  before = copy game
+  game.handle(each(Input.sip, :throw, :set_flick(5), :aim(xy(5.0, 50.0))))
+  expect game == before and game.shelf() == :floor
+
+  game.handle(:skip)
+  expect game.shelf() == :stool
+}
+
+test "a sip drains ten drops, and another has to wait for it" {
+  var game = Game(Climb())
+  game.wait(5.0)
+  game.handle(:sip)
+  game.handle(:sip)
+  game.wait(1.0)
+  expect game.climb.sips == 7 and game.pose().water.size == 70 and game.can_sip()
+}
+
+test "a throw in the middle of a sip has the whole sip gone" {
+  var game = Game(Climb())
+  game.handle(:sip)
+  game.handle(:throw)
+  game.wait(0.4)
+  expect game.phase is :flying(_) and game.pose().water.size == 70 and not game.is_sipping()
+}
