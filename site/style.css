@@ -1,13 +1,103 @@
 @import "stet/look";
 
-@palette { color: #1f6f8b; gray: warm }
+@palette { color: #c8432b; gray: warm }
 
-main {
-  height: 100dvh;
+:root {
+  --font-sans: ui-rounded, "Nunito", system-ui, sans-serif;
+  --font-heading: var(--font-sans);
+  --radius: 12px;
+  --ink: #27363f;
+  --soft-ink: #5c6a70;
+  --cream: #fffaf0;
+  --sand: #eadcc0;
+  --tomato: #c8432b;
+  --leaf: #2b7a52;
+  --water: #1787c7;
 }
 
-canvas {
-  display: block;
+main {
+  display: grid;
+  grid-template: auto minmax(14rem, 1fr) auto / minmax(0, 1fr);
+  height: 100dvh;
+  background: var(--cream);
+  color: var(--ink);
+  -webkit-user-select: none;
+  user-select: none;
+}
+
+main > header {
+  display: flex;
+  align-items: center;
+  gap: 1.25rem;
+  padding: 0.5rem 1.25rem;
+  border-bottom: 2px solid var(--sand);
+}
+
+h1 {
+  margin: 0 auto 0 0;
+  font-size: 1.35rem;
+  font-weight: 800;
+  line-height: 1.1;
+}
+
+h1 em {
+  display: inline-block;
+  color: var(--tomato);
+  font-style: normal;
+  transform: translateY(-0.12em) rotate(-5deg);
+}
+
+.stage {
+  position: relative;
+}
+
+.stage canvas {
+  position: absolute;
   width: 100%;
   height: 100%;
+}
+
+.dock {
+  display: grid;
+  grid-template-columns: minmax(0, 17rem) minmax(0, 26rem) minmax(0, 22rem);
+  justify-content: center;
+  gap: 0.75rem 2.5rem;
+  padding: 0.75rem 1.25rem 1rem;
+  border-top: 2px solid var(--sand);
+}
+
+.dock section {
+  display: flex;
+  flex-direction: column;
+  gap: 0.25rem;
+}
+
+.dock h2 {
+  display: flex;
+  align-items: baseline;
+  justify-content: space-between;
+  margin: 0;
+  color: var(--soft-ink);
+  font-size: 0.85rem;
+  line-height: 1.4rem;
+}
+
+.dock h2 b {
+  color: var(--ink);
+  font-size: 1.05rem;
+  font-variant-numeric: tabular-nums;
+}
+
+.dock section > button {
+  min-height: 2.75rem;
+  margin-top: auto;
+  font-size: 1rem;
+  font-weight: 700;
+}
+
+.note {
+  margin: 0;
+  color: var(--soft-ink);
+  font-size: 0.8rem;
+  line-height: 1.3;
 }

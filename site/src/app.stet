@@ -1,5 +1,21 @@
+// A game about flipping a bottle from a kitchen floor to the top of the refrigerator.
+import ./controls { FlickPanel, WaterPanel }
+import ./scoreboard { Commentary, Progress }
 import ./stage { Stage }
 
 view Page() {
-  <main><Stage/></main>
+  <main class="light">
+    <header>
+      <h1>"Flip the Bottle " <em>"Upstairs"</em></h1>
+      <Progress/>
+    </header>
+    <div class="stage">
+      <Stage/>
+      <Commentary/>
+    </div>
+    <div class="dock">
+      <WaterPanel/>
+      <FlickPanel/>
+    </div>
+  </main>
 }

@@ -1,13 +1,88 @@
-import test_tabs { BrowserTab, TestColor, css, open_tab, wait }
+import test_tabs { BrowserTab, TestColor, css, open_tab, role, wait }
 import ./camera { Camera }
-import ./geometry { xy }
+import ./course { Shelf }
+import ./geometry { Vector, xy }
 
 with test_tabs
 
-test "the stool is drawn where the bottle will find it" {
+fn open_game() -> BrowserTab {
   tab = open_tab("/")
-  wait(100ms)
+  tab.resize(900, 640)
+  tab.set_frame_rate(10)
+  wait(300ms)
+  tab
+}
+
+// Where a point of the kitchen is on the canvas, while the player aims from this shelf.
+fn pixel(tab: BrowserTab, shelf: Shelf, x: F64, y: F64) -> Vector {
   box = tab.bounding_box(css("canvas"))
-  seat = Camera.overlooking(:floor).to_screen(xy(112.0, 21.0), xy(box.width, box.height))
-  expect tab.color_at(css("canvas"), seat.x, seat.y) == TestColor { r: 226, g: 84, b: 59, a: 255 }
+  Camera.overlooking(shelf).to_screen(xy(x, y), xy(box.width, box.height))
+}
+
+fn color(tab: BrowserTab, shelf: Shelf, x: F64, y: F64) -> TestColor {
+  point = pixel(tab, shelf, x, y)
+  tab.color_at(css("canvas"), point.x, point.y)
+}
+
+fn shows_water(tab: BrowserTab, shelf: Shelf, height: F64) -> Bool {
+  seen = color(tab, shelf, shelf.spot + 1.0, shelf.top + height)
+  seen.b > seen.r + 80
+}
+
+fn commentary(tab: BrowserTab) -> List<Text> { tab.texts(css(".commentary > *")) }
+
+fn progress(tab: BrowserTab) -> List<Text> { tab.texts(css(".progress p > *")) }
+
+// Throws, and skips the slow motion.
+fn throw(tab: BrowserTab, flick: Int) {
+  tab.type("Flick", "{flick}")
+  tab.click("Throw")
+  wait(600ms)
+  tab.click("Skip ahead")
+}
+
+test "the stool is drawn where the bottle will find it" {
+  expect color(open_game(), :floor, 112.0, 19.0) == TestColor { r: 226, g: 84, b: 59, a: 255 }
+}
+
+test "a good throw plays in slow motion, and ends with the bottle on the stool" {
+  tab = open_game()
+  tab.type("Flick", "62")
+  tab.click("Throw")
+  wait(2500ms)
+  expect progress(tab) == ["Shelf 0 of 8", "1 throw"] and commentary(tab).is_empty()
+  expect tab.is_disabled("Take a sip")
+
+  wait(4s)
+  expect commentary(tab) == ["Landed on the step stool!", "Now aim for the chair."]
+  expect progress(tab) == ["Shelf 1 of 8", "1 throw"] and tab.count(css(".reached")) == 1
+  expect shows_water(tab, :stool, 8.0)
+}
+
+test "a miss is explained, and returns the bottle with all its water" {
+  tab = open_game()
+  throw(tab, 85)
+  expect commentary(tab)[1] == "Flick more gently, or lower the arc."
+  throw(tab, 40)
+  expect commentary(tab)[1] == "Flick harder, or raise the arc."
+
+  wait(2s)
+  expect progress(tab) == ["Shelf 0 of 8", "2 throws"]
+  expect tab.texts(css(".water b")) == ["8 sips"] and shows_water(tab, :floor, 10.5)
+}
+
+test "each sip lowers the water, until there's none to drink" {
+  tab = open_game()
+  for left in reverse 0..8 {
+    tab.click("Take a sip")
+    wait(1s)
+    expect tab.texts(css(".water b")) == [if left == 1 { "1 sip" } else { "{left} sips" }]
+    expect tab.count(css(".drops .full")) == left
+
+    // A sip is about 1.5 cm deep.
+    expect shows_water(tab, :floor, 1.5 * F64(left) - 0.7) == (left > 0)
+    expect not shows_water(tab, :floor, 1.5 * F64(left) + 2.0)
+  }
+
+  expect tab.is_disabled("Take a sip")
 }

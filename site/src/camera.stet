@@ -10,8 +10,15 @@ pub fn Camera.overlooking(shelf: Shelf) -> Camera {
   Camera { focus: shelf.start() + xy(50.0, 46.0), extent: xy(150.0, 146.0) }
 }
 
-pub fn Camera.mix(self, other: Camera, share: F64) -> Camera {
-  Camera { focus: @focus.mix(other.focus, share), extent: @extent.mix(other.extent, share) }
+// Close enough to watch the water. It looks a little ahead, since it glides along behind.
+pub fn Camera.following(bottle: Vector) -> Camera {
+  Camera { focus: bottle + xy(6.0, -3.0), extent: xy(74.0, 74.0) }
+}
+
+pub fn Camera.glide(edit self, wanted: Camera, seconds: F64) {
+  share = 1.0 - (-5.0 * seconds).exp()
+  @focus = @focus.mix(wanted.focus, share)
+  @extent = @extent.mix(wanted.extent, share)
 }
 
 // Pixels per centimeter, on a screen of this size.

@@ -1,25 +1,33 @@
 // The canvas, and the loop that paints it.
 import browser
-import ./art/furniture
-import ./art/glass
-import ./bottle { Bottle }
-import ./course { Shelf }
-import ./pose { Pose }
 import ./art/pen { Pen }
-import ./art/room
+import ./art/scene
 import ./camera { Camera }
-import ./geometry { Vector, xy }
+import ./geometry { xy }
+import ./session
 
-var camera = Camera.overlooking(:floor)
+// A hidden tab gets no frames, so a long gap counts as a short one.
+const longest_frame_seconds = 0.1
+
+var camera = wanted_camera()
+
+fn wanted_camera() -> Camera {
+  if session.game.phase is :flying(_) { return Camera.following(session.game.pose().center) }
+  Camera.overlooking(session.game.shelf())
+}
 
 fn animate(canvas: HTMLCanvasElement) {
   pen = canvas.get_context("2d") else return
+  var last_frame = await Window.next_frame()
   loop {
-    _ = await Window.next_frame()
     fit(canvas, pen)
-    room.draw(pen)
-    furniture.draw(pen)
-    glass.draw(pen, Pose.of(Bottle(Shelf.floor.start(), 8)))
+    scene.draw(pen, session.game)
+
+    now = await Window.next_frame()
+    seconds = ((now - last_frame) / 1000.0).clamp(0.0, longest_frame_seconds)
+    last_frame = now
+    session.advance(seconds)
+    @camera.glide(wanted_camera(), seconds)
   }
 }
 

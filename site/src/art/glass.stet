@@ -4,12 +4,12 @@ import ../geometry { Vector, xy }
 import ../pose { Pose }
 import ../shell { base_y, cap_y, half_width, neck_half_width, neck_y, shoulder_y }
 import ../waterline
-import ./pen { Pen, box, line, placed, stroke, tomato }
+import ./pen { Pen, box, cream, line, placed, stroke, tomato }
 
 const water_blue = "#2ba5e8"
 const plastic_edge = "#3f7490"
 
-pub fn draw(pen: Pen, pose: Pose, opacity: F64 = 1.0) {
+pub fn draw(pen: Pen, pose: Pose, opacity: F64 = 1.0, has_straw: Bool = false) {
   placed(pen, pose.center, pose.angle, () => {
     pen.global_alpha = opacity
     trace_shell(pen)
@@ -22,7 +22,7 @@ pub fn draw(pen: Pen, pose: Pose, opacity: F64 = 1.0) {
     pen.restore()
 
     plastic(pen)
-    cap(pen)
+    if has_straw { straw(pen) } else { cap(pen) }
   })
 }
 
@@ -77,4 +77,10 @@ fn cap(pen: Pen) {
   for x in [-1.1, 0.0, 1.1] {
     line(pen, "#b93c27", 0.22, [xy(x, neck_y + 0.7), xy(x, cap_y - 0.7)])
   }
+}
+
+fn straw(pen: Pen) {
+  line(pen, tomato, 1.1, [xy(1.5, base_y + 1.0), xy(-0.6, cap_y + 3.0), xy(-7.0, cap_y + 7.0)])
+  pen.set_line_dash([0.6, 2.2])
+  stroke(pen, cream, 0.8)
 }

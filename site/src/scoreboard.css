@@ -1,0 +1,58 @@
+.progress {
+  display: flex;
+  align-items: center;
+  gap: 0.6rem;
+}
+
+.progress p {
+  display: grid;
+  margin: 0;
+  font-size: 0.85rem;
+  line-height: 1.25;
+  white-space: nowrap;
+}
+
+.stairs {
+  display: flex;
+  align-items: end;
+  gap: 2px;
+  height: 2rem;
+}
+
+.stairs i {
+  width: clamp(0.2rem, 1vw, 0.75rem);
+  border-radius: 2px;
+  background: var(--sand);
+  transition: background 0.4s;
+}
+
+.stairs .reached {
+  background: var(--leaf);
+}
+
+.commentary {
+  position: absolute;
+  inset: 0.75rem 0.75rem auto;
+  display: grid;
+  width: fit-content;
+  margin-inline: auto;
+  padding: 0.5rem 1.25rem;
+  border-radius: 1rem;
+  background: var(--ink);
+  color: var(--cream);
+  line-height: 1.35;
+  text-align: center;
+  pointer-events: none;
+}
+
+.commentary:not(:has(b)) {
+  opacity: 0;
+}
+
+.commentary b {
+  font-size: 1.15rem;
+}
+
+.cheer {
+  background: var(--leaf);
+}
