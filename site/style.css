@@ -55,6 +55,8 @@ h1 em {
   position: absolute;
   width: 100%;
   height: 100%;
+  cursor: crosshair;
+  touch-action: none;
 }
 
 .dock {

@@ -2,6 +2,7 @@ import test_tabs { BrowserTab, TestColor, css, open_tab, role, wait }
 import ./camera { Camera }
 import ./course { Shelf }
 import ./geometry { Vector, xy }
+import ./toss { release_point }
 
 with test_tabs
 
@@ -85,4 +86,59 @@ test "each sip lowers the water, until there's none to drink" {
   }
 
   expect tab.is_disabled("Take a sip")
+}
+
+fn arc_words(tab: BrowserTab) -> Text { tab.name_of(css("canvas")) }
+
+fn point_at(tab: BrowserTab, shelf: Shelf, across: F64, rise: F64) {
+  peak = release_point(shelf) + xy(across, rise)
+  point = pixel(tab, shelf, peak.x, peak.y)
+  tab.point_at(css("canvas"), point.x, point.y)
+}
+
+test "dragging moves the arc's peak, which is green only if the arc reaches a higher shelf" {
+  tab = open_game()
+  origin = release_point(:floor)
+  point_at(tab, :floor, 10.0, 50.0)
+  tab.pointer_down()
+  wait(200ms)
+  expect arc_words(tab)
+    == "From the floor, the arc peaks 10 cm across and 50 cm up, and reaches no higher shelf."
+  expect color(tab, :floor, origin.x + 10.0, origin.y + 50.0)
+    == TestColor { r: 39, g: 54, b: 63, a: 255 }
+
+  point_at(tab, :floor, 35.0, 55.0)
+  tab.pointer_up()
+  point_at(tab, :floor, 20.0, 20.0)
+  wait(200ms)
+  expect arc_words(tab).ends_with("35 cm across and 55 cm up, and comes down on the step stool.")
+  expect color(tab, :floor, origin.x + 35.0, origin.y + 55.0)
+    == TestColor { r: 63, g: 148, b: 104, a: 255 }
+}
+
+test "a second finger doesn't take the arc, and an interrupted touch doesn't keep it" {
+  tab = open_game()
+  tab.finger_down(css("canvas"), 400.0, 150.0)
+  first = arc_words(tab)
+  tab.finger_down(css("canvas"), 480.0, 220.0, finger: 2)
+  expect arc_words(tab) == first
+
+  tab.cancel_touch()
+  tab.finger_down(css("canvas"), 480.0, 220.0, finger: 2)
+  expect arc_words(tab) != first
+}
+
+test "the arrow keys move the arc, unless a slider has the focus" {
+  tab = open_game()
+  for key in ["up", "up", "down", "right", "right", "right", "left"] { tab.press(key) }
+  tab.press_in("Flick", "right")
+  expect arc_words(tab).contains("37 cm across and 42 cm up") and tab.value("Flick") == "31"
+}
+
+test "holding S takes just one sip" {
+  tab = open_game()
+  tab.key_down("s")
+  wait(1s)
+  tab.key_repeat("s")
+  expect tab.texts(css(".water b")) == ["7 sips"]
 }

@@ -47,20 +47,23 @@ pub fn Bottle.remove_top_drop(edit self) {
 
 fn Bottle.mass(self) -> F64 { shell.mass + F64(@drops.size) }
 
-pub fn Bottle.center_of_mass(self) -> Vector {
+fn Bottle.center_of_mass(self) -> Vector {
   var moment = @shell.center * shell.mass
   for drop in @drops { moment += drop.position }
   moment / @mass()
 }
 
-// Sets the shell and its water moving as one body, turning about their center of mass.
-pub fn Bottle.launch(edit self, velocity: Vector, spin: F64) {
+// Puts the center of mass at `pivot`, and sets the shell and its water turning about it as one
+// body.
+pub fn Bottle.launch(edit self, pivot: Vector, velocity: Vector, spin: F64) {
   claim @drops.size == old @drops.size
 
-  pivot = @center_of_mass()
+  shift = pivot - @center_of_mass()
+  @shell = Shell(@shell.center + shift, @shell.angle)
   @shell.velocity = velocity + (@shell.center - pivot).perpendicular() * spin
   @shell.spin = spin
   for edit drop in @drops {
+    drop.position += shift
     drop.velocity = velocity + (drop.position - pivot).perpendicular() * spin
   }
 }

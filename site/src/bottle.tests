@@ -3,7 +3,7 @@ import ./course { Shelf }
 
 fn spinning(sips: Sips) -> Bottle {
   var bottle = Bottle(xy(50.0, 250.0), sips)
-  bottle.launch(xy(40.0, 200.0), 20.0)
+  bottle.launch(xy(50.0, 250.0), xy(40.0, 200.0), 20.0)
   bottle
 }
 

@@ -1,6 +1,7 @@
 // The panels under the canvas, for drinking and throwing.
 import icons { Icon }
 import ./climb { starting_sips, Sips }
+import ./keys
 import ./session
 
 table balance(sips: Sips) -> Str {
@@ -42,6 +43,7 @@ pub view FlickPanel() {
         max="100"
         disabled={session.game.phase is not :aiming}
         value={@flick}
+        on.keydown={keys.keep_arrows(event)}
         on.input={session.send(:set_flick(value))}
       />
     </div>

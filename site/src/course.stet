@@ -30,7 +30,7 @@ pub fn Shelf.block(self) -> Block {
 }
 
 // The lamp hangs over the gap after the table, so that throw can't be a high lob.
-pub const lamp = Block { left: 334.0, right: 366.0, bottom: 176.0, top: 192.0 }
+pub const lamp = Block { left: 334.0, right: 366.0, bottom: 164.0, top: 180.0 }
 
 pub const far_wall = Block { left: 790.0, right: 1200.0, bottom: 0.0, top: 700.0 }
 

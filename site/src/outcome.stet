@@ -11,6 +11,7 @@ pub type Outcome =
   | climbed(shelf: Shelf, flips: Int)
   | no_higher(shelf: Shelf)
   | short_of_a_turn(degrees: Int)
+  | hit_lamp
   | off_target
   | under_turned(degrees: Int)
   | over_turned(degrees: Int)
@@ -30,10 +31,15 @@ pub fn Outcome.of(film: Film, from: Shelf) -> Outcome {
   match referee.judge(film.readings) {
     :landed(shelf) if shelf.is_above(from) => :climbed(shelf, degrees / 360)
     :landed(shelf) => :no_higher(shelf)
+    _ if hits_lamp(film) => :hit_lamp
     _ if not comes_down_higher(film, from) => :off_target
     :short_of_a_turn => :short_of_a_turn(degrees)
     :not_standing => judge_lean(film.poses[film.touchdown()].angle)
   }
+}
+
+fn hits_lamp(film: Film) -> Bool {
+  course.lamp.has(film.poses[film.touchdown()].center, margin: shell.radius + 1.0)
 }
 
 // Whether the first thing that the bottle met was the top of a higher shelf.
@@ -61,6 +67,7 @@ pub fn Outcome.headline(self) -> Text {
     :climbed(shelf, _) => "Landed on the {shelf.title}!"
     :no_higher(_) => "A clean flip, but no higher"
     :short_of_a_turn(_) => "Upright, but not a full turn"
+    :hit_lamp => "Mind the lamp!"
     :off_target => "Off target"
     :under_turned(degrees) => "{degrees}° short of upright"
     :over_turned(degrees) => "{degrees}° past upright"
@@ -76,6 +83,7 @@ pub fn Outcome.advice(self) -> Text {
     }
     :no_higher(shelf) => "It stood on the {shelf.title}. Bring the arc down on a higher shelf."
     :short_of_a_turn(degrees) => "It turned {degrees}° in the air, and needs 360°."
+    :hit_lamp => "Lower the arc to pass under it."
     :off_target => "Bring the arc down from well above the middle of a shelf."
     :under_turned(_) => "Flick harder, or raise the arc."
     :over_turned(_) => "Flick more gently, or lower the arc."

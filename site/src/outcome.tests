@@ -31,12 +31,15 @@ test "an arc that falls short is off target, unless the bottle lands anyway" {
 }
 
 test "a light bottle can land a double flip" {
-  expect [80, 82, 84, 86].any(
-    flick => from_floor(32.0, 45.0, flick, sips: 2) == :climbed(:stool, 2)
-  )
+  expect from_floor(32.0, 45.0, 91, sips: 2) == :climbed(:stool, 2)
   expect Outcome.climbed(:stool, 2).headline() == "2 flips onto the step stool!"
 }
 
 test "a bottle that finishes its turn on the shelf stands there, and doesn't count" {
   expect from_floor(36.0, 25.0, 0) is :short_of_a_turn(degrees) and degrees < 360
+}
+
+test "a lob from the table hits the lamp" {
+  film = toss.throw(:dining_table, 8, Arc.toward(xy(38.0, 70.0), 8), 50)
+  expect Outcome.of(film, :dining_table) == :hit_lamp
 }

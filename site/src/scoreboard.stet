@@ -35,7 +35,7 @@ pub view Commentary() {
       <span>{outcome.advice()}</span>
     } else if @is_aiming and session.game.shelf().next() is some(next) {
       <b>"Flip it onto the {next.title}"</b>
-      <span>"Set the flick, and throw."</span>
+      <span>"Drag to shape the arc. Then set the flick, and throw."</span>
     }
   </div>
 }

@@ -1,15 +1,23 @@
 // The canvas, and the loop that paints it.
 import browser
+import ./arc { Arc }
 import ./art/pen { Pen }
 import ./art/scene
 import ./camera { Camera }
+import ./course { Shelf }
+import ./forecast { Forecast }
 import ./geometry { xy }
 import ./session
+import ./toss { release_point }
 
 // A hidden tab gets no frames, so a long gap counts as a short one.
 const longest_frame_seconds = 0.1
 
 var camera = wanted_camera()
+var dragging_pointer: Int? = none
+
+live shelf = session.game.shelf()
+live arc = session.game.arc
 
 fn wanted_camera() -> Camera {
   if session.game.phase is :flying(_) { return Camera.following(session.game.pose().center) }
@@ -21,7 +29,7 @@ fn animate(canvas: HTMLCanvasElement) {
   var last_frame = await Window.next_frame()
   loop {
     fit(canvas, pen)
-    scene.draw(pen, session.game)
+    scene.draw(pen, session.game, @dragging_pointer is not none)
 
     now = await Window.next_frame()
     seconds = ((now - last_frame) / 1000.0).clamp(0.0, longest_frame_seconds)
@@ -46,6 +54,43 @@ fn fit(canvas: HTMLCanvasElement, pen: Pen) {
   pen.set_transform(scale, 0, 0, -scale, origin.x, origin.y)
 }
 
+fn start_drag(event: PointerEvent) {
+  if event.button != 0 or @dragging_pointer is not none or session.game.phase is not :aiming {
+    return
+  }
+
+  @dragging_pointer = event.id
+  drag(event)
+}
+
+fn drag(event: PointerEvent) {
+  if @dragging_pointer != event.id { return }
+  point = @camera.to_world(xy(event.x, event.y), xy(event.width, event.height))
+  session.send(:aim(point - release_point(@shelf)))
+}
+
+fn end_drag(event: PointerEvent) {
+  if @dragging_pointer == event.id { @dragging_pointer = none }
+}
+
+// Says in words what the dotted arc shows, for someone who can't see it.
+fn describe(from: Shelf, aimed: Arc) -> Text {
+  ending = match Forecast.of(from, aimed).target {
+    some(target) => "comes down on the {target.title}"
+    none => "reaches no higher shelf"
+  }
+
+  "From the {from.title}, the arc peaks {aimed.across} cm across and {aimed.rise} cm up, and {ending}."
+}
+
 pub view Stage() {
-  <canvas role="img" aria-label="A kitchen" on.mount={await animate(element)}></canvas>
+  <canvas
+    role="img"
+    aria-label={describe(@shelf, @arc)}
+    on.pointerdown={start_drag(event)}
+    on.pointermove={drag(event)}
+    on.pointerup={end_drag(event)}
+    on.pointercancel={end_drag(event)}
+    on.mount={await animate(element)}
+  ></canvas>
 }

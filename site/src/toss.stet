@@ -35,8 +35,12 @@ pub fn backswing(base: Vector) -> Shell {
   Shell(Shell.standing_at(base).center + xy(0.0, backswing_lift), backswing_angle)
 }
 
+// Where the center of mass is as the bottle leaves the hand. It's the same for any amount of water,
+// so that a sip doesn't move the arc.
+pub fn release_point(from: Shelf) -> Vector { from.start() + xy(-2.0, 16.0) }
+
 // Every throw starts with calm water, so that the same arc and flick always do the same thing.
-pub fn ready_bottle(base: Vector, sips: Sips) -> Bottle {
+fn ready_bottle(base: Vector, sips: Sips) -> Bottle {
   var bottle = Bottle(base, sips)
   (from, to) = (Shell.standing_at(base), backswing(base))
   for tick in 0..2 * backswing_ticks {
@@ -60,7 +64,8 @@ pub fn throw(from: Shelf, sips: Sips, arc: Arc, flick: Flick) -> Film {
   claim every pose in result.poses { pose.water.size == sips * drops_per_sip }
 
   var bottle = ready_bottle(from.start(), sips)
-  bottle.launch(arc.velocity(), geometry.mix(gentlest_spin, hardest_spin, F64(flick) / 100.0))
+  spin = geometry.mix(gentlest_spin, hardest_spin, F64(flick) / 100.0)
+  bottle.launch(release_point(from), arc.velocity(), spin)
 
   var poses: List<Pose> = [Pose.of(bottle)]
   var readings: List<Reading> = [Reading { angle: bottle.shell.angle }]

@@ -1,0 +1,50 @@
+// What the player aims with: the dotted arc, its handle, and the limit of their reach.
+import browser
+import math { pi }
+import ../arc { Arc, reach }
+import ../climb { Climb }
+import ../forecast { Forecast }
+import ../geometry { Vector, direction, xy }
+import ../toss { release_point }
+import ./pen { Pen, box, cream, disc, ink, leaf, line, placed, polygon, stroke }
+
+pub fn draw(pen: Pen, climb: Climb, arc: Arc, shows_reach: Bool) {
+  origin = release_point(climb.shelf)
+  if shows_reach { reach_limit(pen, origin, reach(climb.sips)) }
+
+  Forecast { path, target } = Forecast.of(climb.shelf, arc)
+  color = if target is none { ink } else { leaf }
+  for i in 10..path.size by 5 { disc(pen, color, path[i].x, path[i].y, 0.75) }
+
+  end = path[path.size - 1]
+  match target {
+    some(shelf) => box(pen, leaf, end.x - 6.0, shelf.top, 12.0, 1.8, round: 0.9)
+    none => cross(pen, end)
+  }
+
+  handle(pen, color, origin + arc.peak())
+}
+
+// The peaks of the hardest throws lie on an ellipse that's twice as wide as it's high.
+fn reach_limit(pen: Pen, origin: Vector, height: F64) {
+  placed(pen, origin, 0.0, () => {
+    pen.begin_path()
+    pen.ellipse(0, height / 2.0, height, height / 2.0, 0, -0.3 * pi, pi / 2.0)
+    pen.set_line_dash([2.0, 2.5])
+    stroke(pen, "rgb(39 54 63 / 0.4)", 0.4)
+  })
+}
+
+fn cross(pen: Pen, center: Vector) {
+  for arm in [xy(2.2, 2.2), xy(2.2, -2.2)] { line(pen, ink, 1.1, [center - arm, center + arm]) }
+}
+
+fn handle(pen: Pen, color: Str, center: Vector) {
+  disc(pen, cream, center.x, center.y, 5.4)
+  disc(pen, color, center.x, center.y, 4.7)
+  for quarter in 0..4 {
+    out = direction(F64(quarter) * pi / 2.0)
+    arrow = [xy(3.6, 0.0), xy(1.9, 1.3), xy(1.9, -1.3)]
+    polygon(pen, cream, arrow.map(corner => center + corner.rotate(out)))
+  }
+}
