@@ -6,10 +6,11 @@ import ./toss { release_point }
 
 with test_tabs
 
-fn open_game() -> BrowserTab {
+fn open_game(has_steady_hand: Bool = true) -> BrowserTab {
   tab = open_tab("/")
   tab.resize(900, 640)
   tab.set_frame_rate(10)
+  if has_steady_hand { tab.click("Steady hand") }
   wait(300ms)
   tab
 }
@@ -132,7 +133,7 @@ test "the arrow keys move the arc, unless a slider has the focus" {
   tab = open_game()
   for key in ["up", "up", "down", "right", "right", "right", "left"] { tab.press(key) }
   tab.press_in("Flick", "right")
-  expect arc_words(tab).contains("37 cm across and 42 cm up") and tab.value("Flick") == "31"
+  expect arc_words(tab).contains("37 cm across and 42 cm up") and tab.value("Flick") == "1"
 }
 
 test "holding S takes just one sip" {
@@ -141,4 +142,64 @@ test "holding S takes just one sip" {
   wait(1s)
   tab.key_repeat("s")
   expect tab.texts(css(".water b")) == ["7 sips"]
+}
+
+test "holding the button builds the flick, and letting go throws, even off the button" {
+  tab = open_game(has_steady_hand: false)
+  tab.hover("Hold to flick")
+  tab.pointer_down()
+  wait(1500ms)
+  expect tab.is_visible("Let go to throw") and tab.texts(css(".flick b")) == ["60"]
+  tab.point_at(css("canvas"), 50.0, 50.0)
+  tab.pointer_up()
+  wait(6s)
+  expect progress(tab) == ["Shelf 1 of 8", "1 throw"]
+}
+
+test "Space flicks, and doesn't press the sip button that has the focus" {
+  tab = open_game(has_steady_hand: false)
+  tab.focus("Take a sip")
+  tab.key_down("space")
+  wait(1s)
+  tab.key_repeat("space")
+  wait(500ms)
+  tab.key_up("space")
+  wait(300ms)
+  tab.press("space")
+  expect progress(tab) == ["Shelf 1 of 8", "1 throw"] and tab.texts(css(".water b")) == ["8 sips"]
+}
+
+test "a click that isn't held costs no throw, and gets a hint" {
+  tab = open_game(has_steady_hand: false)
+  if each(true, false) {
+    tab.click("Hold to flick")
+  } else {
+    tab.press_in("Hold to flick", "enter")
+  }
+
+  wait(1s)
+  expect commentary(tab)[0] == "Keep holding" and progress(tab)[1] == "0 throws"
+}
+
+test "a wind-up that's interrupted costs no throw" {
+  tab = open_game(has_steady_hand: false)
+  tab.finger_down("Hold to flick", 20.0, 20.0)
+  wait(1s)
+  expect tab.is_visible("Let go to throw")
+  tab.cancel_touch()
+
+  tab.key_down("space")
+  wait(1s)
+  tab.press("escape")
+  tab.key_up("space")
+  wait(1s)
+  expect tab.is_visible("Hold to flick") and progress(tab)[1] == "0 throws"
+}
+
+test "misses leave marks on the meter that point toward a better flick" {
+  tab = open_game()
+  throw(tab, 40)
+  throw(tab, 85)
+  expect tab.attribute(css(".harder"), "style") == "left: 40%;"
+  expect tab.attribute(css(".gentler"), "style") == "left: 85%;"
 }

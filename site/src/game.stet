@@ -10,19 +10,35 @@ import ./pose { Pose }
 import ./referee { ticks_per_second }
 import ./toss { Film, Flick, backswing_ticks }
 
-pub type Input = aim(peak: Vector) | set_flick(Flick) | throw | skip | sip
+// A flick is either timed, by `wind_up` and `release`, or chosen, by `set_flick` and `throw`.
+pub type Input =
+  | aim(peak: Vector)
+  | wind_up
+  | release
+  | cancel
+  | set_flick(Flick)
+  | throw
+  | skip
+  | sip
 
-pub type Phase = aiming | swinging(ticks: F64) | flying(tick: F64)
+// Winding goes on until the player lets go, and swinging ends by itself with the backswing.
+pub type Phase = aiming | winding(ticks: F64) | swinging(ticks: F64) | flying(tick: F64)
 
 pub data Attempt { from: Shelf, film: Film, outcome: Outcome }
+
+pub data Miss { arc: Arc, flick: Flick, outcome: Outcome }
 
 pub type Game {
   // This includes the throw that's being shown, so that leaving early can't undo a miss.
   pub readonly climb: Climb,
   pub readonly arc: Arc,
-  pub readonly flick: Flick = 30,
+  pub readonly flick: Flick = 0,
   pub readonly phase: Phase = :aiming,
   pub readonly attempt: Frozen<Attempt>? = none,
+  // The last wind-up was let go before the flick had begun to build.
+  pub readonly was_hasty: Bool = false,
+  // The misses from this shelf, with this much water.
+  misses: List<Miss> = [],
   hand: Hand,
   // The part of a tick that the last frame left over.
   spare_ticks: F64 = 0.0,
@@ -30,6 +46,14 @@ pub type Game {
 
 // The first arc comes down on the stool, so a new player has only the flick to learn.
 const first_peak = xy(33.0, 40.0)
+
+// While the player winds up, the flick takes two seconds to go from 0 to 100, and then falls again.
+const ticks_per_flick = 4.8
+
+fn wound_flick(ticks: F64) -> Flick {
+  swept = (max(ticks - F64(backswing_ticks), 0.0) / ticks_per_flick).floor_mod(200.0)
+  min(swept, 200.0 - swept).round().to_int_clamped(0, 100)
+}
 
 pub fn Game.new(climb: Climb) -> Game {
   claim result.climb == climb
@@ -45,8 +69,11 @@ pub fn Game.handle(edit self, input: Input) {
 
   match (@phase, input) {
     (:aiming, :aim(peak)) => @arc = Arc.toward(peak, @climb.sips)
+    (:aiming, :wind_up) => @swing_back(:winding(0.0))
+    (:winding(done), :release) => @release(done)
+    (:winding(_), :cancel) => @put_down()
     (:aiming, :set_flick(flick)) => @flick = flick
-    (:aiming, :throw) => @swing_back()
+    (:aiming, :throw) => @swing_back(:swinging(0.0))
     (:flying(_), :skip) => @finish_flight()
     (_, :sip) if @can_sip() => @sip()
     else => {}
@@ -64,6 +91,10 @@ pub fn Game.advance(edit self, seconds: F64) {
   @move_hand(ticks)
   match @phase {
     :aiming => {}
+    :winding(done) => {
+      @flick = wound_flick(done + ticks)
+      @phase = :winding(done + ticks)
+    }
     :swinging(done) if done < F64(backswing_ticks) => @phase = :swinging(done + ticks)
     :swinging(_) => @let_go()
     :flying(tick) => @play_film(tick, ticks)
@@ -92,8 +123,12 @@ pub fn Game.pose(self) -> Pose {
   Pose.of(@hand.bottle)
 }
 
+// The misses that tell the player something about the throw that they're lining up.
+pub fn Game.similar_misses(self) -> List<Miss> { @misses.filter(miss => miss.arc == @arc) }
+
 fn Game.sip(edit self) {
   @climb.sip()
+  @misses.clear()
   @put_down()
 }
 
@@ -102,9 +137,15 @@ fn Game.put_down(edit self) {
   @hand.stand_at(@climb.shelf.start())
 }
 
-fn Game.swing_back(edit self) {
-  @phase = :swinging(0.0)
+fn Game.swing_back(edit self, phase: Phase) {
+  @phase = phase
+  @was_hasty = false
   @hand.move_to(toss.backswing(@climb.shelf.start()), backswing_ticks)
+}
+
+fn Game.release(edit self, wound_ticks: F64) {
+  @was_hasty = wound_ticks < F64(backswing_ticks)
+  if @was_hasty { @put_down() } else { @phase = :swinging(wound_ticks) }
 }
 
 fn Game.let_go(edit self) {
@@ -121,7 +162,14 @@ fn Game.play_film(edit self, tick: F64, ticks: F64) {
   @phase = :flying(next)
 }
 
-fn Game.finish_flight(edit self) { @put_down() }
+fn Game.finish_flight(edit self) {
+  match @attempt?.outcome {
+    some(:climbed(_, _)) | none => @misses.clear()
+    some(outcome) => @misses.push(Miss { arc: @arc, flick: @flick, outcome })
+  }
+
+  @put_down()
+}
 
 fn Game.move_hand(edit self, ticks: F64) {
   @spare_ticks += ticks

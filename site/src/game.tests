@@ -52,3 +52,20 @@ test "a throw in the middle of a sip has the whole sip gone" {
   game.wait(0.4)
   expect game.phase is :flying(_) and game.pose().water.size == 70 and not game.is_sipping()
 }
+
+test "a wind-up waits for the backswing, rises for two seconds, and falls again" {
+  expect [0.0, 70.0, 310.0, 550.0, 670.0, 1030.0, 1078.0].map(wound_flick)
+    == [0, 0, 50, 100, 75, 0, 10]
+}
+
+test "a miss is remembered only for its own arc, water and shelf" {
+  var game = Game(Climb())
+  game.play(20)
+  game.handle(:aim(xy(30.0, 50.0)))
+  expect game.similar_misses().is_empty()
+  game.handle(:aim(first_peak))
+  expect game.similar_misses().map(miss => miss.flick) == [20]
+
+  if each(true, false) { game.handle(:sip) } else { game.play(62) }
+  expect game.similar_misses().is_empty()
+}

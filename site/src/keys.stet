@@ -3,7 +3,7 @@ import widgets/shortcuts { Command }
 import ./geometry { xy }
 import ./session
 
-type Action = nudge_arc(across: F64, up: F64) | sip
+type Action = nudge_arc(across: F64, up: F64) | sip | cancel
 
 const commands: List<Command<Action>> = [
   Command { id: Action.nudge_arc(0.0, 2.0), label: "Raise the arc", keys: "up" },
@@ -11,17 +11,37 @@ const commands: List<Command<Action>> = [
   Command { id: Action.nudge_arc(-2.0, 0.0), label: "Shorten the arc", keys: "left" },
   Command { id: Action.nudge_arc(2.0, 0.0), label: "Lengthen the arc", keys: "right" },
   Command { id: Action.sip, label: "Take a sip", keys: "s" },
+  Command { id: Action.cancel, label: "Call off a wind-up", keys: "escape" },
 ]
 
 var listener = shortcuts.Listener()
+var held_key: Text? = none
 
 pub fn press(event: KeyEvent) {
+  // Space flicks whichever button has the focus, or it would take a second sip after the first.
+  if event.key == " " { return hold_flick(event) }
+
   pressed = @listener.press(event, commands) else return
   match pressed {
     :nudge_arc(across, up) => session.send(:aim(session.game.arc.peak() + xy(across, up)))
     // A key that's held down mustn't empty the bottle.
     :sip => if not event.repeat { session.send(:sip) }
+    :cancel => session.send(:cancel)
   }
+}
+
+pub fn hold_flick(event: KeyEvent) {
+  event.prevent_default()
+  if event.repeat { return }
+  @held_key = event.key
+  session.press_flick()
+}
+
+pub fn release(event: KeyEvent) {
+  if @held_key != event.key { return }
+  event.prevent_default()
+  @held_key = none
+  session.send(:release)
 }
 
 // A slider that has the focus keeps the arrow keys for itself.

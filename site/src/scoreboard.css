@@ -35,7 +35,7 @@
   inset: 0.75rem 0.75rem auto;
   display: grid;
   width: fit-content;
-  margin-inline: auto;
+  margin: 0 auto;
   padding: 0.5rem 1.25rem;
   border-radius: 1rem;
   background: var(--ink);
@@ -43,10 +43,6 @@
   line-height: 1.35;
   text-align: center;
   pointer-events: none;
-}
-
-.commentary:not(:has(b)) {
-  opacity: 0;
 }
 
 .commentary b {

@@ -1,5 +1,6 @@
 // What the page says about the climb so far.
 import ./course { Shelf }
+import ./game { Game }
 import ./session
 
 pub view Progress() {
@@ -21,21 +22,34 @@ pub view Progress() {
   </div>
 }
 
-pub view Commentary() {
-  live is_aiming = session.game.phase is :aiming
-  live outcome = session.game.attempt?.outcome
+data Remark { headline: Text, advice: Text, is_cheer: Bool = false }
 
-  <div
-    class="commentary"
-    role="status"
-    class.cheer={@is_aiming and @outcome is some(:climbed(_, _))}
-  >
-    if @is_aiming and @outcome is some(outcome) {
-      <b>{outcome.headline()}</b>
-      <span>{outcome.advice()}</span>
-    } else if @is_aiming and session.game.shelf().next() is some(next) {
-      <b>"Flip it onto the {next.title}"</b>
-      <span>"Drag to shape the arc. Then set the flick, and throw."</span>
+fn remark(game: Game, has_steady_hand: Bool) -> Remark? {
+  if game.phase is not :aiming { return none }
+  if game.was_hasty and not has_steady_hand {
+    advice = "Let go when the flick looks right, or turn on Steady hand."
+    return Remark { headline: "Keep holding", advice }
+  }
+
+  if game.attempt?.outcome is some(outcome) {
+    is_cheer = outcome is :climbed(_, _)
+    return Remark { headline: outcome.headline(), advice: outcome.advice(), is_cheer }
+  }
+
+  next = try game.shelf().next()
+  how = if has_steady_hand { "set the flick, and throw" } else { "hold to flick, and let go" }
+  Remark { headline: "Flip it onto the {next.title}", advice: "Drag to shape the arc. Then {how}." }
+}
+
+pub view Commentary() {
+  live latest = remark(session.game, session.has_steady_hand)
+
+  <div role="status">
+    if @latest is some(latest) {
+      <p class="commentary" class.cheer={latest.is_cheer}>
+        <b>{latest.headline}</b>
+        <span>{latest.advice}</span>
+      </p>
     }
   </div>
 }

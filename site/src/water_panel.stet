@@ -1,7 +1,6 @@
-// The panels under the canvas, for drinking and throwing.
+// How much water is left, and the button that drinks it.
 import icons { Icon }
 import ./climb { starting_sips, Sips }
-import ./keys
 import ./session
 
 table balance(sips: Sips) -> Str {
@@ -25,31 +24,6 @@ pub view WaterPanel() {
     <button disabled={not session.game.can_sip()} on.click={session.send(:sip)}>
       <Icon name={icons.cup_soda}/>
       "Take a sip"
-    </button>
-  </section>
-}
-
-pub view FlickPanel() {
-  live flick = session.game.flick
-  live is_flying = session.game.phase is :flying(_)
-
-  <section class="flick" aria-label="The throw">
-    <h2>"Flick " <b>"{@flick}"</b></h2>
-    <div class="meter">
-      <input
-        type="range"
-        aria-label="Flick"
-        min="0"
-        max="100"
-        disabled={session.game.phase is not :aiming}
-        value={@flick}
-        on.keydown={keys.keep_arrows(event)}
-        on.input={session.send(:set_flick(value))}
-      />
-    </div>
-    <p class="note ends"><span>"gentle"</span><span>"hard"</span></p>
-    <button class="primary" on.click={session.send(if @is_flying { :skip } else { :throw })}>
-      if @is_flying { "Skip ahead" } else { "Throw" }
     </button>
   </section>
 }

@@ -18,20 +18,3 @@
   color: var(--water);
   fill: #5fbff0;
 }
-
-.meter {
-  position: relative;
-  display: grid;
-  align-items: end;
-  height: 2.25rem;
-}
-
-.meter input {
-  width: 100%;
-  margin: 0;
-}
-
-.ends {
-  display: flex;
-  justify-content: space-between;
-}

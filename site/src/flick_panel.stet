@@ -1,0 +1,70 @@
+// The flick's meter, and the button that throws.
+import ./keys
+import ./outcome { Outcome }
+import ./session
+
+// A miss leaves a mark on the meter, which points toward a better flick.
+table mark(outcome: Outcome) -> Literal {
+  :under_turned(_) or :short_of_a_turn(_) => "harder"
+  :over_turned(_)                         => "gentler"
+  else                                    => "other"
+}
+
+live flick = session.game.flick
+live misses = session.game.similar_misses()
+live is_flying = session.game.phase is :flying(_)
+
+pub view FlickPanel() {
+  <section class="flick" aria-label="The throw">
+    <h2>"Flick " <b>"{@flick}"</b></h2>
+    <Meter/>
+    <p class="note ends"><span>"gentle"</span><span>"hard"</span></p>
+    if session.has_steady_hand {
+      <button class="primary" on.click={session.press_flick()}>
+        if @is_flying { "Skip ahead" } else { "Throw" }
+      </button>
+    } else {
+      <HoldButton/>
+    }
+  </section>
+}
+
+view Meter() {
+  <div class="meter">
+    <input
+      type="range"
+      aria-label="Flick"
+      min="0"
+      max="100"
+      disabled={not session.has_steady_hand or @is_flying}
+      value={@flick}
+      on.keydown={keys.keep_arrows(event)}
+      on.input={session.send(:set_flick(value))}
+    />
+    <div class="marks" aria-hidden="true">
+      for i, miss in @misses key i {
+        <i class={mark(miss.outcome)} style.left="{miss.flick}%"></i>
+      }
+    </div>
+  </div>
+}
+
+// Handling `pointermove` makes the button follow a pointer that slides off it, so that it still
+// hears the release.
+view HoldButton() {
+  <button
+    class="primary"
+    on.pointerdown={if event.button == 0 { session.press_flick() }}
+    on.pointermove={}
+    on.pointerup={session.send(:release)}
+    on.pointercancel={session.send(:cancel)}
+    on.contextmenu={event.prevent_default()}
+    on.keydown.enter={keys.hold_flick(event)}
+  >
+    match session.game.phase {
+      :flying(_) => "Skip ahead"
+      :winding(_) | :swinging(_) => "Let go to throw"
+      :aiming => "Hold to flick"
+    }
+  </button>
+}

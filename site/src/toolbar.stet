@@ -1,0 +1,18 @@
+// The settings, at the end of the header.
+import icons { Icon }
+import ./session
+
+pub view Toolbar() {
+  <div class="toolbar">
+    <button
+      class="ghost"
+      title="Set the flick on a slider, with no timing"
+      aria-label="Steady hand"
+      aria-pressed={session.has_steady_hand}
+      on.click={session.toggle_steady_hand()}
+    >
+      <Icon name={icons.hand}/>
+      <span>"Steady hand"</span>
+    </button>
+  </div>
+}
