@@ -41,6 +41,7 @@ fn throw(tab: BrowserTab, flick: Int) {
   tab.click("Throw")
   wait(600ms)
   tab.click("Skip ahead")
+  wait(500ms)
 }
 
 test "the stool is drawn where the bottle will find it" {
@@ -202,4 +203,13 @@ test "misses leave marks on the meter that point toward a better flick" {
   throw(tab, 85)
   expect tab.attribute(css(".harder"), "style") == "left: 40%;"
   expect tab.attribute(css(".gentler"), "style") == "left: 85%;"
+}
+
+test "a double click on Skip ahead doesn't throw again" {
+  tab = open_game()
+  tab.click("Throw")
+  wait(600ms)
+  tab.double_click("Skip ahead")
+  wait(1s)
+  expect progress(tab)[1] == "1 throw"
 }

@@ -39,6 +39,8 @@ pub type Game {
   pub readonly was_hasty: Bool = false,
   // The misses from this shelf, with this much water.
   misses: List<Miss> = [],
+  // For a moment after a flight, a press was probably meant to skip it, and not to throw again.
+  grace_ticks: F64 = 0.0,
   hand: Hand,
   // The part of a tick that the last frame left over.
   spare_ticks: F64 = 0.0,
@@ -73,7 +75,7 @@ pub fn Game.handle(edit self, input: Input) {
     (:winding(done), :release) => @release(done)
     (:winding(_), :cancel) => @put_down()
     (:aiming, :set_flick(flick)) => @flick = flick
-    (:aiming, :throw) => @swing_back(:swinging(0.0))
+    (:aiming, :throw) if @grace_ticks == 0.0 => @swing_back(:swinging(0.0))
     (:flying(_), :skip) => @finish_flight()
     (_, :sip) if @can_sip() => @sip()
     else => {}
@@ -88,6 +90,7 @@ pub fn Game.advance(edit self, seconds: F64) {
   claim @climb.shelf == old @climb.shelf or @has_filmed_landing()
 
   ticks = seconds * F64(ticks_per_second)
+  @grace_ticks = max(@grace_ticks - ticks, 0.0)
   @move_hand(ticks)
   match @phase {
     :aiming => {}
@@ -144,8 +147,12 @@ fn Game.swing_back(edit self, phase: Phase) {
 }
 
 fn Game.release(edit self, wound_ticks: F64) {
-  @was_hasty = wound_ticks < F64(backswing_ticks)
-  if @was_hasty { @put_down() } else { @phase = :swinging(wound_ticks) }
+  if wound_ticks >= F64(backswing_ticks) {
+    @phase = :swinging(wound_ticks)
+  } else {
+    @was_hasty = @grace_ticks == 0.0
+    @put_down()
+  }
 }
 
 fn Game.let_go(edit self) {
@@ -168,6 +175,7 @@ fn Game.finish_flight(edit self) {
     some(outcome) => @misses.push(Miss { arc: @arc, flick: @flick, outcome })
   }
 
+  @grace_ticks = 0.4 * F64(ticks_per_second)
   @put_down()
 }
 
