@@ -2,6 +2,7 @@
 import ./flick_panel { FlickPanel }
 import ./keys
 import ./scoreboard { Commentary, Progress }
+import ./spin_panel { SpinPanel }
 import ./stage { Stage }
 import ./toolbar { Toolbar }
 import ./water_panel { WaterPanel }
@@ -20,6 +21,7 @@ view Page() {
     <div class="dock">
       <WaterPanel/>
       <FlickPanel/>
+      <SpinPanel/>
     </div>
   </main>
 }

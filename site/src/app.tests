@@ -213,3 +213,32 @@ test "a double click on Skip ahead doesn't throw again" {
   wait(1s)
   expect progress(tab)[1] == "1 throw"
 }
+
+// How far above the chart's bottom each point of a line is.
+fn heights(tab: BrowserTab, shape: Str) -> List<F64> {
+  points = tab.attribute(css(".chart {shape}"), "points") else ""
+  points.split(' ').list().filter_map(point => 60.0 - (try (try point.cut(',').1).to_float()))
+}
+
+test "the chart shows the spin falling as the water spreads" {
+  tab = open_game()
+  throw(tab, 50)
+
+  // A flick of 50 is 33 radians a second, which is 5.25 turns, or 33.2 of the chart's 60 units.
+  (spin, spread) = (heights(tab, "polyline"), heights(tab, "polygon"))
+  last_spin = spin[spin.size - 1]
+  expect spin[0].is_near(33.2, 0.01) and last_spin < spin[0] / 2.0
+  expect spread[spread.size - 2] > 2.0 * spread[1]
+  expect tab.texts(css(".spin b")) == ["5.3 → {(last_spin / 60.0 * 9.5).to_fixed(1)} turns/s"]
+}
+
+test "an empty bottle's spin doesn't fall" {
+  tab = open_game()
+  for _ in 0..8 {
+    tab.click("Take a sip")
+    wait(1s)
+  }
+
+  throw(tab, 50)
+  expect tab.texts(css(".spin b")) == ["5.3 → 5.3 turns/s"]
+}

@@ -7,7 +7,7 @@ pub data Camera { focus: Vector, extent: Vector }
 
 // Shows a shelf, and the space that a throw from it can reach.
 pub fn Camera.overlooking(shelf: Shelf) -> Camera {
-  Camera { focus: shelf.start() + xy(50.0, 46.0), extent: xy(150.0, 146.0) }
+  Camera { focus: shelf.start() + xy(52.0, 52.0), extent: xy(146.0, 138.0) }
 }
 
 // Close enough to watch the water. It looks a little ahead, since it glides along behind.

@@ -116,13 +116,18 @@ pub fn Game.can_sip(self) -> Bool {
   @phase is :aiming and @climb.sips > 0 and not @is_sipping()
 }
 
+// The moment of the last throw that's on the screen, if one is.
+pub fn Game.film_tick(self) -> F64? {
+  if @phase is :flying(tick) { tick } else { none }
+}
+
 // The shelf that the player knows about, which doesn't give away how a flight will end.
 pub fn Game.shelf(self) -> Shelf {
   if @phase is :flying(_) and @attempt is some(attempt) { attempt.from } else { @climb.shelf }
 }
 
 pub fn Game.pose(self) -> Pose {
-  if @phase is :flying(tick) and @attempt is some(attempt) { return attempt.film.pose_at(tick) }
+  if @film_tick() is some(tick) and @attempt is some(attempt) { return attempt.film.pose_at(tick) }
   Pose.of(@hand.bottle)
 }
 

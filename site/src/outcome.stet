@@ -26,8 +26,7 @@ pub fn Outcome.of(film: Film, from: Shelf) -> Outcome {
     shelf.is_above(from) and climb.is_landing(film.readings, shelf)
   })
 
-  turned = film.readings[max(film.touchdown() - 1, 0)].angle - film.readings[0].angle
-  degrees = turned.abs().to_degrees().floor().to_int_clamped()
+  degrees = film.turned_by(F64(film.last_tick())).to_degrees().floor().to_int_clamped()
   match referee.judge(film.readings) {
     :landed(shelf) if shelf.is_above(from) => :climbed(shelf, degrees / 360)
     :landed(shelf) => :no_higher(shelf)

@@ -20,7 +20,7 @@ live shelf = session.game.shelf()
 live arc = session.game.arc
 
 fn wanted_camera() -> Camera {
-  if session.game.phase is :flying(_) { return Camera.following(session.game.pose().center) }
+  if session.game.film_tick() is not none { return Camera.following(session.game.pose().center) }
   Camera.overlooking(session.game.shelf())
 }
 

@@ -87,6 +87,16 @@ pub fn Film.touchdown(self) -> Int {
   @readings.find_where(reading => reading.is_touching) else @last_tick()
 }
 
+// The last tick in the air, or `tick` itself if that's earlier.
+pub fn Film.airborne_until(self, tick: F64) -> Int {
+  tick.floor().to_int_clamped(0, max(@touchdown() - 1, 0))
+}
+
+// How far the bottle has turned in the air by this tick.
+pub fn Film.turned_by(self, tick: F64) -> F64 {
+  (@readings[@airborne_until(tick)].angle - @readings[0].angle).abs()
+}
+
 // Where the film gets to from `tick`, in `real_ticks` of the player's time. It's none at the end.
 pub fn Film.play(self, tick: F64, real_ticks: F64) -> F64? {
   since_impact = tick - F64(@touchdown()) - impact_ticks
