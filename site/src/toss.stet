@@ -25,8 +25,11 @@ const backswing_angle = -0.75
 // A bottle that's still moving after this long has missed.
 const longest_film = 4 * ticks_per_second
 
-// The flight and the impact are shown at this speed, and what follows speeds up to real time.
-const slow_motion = 0.2
+// The film plays slowest at first, while the water climbs the walls. The rest of the flight and the
+// impact are in slow motion, and what follows speeds up to real time.
+const slowest_motion = 0.05
+const climbing_ticks = 45.0
+const slow_motion = 0.25
 const impact_ticks = 30.0
 const speed_up_ticks = 60.0
 
@@ -100,7 +103,8 @@ pub fn Film.turned_by(self, tick: F64) -> F64 {
 // Where the film gets to from `tick`, in `real_ticks` of the player's time. It's none at the end.
 pub fn Film.play(self, tick: F64, real_ticks: F64) -> F64? {
   since_impact = tick - F64(@touchdown()) - impact_ticks
-  next = tick + real_ticks * geometry.mix(slow_motion, 1.0, ease(since_impact / speed_up_ticks))
+  in_flight = geometry.mix(slowest_motion, slow_motion, ease(tick / climbing_ticks))
+  next = tick + real_ticks * geometry.mix(in_flight, 1.0, ease(since_impact / speed_up_ticks))
   if next < F64(@last_tick()) { next } else { none }
 }
 

@@ -79,10 +79,11 @@ test "a pose between two ticks is between their poses" {
   expect film.pose_at(1e6) == film.poses[film.last_tick()]
 }
 
-test "the flight plays at a fifth of its speed, and the rest in real time" {
+test "a film starts at a twentieth of its speed, flies at a quarter, and ends in real time" {
   film = throw(:floor, 8, Arc.toward(xy(30.0, 40.0), 8), 20)
   near_end = F64(film.last_tick() - 20)
-  expect film.play(50.0, 10.0) == 52.0
+  expect film.play(0.0, 10.0) == 0.5
+  expect film.play(50.0, 10.0) == 52.5
   expect film.play(near_end, 10.0) == near_end + 10.0
   expect film.play(near_end, 30.0) is none
 }
