@@ -242,3 +242,18 @@ test "an empty bottle's spin doesn't fall" {
   throw(tab, 50)
   expect tab.texts(css(".spin b")) == ["5.3 → 5.3 turns/s"]
 }
+
+test "a replay can be paused at any moment, and never counts as a throw" {
+  tab = open_game()
+  expect tab.is_disabled("Replay")
+  throw(tab, 62)
+  tab.click("Replay")
+  wait(6s)
+  expect tab.is_visible("Throw")
+
+  tab.type("Moment of the throw", "0")
+  wait(1s)
+  expect tab.texts(css(".spin b")) == ["6.2 → 6.2 turns/s"]
+  tab.click("Back to the climb")
+  expect progress(tab) == ["Shelf 1 of 8", "1 throw"] and tab.is_enabled("Take a sip")
+}

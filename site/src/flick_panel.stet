@@ -1,4 +1,5 @@
 // The flick's meter, and the button that throws.
+import ./game { Phase }
 import ./keys
 import ./outcome { Outcome }
 import ./session
@@ -10,9 +11,17 @@ table mark(outcome: Outcome) -> Literal {
   else                                    => "other"
 }
 
+table button_label(phase: Phase, has_steady_hand: Bool) -> Literal {
+  :flying(_)                  | _     => "Skip ahead"
+  :replaying(_) or :paused(_) | _     => "Back to the climb"
+  _                           | true  => "Throw"
+  :aiming                     | false => "Hold to flick"
+  _                           | false => "Let go to throw"
+}
+
 live flick = session.game.flick
 live misses = session.game.similar_misses()
-live is_flying = session.game.phase is :flying(_)
+live label = button_label(session.game.phase, session.has_steady_hand)
 
 pub view FlickPanel() {
   <section class="flick" aria-label="The throw">
@@ -20,9 +29,7 @@ pub view FlickPanel() {
     <Meter/>
     <p class="note ends"><span>"gentle"</span><span>"hard"</span></p>
     if session.has_steady_hand {
-      <button class="primary" on.click={session.press_flick()}>
-        if @is_flying { "Skip ahead" } else { "Throw" }
-      </button>
+      <button class="primary" on.click={session.press_flick()}>{@label}</button>
     } else {
       <HoldButton/>
     }
@@ -36,7 +43,7 @@ view Meter() {
       aria-label="Flick"
       min="0"
       max="100"
-      disabled={not session.has_steady_hand or @is_flying}
+      disabled={not session.has_steady_hand or session.game.phase is not :aiming}
       value={@flick}
       on.keydown={keys.keep_arrows(event)}
       on.input={session.send(:set_flick(value))}
@@ -61,10 +68,6 @@ view HoldButton() {
     on.contextmenu={event.prevent_default()}
     on.keydown.enter={keys.hold_flick(event)}
   >
-    match session.game.phase {
-      :flying(_) => "Skip ahead"
-      :winding(_) | :swinging(_) => "Let go to throw"
-      :aiming => "Hold to flick"
-    }
+    {@label}
   </button>
 }

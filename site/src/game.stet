@@ -19,10 +19,18 @@ pub type Input =
   | set_flick(Flick)
   | throw
   | skip
+  | replay
+  | pause_at(tick: Int)
   | sip
 
 // Winding goes on until the player lets go, and swinging ends by itself with the backswing.
-pub type Phase = aiming | winding(ticks: F64) | swinging(ticks: F64) | flying(tick: F64)
+pub type Phase =
+  | aiming
+  | winding(ticks: F64)
+  | swinging(ticks: F64)
+  | flying(tick: F64)
+  | replaying(tick: F64)
+  | paused(tick: F64)
 
 pub data Attempt { from: Shelf, film: Film, outcome: Outcome }
 
@@ -39,7 +47,7 @@ pub type Game {
   pub readonly was_hasty: Bool = false,
   // The misses from this shelf, with this much water.
   misses: List<Miss> = [],
-  // For a moment after a flight, a press was probably meant to skip it, and not to throw again.
+  // For a moment after a film, a press was probably meant to skip it, and not to throw again.
   grace_ticks: F64 = 0.0,
   hand: Hand,
   // The part of a tick that the last frame left over.
@@ -77,6 +85,9 @@ pub fn Game.handle(edit self, input: Input) {
     (:aiming, :set_flick(flick)) => @flick = flick
     (:aiming, :throw) if @grace_ticks == 0.0 => @swing_back(:swinging(0.0))
     (:flying(_), :skip) => @finish_flight()
+    (:replaying(_) | :paused(_), :skip | :cancel) => @leave_film()
+    (_, :replay) if @can_replay() => @phase = :replaying(0.0)
+    (_, :pause_at(tick)) if @can_replay() => @phase = :paused(F64(tick))
     (_, :sip) if @can_sip() => @sip()
     else => {}
   }
@@ -93,14 +104,21 @@ pub fn Game.advance(edit self, seconds: F64) {
   @grace_ticks = max(@grace_ticks - ticks, 0.0)
   @move_hand(ticks)
   match @phase {
-    :aiming => {}
+    :aiming | :paused(_) => {}
     :winding(done) => {
       @flick = wound_flick(done + ticks)
       @phase = :winding(done + ticks)
     }
     :swinging(done) if done < F64(backswing_ticks) => @phase = :swinging(done + ticks)
     :swinging(_) => @let_go()
-    :flying(tick) => @play_film(tick, ticks)
+    :flying(tick) => match @attempt?.film.play(tick, ticks) {
+      some(next) => @phase = :flying(next)
+      none => @finish_flight()
+    }
+    :replaying(tick) => match @attempt?.film.play(tick, ticks) {
+      some(next) => @phase = :replaying(next)
+      none => @leave_film()
+    }
   }
 }
 
@@ -118,7 +136,14 @@ pub fn Game.can_sip(self) -> Bool {
 
 // The moment of the last throw that's on the screen, if one is.
 pub fn Game.film_tick(self) -> F64? {
-  if @phase is :flying(tick) { tick } else { none }
+  match @phase {
+    :flying(tick) | :replaying(tick) | :paused(tick) => tick
+    :aiming | :winding(_) | :swinging(_) => none
+  }
+}
+
+pub fn Game.can_replay(self) -> Bool {
+  @attempt is not none and @phase is :aiming | :replaying(_) | :paused(_)
 }
 
 // The shelf that the player knows about, which doesn't give away how a flight will end.
@@ -169,19 +194,19 @@ fn Game.let_go(edit self) {
   @phase = :flying(0.0)
 }
 
-fn Game.play_film(edit self, tick: F64, ticks: F64) {
-  next = @attempt?.film.play(tick, ticks) else return @finish_flight()
-  @phase = :flying(next)
-}
-
 fn Game.finish_flight(edit self) {
   match @attempt?.outcome {
     some(:climbed(_, _)) | none => @misses.clear()
     some(outcome) => @misses.push(Miss { arc: @arc, flick: @flick, outcome })
   }
 
-  @grace_ticks = 0.4 * F64(ticks_per_second)
+  @leave_film()
   @put_down()
+}
+
+fn Game.leave_film(edit self) {
+  @phase = :aiming
+  @grace_ticks = 0.4 * F64(ticks_per_second)
 }
 
 fn Game.move_hand(edit self, ticks: F64) {

@@ -3,7 +3,7 @@ import widgets/shortcuts { Command }
 import ./geometry { xy }
 import ./session
 
-type Action = nudge_arc(across: F64, up: F64) | sip | cancel
+type Action = nudge_arc(across: F64, up: F64) | sip | replay | cancel
 
 const commands: List<Command<Action>> = [
   Command { id: Action.nudge_arc(0.0, 2.0), label: "Raise the arc", keys: "up" },
@@ -11,7 +11,8 @@ const commands: List<Command<Action>> = [
   Command { id: Action.nudge_arc(-2.0, 0.0), label: "Shorten the arc", keys: "left" },
   Command { id: Action.nudge_arc(2.0, 0.0), label: "Lengthen the arc", keys: "right" },
   Command { id: Action.sip, label: "Take a sip", keys: "s" },
-  Command { id: Action.cancel, label: "Call off a wind-up", keys: "escape" },
+  Command { id: Action.replay, label: "Replay the last throw", keys: "r" },
+  Command { id: Action.cancel, label: "Call off a wind-up or a replay", keys: "escape" },
 ]
 
 var listener = shortcuts.Listener()
@@ -26,6 +27,7 @@ pub fn press(event: KeyEvent) {
     :nudge_arc(across, up) => session.send(:aim(session.game.arc.peak() + xy(across, up)))
     // A key that's held down mustn't empty the bottle.
     :sip => if not event.repeat { session.send(:sip) }
+    :replay => session.send(:replay)
     :cancel => session.send(:cancel)
   }
 }

@@ -18,7 +18,7 @@ pub fn toggle_steady_hand() {
 
 // What the big button does as it goes down, and the space bar too.
 pub fn press_flick() {
-  if @game.phase is :flying(_) { return send(:skip) }
+  if @game.film_tick() is not none { return send(:skip) }
   send(if @has_steady_hand { :throw } else { :wind_up })
 }
 

@@ -55,3 +55,15 @@ polyline {
   height: 0.7rem;
   background: #a5daf5;
 }
+
+.replay {
+  display: flex;
+  align-items: center;
+  gap: 0.5rem;
+}
+
+.replay input {
+  flex: 1;
+  width: 0;
+  min-width: 0;
+}

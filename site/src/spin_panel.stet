@@ -1,4 +1,6 @@
 // A chart of the last flight, in which the spin falls as the water spreads.
+import icons { Icon }
+import ./keys
 import ./pose { Pose }
 import ./session
 import ./toss { Film }
@@ -37,7 +39,12 @@ live chart = @attempt.map(it => Chart.of(it.film, @shown_tick else F64.infinity(
 
 pub view SpinPanel() {
   <section class="spin" aria-label="The last flight">
-    <h2>"Spin " <b>{@chart.summary}</b></h2>
+    <h2>
+      <span class="legend">
+        <span class="turns">"Spin "</span><span class="spread">"Spread "</span>
+      </span>
+      <b>{@chart.summary}</b>
+    </h2>
     <div class="chart">
       if @attempt is none {
         <p class="note">"Throw, and watch the water spread to slow the spin."</p>
@@ -48,8 +55,28 @@ pub view SpinPanel() {
         </svg>
       }
     </div>
-    <p class="note legend">
-      <span class="turns">"spin"</span><span class="spread">"water's spread"</span>
-    </p>
+    <Replay/>
   </section>
+}
+
+view Replay() {
+  live last_tick = @attempt?.film.last_tick() else 0
+  live tick = @shown_tick?.to_int_clamped() else @last_tick
+
+  <div class="replay">
+    <button disabled={not session.game.can_replay()} on.click={session.send(:replay)}>
+      <Icon name={icons.play}/>
+      "Replay"
+    </button>
+    <input
+      type="range"
+      aria-label="Moment of the throw"
+      min="0"
+      max={@last_tick}
+      disabled={not session.game.can_replay()}
+      value={@tick}
+      on.keydown={keys.keep_arrows(event)}
+      on.input={session.send(:pause_at(value))}
+    />
+  </div>
 }
