@@ -5,13 +5,13 @@ import ./geometry { Block, Vector, xy }
 // leave the player without a way up.
 pub table Shelf | title: Str     | left: F64 | right: F64 | top: F64 | thickness: F64 | spot: F64 {
   floor         | "floor"        | -900.0    | 1200.0     | 0.0      | 50.0           | 50.0
-  stool         | "step stool"   | 86.0      | 138.0      | 22.0     | 5.0            | 118.0
+  stool         | "step stool"   | 86.0      | 138.0      | 22.0     | 5.0            | 104.0
   chair         | "chair"        | 162.0     | 208.0      | 46.0     | 6.0            | 188.0
   dining_table  | "table"        | 236.0     | 326.0      | 75.0     | 5.0            | 310.0
-  counter       | "counter"      | 372.0     | 660.0      | 94.0     | 94.0           | 408.0
+  counter       | "counter"      | 372.0     | 660.0      | 94.0     | 94.0           | 420.0
   microwave     | "microwave"    | 450.0     | 500.0      | 124.0    | 30.0           | 482.0
-  spice_rack    | "spice rack"   | 530.0     | 566.0      | 150.0    | 4.0            | 550.0
-  bookshelf     | "bookshelf"    | 598.0     | 626.0      | 172.0    | 4.0            | 613.0
+  spice_rack    | "spice rack"   | 550.0     | 586.0      | 142.0    | 4.0            | 574.0
+  bookshelf     | "bookshelf"    | 612.0     | 636.0      | 158.0    | 4.0            | 623.0
   fridge        | "refrigerator" | 664.0     | 744.0      | 206.0    | 206.0          | 686.0
 }
 
@@ -30,7 +30,7 @@ pub fn Shelf.block(self) -> Block {
 }
 
 // The lamp hangs over the gap after the table, so that throw can't be a high lob.
-pub const lamp = Block { left: 334.0, right: 366.0, bottom: 164.0, top: 180.0 }
+pub const lamp = Block { left: 334.0, right: 366.0, bottom: 148.0, top: 164.0 }
 
 pub const far_wall = Block { left: 790.0, right: 1200.0, bottom: 0.0, top: 700.0 }
 

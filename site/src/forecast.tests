@@ -14,8 +14,8 @@ test "only an arc that comes down on top of a higher shelf has a target" {
 }
 
 test "the lamp is in the way of a lob from the table" {
-  expect target_of(:dining_table, 48.0, 45.0) == :counter
-  expect target_of(:dining_table, 44.0, 68.0) is none
+  expect target_of(:dining_table, 48.0, 40.0) == :counter
+  expect target_of(:dining_table, 48.0, 50.0) is none
 }
 
 test "a lighter bottle can reach past the next shelf" {

@@ -17,9 +17,9 @@ fn Game.stands_at(self, x: F64, y: F64) -> Bool {
 test "a landing moves up, and a miss comes back to that shelf" {
   var game = Game(Climb())
   game.play(62)
-  expect game.shelf() == :stool and game.stands_at(118.0, 22.0)
+  expect game.shelf() == :stool and game.stands_at(104.0, 22.0)
   game.play(20)
-  expect game.shelf() == :stool and game.stands_at(118.0, 22.0)
+  expect game.shelf() == :stool and game.stands_at(104.0, 22.0)
   expect game.climb.throws == 2 and game.pose().water.size == 80
 }
 

@@ -68,8 +68,9 @@ fn expect_standing(film: Film, shelf: Shelf) {
 
 test "a good throw ends standing on the next shelf" {
   shelf = each(Shelf.all.filter(shelf => shelf != :fridge))
-  expect lands(shelf, 8, 30.0, 55)
-  expect_standing(throw(shelf, 8, arc_to_next(shelf, 8, 30.0), 55), shelf.next() else :floor)
+  flick = if shelf == :bookshelf { 46 } else { 55 }
+  expect lands(shelf, 8, 30.0, flick)
+  expect_standing(throw(shelf, 8, arc_to_next(shelf, 8, 30.0), flick), shelf.next() else :floor)
 }
 
 test "a pose between two ticks is between their poses" {
