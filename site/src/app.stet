@@ -1,7 +1,8 @@
 // A game about flipping a bottle from a kitchen floor to the top of the refrigerator.
+import widgets/dialog
 import ./flick_panel { FlickPanel }
 import ./keys
-import ./scoreboard { Commentary, Progress }
+import ./scoreboard { Commentary, Progress, Victory }
 import ./spin_panel { SpinPanel }
 import ./stage { Stage }
 import ./toolbar { Toolbar }
@@ -17,11 +18,13 @@ view Page() {
     <div class="stage">
       <Stage/>
       <Commentary/>
+      <Victory/>
     </div>
     <div class="dock">
       <WaterPanel/>
       <FlickPanel/>
       <SpinPanel/>
     </div>
+    <dialog.ConfirmDialog/>
   </main>
 }

@@ -1,4 +1,4 @@
-import test_tabs { BrowserTab, TestColor, css, open_tab, role, wait }
+import test_tabs { BrowserTab, TestColor, css, open_blank_tab, open_tab, wait }
 import ./camera { Camera }
 import ./course { Shelf }
 import ./geometry { Vector, xy }
@@ -256,4 +256,91 @@ test "a replay can be paused at any moment, and never counts as a throw" {
   expect tab.texts(css(".spin b")) == ["6.2 → 6.2 turns/s"]
   tab.click("Back to the climb")
   expect progress(tab) == ["Shelf 1 of 8", "1 throw"] and tab.is_enabled("Take a sip")
+}
+
+const route: List<(Shelf, F64, F64, Int)> = [
+  (:floor, 32.0, 41.0, 60),
+  (:stool, 45.0, 43.0, 60),
+  (:chair, 40.0, 48.0, 57),
+  (:dining_table, 46.0, 38.0, 63),
+  (:counter, 30.0, 49.0, 56),
+  (:microwave, 47.0, 37.0, 63),
+  (:spice_rack, 27.0, 39.0, 59),
+  (:bookshelf, 39.0, 67.0, 49),
+]
+
+fn climb_to_the_top(tab: BrowserTab) {
+  for i, (shelf, across, rise, flick) in route {
+    wait(1s)
+    point_at(tab, shelf, across, rise)
+    tab.pointer_down()
+    tab.pointer_up()
+    throw(tab, flick)
+    expect progress(tab)[0] == "Shelf {i + 1} of 8"
+  }
+}
+
+test "a whole climb ends on the refrigerator, and a worse one leaves the record alone" {
+  set_time_limit(3m)
+  tab = open_game()
+  climb_to_the_top(tab)
+  for key in ["space", "s"] { tab.press(key) }
+  wait(1s)
+  expect tab.texts(css(".victory p"))[..2]
+    == ["8 throws, with 8 sips left.", "That's your best yet."]
+
+  tab.click("Climb again")
+  throw(tab, 0)
+  climb_to_the_top(tab)
+  expect tab.texts(css(".victory p"))[..2] == ["9 throws, with 8 sips left.", "Your best is 8."]
+}
+
+test "a reload keeps the shelf and the water, and can't undo a throw that's in the air" {
+  tab = open_game()
+  throw(tab, 62)
+  tab.click("Take a sip")
+  tab.type("Flick", "0")
+  tab.click("Throw")
+  wait(1s)
+  tab.reload()
+  expect progress(tab) == ["Shelf 1 of 8", "2 throws"] and tab.texts(css(".water b")) == ["7 sips"]
+}
+
+test "starting over asks first" {
+  tab = open_game()
+  throw(tab, 62)
+  tab.click("Take a sip")
+  tab.click("Start over")
+  tab.click("Cancel")
+  expect progress(tab) == ["Shelf 1 of 8", "1 throw"]
+
+  tab.click("Start over")
+  tab.click("Back to the floor")
+  tab.reload()
+  expect progress(tab) == ["Shelf 0 of 8", "0 throws"] and tab.texts(css(".water b")) == ["8 sips"]
+}
+
+test "two tabs share one climb, even while one of them has the bottle in the air" {
+  first = open_game()
+  second = open_game(has_steady_hand: false)
+  first.type("Flick", "62")
+  first.click("Throw")
+  wait(1s)
+  second.click("Take a sip")
+  wait(200ms)
+  for tab in [first, second] {
+    expect progress(tab) == ["Shelf 1 of 8", "1 throw"] and tab.texts(css(".water b")) == ["7 sips"]
+  }
+}
+
+test "a saved climb is used only if its water is a whole number of sips that fits" {
+  (saved, shown) = each(("3", "3 sips"), ("9", "8 sips"), ("-1", "8 sips"), ("2.5", "8 sips"))
+  tab = open_blank_tab()
+  tab.store(
+    :local,
+    "flip-the-bottle",
+    `{"climb":{"shelf":"chair","throws":4,"sips":` + saved + "}}",
+  )
+  tab.visit("/")
+  expect tab.texts(css(".water b")) == [shown]
 }

@@ -7,6 +7,10 @@ pub data Camera { focus: Vector, extent: Vector }
 
 // Shows a shelf, and the space that a throw from it can reach.
 pub fn Camera.overlooking(shelf: Shelf) -> Camera {
+  if shelf == :fridge {
+    return Camera { focus: shelf.start() + xy(16.0, -4.0), extent: xy(110.0, 125.0) }
+  }
+
   Camera { focus: shelf.start() + xy(52.0, 52.0), extent: xy(146.0, 138.0) }
 }
 

@@ -1,5 +1,6 @@
 // How far the player has got, and how much water is left. Other files can't write these fields, so
 // `sip` and `record_throw` are the only ways in which a climb changes.
+import json { Json }
 import ./course { Shelf }
 import ./referee { Reading, has_full_turn, has_steady_rest }
 
@@ -8,6 +9,7 @@ pub const starting_sips = 8
 pub type Sips = Int where 0 <= it <= starting_sips
 
 pub type Climb { pub readonly shelf: Shelf, pub readonly sips: Sips, pub readonly throws: Size }
+pub Climb is Json
 
 pub fn Climb.new() -> Climb {
   claim result.shelf == :floor and result.sips == starting_sips and result.throws == 0

@@ -21,6 +21,7 @@ table button_label(phase: Phase, has_steady_hand: Bool) -> Literal {
 
 live flick = session.game.flick
 live misses = session.game.similar_misses()
+live is_over = session.game.is_won() and session.game.phase is :aiming
 live label = button_label(session.game.phase, session.has_steady_hand)
 
 pub view FlickPanel() {
@@ -29,7 +30,7 @@ pub view FlickPanel() {
     <Meter/>
     <p class="note ends"><span>"gentle"</span><span>"hard"</span></p>
     if session.has_steady_hand {
-      <button class="primary" on.click={session.press_flick()}>{@label}</button>
+      <button class="primary" disabled={@is_over} on.click={session.press_flick()}>{@label}</button>
     } else {
       <HoldButton/>
     }
@@ -61,6 +62,7 @@ view Meter() {
 view HoldButton() {
   <button
     class="primary"
+    disabled={@is_over}
     on.pointerdown={if event.button == 0 { session.press_flick() }}
     on.pointermove={}
     on.pointerup={session.send(:release)}

@@ -78,6 +78,7 @@ pub fn Game.handle(edit self, input: Input) {
   claim @climb.shelf == old @climb.shelf
 
   match (@phase, input) {
+    (_, :wind_up | :throw) if @is_won() => {}
     (:aiming, :aim(peak)) => @arc = Arc.toward(peak, @climb.sips)
     (:aiming, :wind_up) => @swing_back(:winding(0.0))
     (:winding(done), :release) => @release(done)
@@ -131,7 +132,7 @@ pub fn Game.is_sipping(self) -> Bool { @hand.is_draining(@climb.sips) }
 pub fn Game.can_sip(self) -> Bool {
   claim if result { @phase is :aiming and @climb.sips > 0 }
 
-  @phase is :aiming and @climb.sips > 0 and not @is_sipping()
+  @phase is :aiming and @climb.sips > 0 and not @is_sipping() and not @is_won()
 }
 
 // The moment of the last throw that's on the screen, if one is.
@@ -150,6 +151,8 @@ pub fn Game.can_replay(self) -> Bool {
 pub fn Game.shelf(self) -> Shelf {
   if @phase is :flying(_) and @attempt is some(attempt) { attempt.from } else { @climb.shelf }
 }
+
+pub fn Game.is_won(self) -> Bool { @shelf() == :fridge }
 
 pub fn Game.pose(self) -> Pose {
   if @film_tick() is some(tick) and @attempt is some(attempt) { return attempt.film.pose_at(tick) }

@@ -52,3 +52,31 @@
 .cheer {
   background: var(--leaf);
 }
+
+.victory {
+  position: absolute;
+  inset: auto 0.75rem 0.75rem;
+  display: grid;
+  gap: 0.15rem;
+  max-width: 24rem;
+  margin-inline: auto;
+  padding: 1rem 1.25rem;
+  border-radius: 1rem;
+  background: var(--cream);
+  box-shadow: 0 0.5rem 2rem rgb(39 54 63 / 0.3);
+  text-align: center;
+}
+
+.victory > * {
+  margin: 0;
+}
+
+.victory h2 {
+  color: var(--tomato);
+  font-size: 1.5rem;
+  font-weight: 800;
+}
+
+.victory button {
+  margin-top: 0.5rem;
+}

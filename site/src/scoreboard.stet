@@ -53,3 +53,22 @@ pub view Commentary() {
     }
   </div>
 }
+
+pub view Victory() {
+  live climb = session.game.climb
+  live best = session.fewest_throws else @climb.throws
+
+  if session.game.is_won() and session.game.phase is :aiming {
+    <section class="victory" aria-label="The result">
+      <h2>"Top of the fridge!"</h2>
+      <p>
+        "{@climb.throws.with_noun("throw", "throws")}, with {@climb.sips.with_noun("sip", "sips")} left."
+      </p>
+      <p>
+        if @best < @climb.throws { "Your best is {@best}." } else { "That's your best yet." }
+      </p>
+      <p class="note">"A lighter bottle flies far enough to skip some shelves."</p>
+      <button class="primary" on.click={session.start_over()}>"Climb again"</button>
+    </section>
+  }
+}

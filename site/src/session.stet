@@ -1,19 +1,54 @@
 // The page's state. The views read it, and change it only through these functions.
+import storage
+import widgets/dialog
 import ./climb { Climb }
 import ./game { Game, Input }
+import ./saved { Saved }
 
-pub var game = Game(Climb())
+live slot = storage.slot("flip-the-bottle", Saved {}, on.outside_change: follow_other_tab())
 
-// With a steady hand, the flick is set on a slider and needs no timing.
-pub var has_steady_hand = false
+pub var game = Game(@slot.value.climb)
 
-pub fn send(input: Input) { @game.handle(input) }
+pub live fewest_throws = @slot.value.fewest_throws
+pub live has_steady_hand = @slot.value.has_steady_hand
 
-pub fn advance(seconds: F64) { @game.advance(seconds) }
+pub fn send(input: Input) {
+  before = @game.climb
+  @game.handle(input)
+  save_if_changed(before)
+}
+
+pub fn advance(seconds: F64) {
+  before = @game.climb
+  @game.advance(seconds)
+  save_if_changed(before)
+}
+
+fn save_if_changed(before: Climb) {
+  climb = @game.climb
+  if climb != before { @slot.change(it => it.record(climb)) }
+}
+
+// Every tab plays the same climb, so an old one can't bring back water or undo a landing.
+fn follow_other_tab() {
+  if @slot.value.climb != @game.climb { @game = Game(@slot.value.climb) }
+}
+
+pub action start_over() {
+  skip if running
+
+  send(:cancel)
+  detail = "You'll be back on the floor, with a new bottle."
+  if @game.is_won()
+      or await dialog.confirm("Start over?", detail: detail, accept: "Back to the floor") {
+    @game = Game(Climb())
+    @slot.change(it => it.record(Climb()))
+  }
+}
 
 pub fn toggle_steady_hand() {
   send(:cancel)
-  @has_steady_hand = not @has_steady_hand
+  @slot.change(it => it.has_steady_hand = not it.has_steady_hand)
 }
 
 // What the big button does as it goes down, and the space bar too.

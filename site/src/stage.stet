@@ -75,6 +75,8 @@ fn end_drag(event: PointerEvent) {
 
 // Says in words what the dotted arc shows, for someone who can't see it.
 fn describe(from: Shelf, aimed: Arc) -> Text {
+  if from == :fridge { return "The bottle stands on top of the refrigerator." }
+
   ending = match Forecast.of(from, aimed).target {
     some(target) => "comes down on the {target.title}"
     none => "reaches no higher shelf"

@@ -14,5 +14,13 @@ pub view Toolbar() {
       <Icon name={icons.hand}/>
       <span>"Steady hand"</span>
     </button>
+    <button
+      class="ghost icon"
+      title="Start over"
+      aria-label="Start over"
+      on.click={session.start_over()}
+    >
+      <Icon name={icons.rotate_ccw}/>
+    </button>
   </div>
 }

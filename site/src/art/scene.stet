@@ -13,7 +13,7 @@ pub fn draw(pen: Pen, game: Game, is_dragging: Bool) {
   furniture.draw(pen)
   match game.film_tick() {
     some(tick) => draw_flight(pen, game, tick)
-    none => draw_aim(pen, game, is_dragging)
+    none => if not game.is_won() { draw_aim(pen, game, is_dragging) }
   }
 
   glass.draw(pen, game.pose(), has_straw: game.is_sipping())
