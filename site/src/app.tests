@@ -11,7 +11,9 @@ fn open_game(has_steady_hand: Bool = true) -> BrowserTab {
   tab.resize(900, 640)
   tab.set_frame_rate(10)
   if has_steady_hand { tab.click("Steady hand") }
-  wait(300ms)
+
+  // The camera opens on the whole kitchen, and then moves in.
+  wait(4500ms)
   tab
 }
 
@@ -343,4 +345,13 @@ test "a saved climb is used only if its water is a whole number of sips that fit
   )
   tab.visit("/")
   expect tab.texts(css(".water b")) == [shown]
+}
+
+test "with reduced motion, the camera stays put during a flight" {
+  tab = open_game()
+  tab.set_reduced_motion(true)
+  tab.reload()
+  tab.click("Throw")
+  wait(1s)
+  expect color(tab, :floor, 130.0, 19.0) == TestColor { r: 226, g: 84, b: 59, a: 255 }
 }

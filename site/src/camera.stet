@@ -5,6 +5,8 @@ import ./geometry { Vector, xy }
 // The camera shows at least `extent` around `focus`, and more in whichever direction there's room.
 pub data Camera { focus: Vector, extent: Vector }
 
+pub const whole_kitchen = Camera { focus: xy(362.0, 125.0), extent: xy(830.0, 300.0) }
+
 // Shows a shelf, and the space that a throw from it can reach.
 pub fn Camera.overlooking(shelf: Shelf) -> Camera {
   if shelf == :fridge {
@@ -19,8 +21,12 @@ pub fn Camera.following(bottle: Vector) -> Camera {
   Camera { focus: bottle + xy(6.0, -3.0), extent: xy(74.0, 74.0) }
 }
 
+pub fn Camera.is_distant(self) -> Bool { @extent.x > 200.0 }
+
 pub fn Camera.glide(edit self, wanted: Camera, seconds: F64) {
-  share = 1.0 - (-5.0 * seconds).exp()
+  // A long zoom takes its time, so that it isn't dizzying.
+  rate = if @is_distant() { 2.2 } else { 5.0 }
+  share = 1.0 - (-rate * seconds).exp()
   @focus = @focus.mix(wanted.focus, share)
   @extent = @extent.mix(wanted.extent, share)
 }

@@ -32,7 +32,7 @@ pub fn Shelf.block(self) -> Block {
 // The lamp hangs over the gap after the table, so that throw can't be a high lob.
 pub const lamp = Block { left: 334.0, right: 366.0, bottom: 148.0, top: 164.0 }
 
-pub const far_wall = Block { left: 790.0, right: 1200.0, bottom: 0.0, top: 700.0 }
+pub const far_wall = Block { left: 790.0, right: 1200.0, bottom: 0.0, top: 1200.0 }
 
 // Anything that the bottle can hit. Legs, jars and the like stand behind it, and are only drawn.
 pub data Solid { block: Block, shelf: Shelf? = none }

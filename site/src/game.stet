@@ -47,12 +47,14 @@ pub type Game {
   pub readonly was_hasty: Bool = false,
   // The misses from this shelf, with this much water.
   misses: List<Miss> = [],
-  // For a moment after a film, a press was probably meant to skip it, and not to throw again.
-  grace_ticks: F64 = 0.0,
+  pub readonly seconds_since_film: F64 = grace_seconds,
   hand: Hand,
   // The part of a tick that the last frame left over.
   spare_ticks: F64 = 0.0,
 }
+
+// For this long after a film, a press was probably meant to skip it, and not to throw again.
+const grace_seconds = 0.4
 
 // The first arc comes down on the stool, so a new player has only the flick to learn.
 const first_peak = xy(33.0, 40.0)
@@ -84,7 +86,7 @@ pub fn Game.handle(edit self, input: Input) {
     (:winding(done), :release) => @release(done)
     (:winding(_), :cancel) => @put_down()
     (:aiming, :set_flick(flick)) => @flick = flick
-    (:aiming, :throw) if @grace_ticks == 0.0 => @swing_back(:swinging(0.0))
+    (:aiming, :throw) if @seconds_since_film >= grace_seconds => @swing_back(:swinging(0.0))
     (:flying(_), :skip) => @finish_flight()
     (:replaying(_) | :paused(_), :skip | :cancel) => @leave_film()
     (_, :replay) if @can_replay() => @phase = :replaying(0.0)
@@ -102,7 +104,7 @@ pub fn Game.advance(edit self, seconds: F64) {
   claim @climb.shelf == old @climb.shelf or @has_filmed_landing()
 
   ticks = seconds * F64(ticks_per_second)
-  @grace_ticks = max(@grace_ticks - ticks, 0.0)
+  @seconds_since_film += seconds
   @move_hand(ticks)
   match @phase {
     :aiming | :paused(_) => {}
@@ -183,7 +185,7 @@ fn Game.release(edit self, wound_ticks: F64) {
   if wound_ticks >= F64(backswing_ticks) {
     @phase = :swinging(wound_ticks)
   } else {
-    @was_hasty = @grace_ticks == 0.0
+    @was_hasty = @seconds_since_film >= grace_seconds
     @put_down()
   }
 }
@@ -209,7 +211,7 @@ fn Game.finish_flight(edit self) {
 
 fn Game.leave_film(edit self) {
   @phase = :aiming
-  @grace_ticks = 0.4 * F64(ticks_per_second)
+  @seconds_since_film = 0.0
 }
 
 fn Game.move_hand(edit self, ticks: F64) {

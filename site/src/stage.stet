@@ -3,7 +3,7 @@ import browser
 import ./arc { Arc }
 import ./art/pen { Pen }
 import ./art/scene
-import ./camera { Camera }
+import ./camera { Camera, whole_kitchen }
 import ./course { Shelf }
 import ./forecast { Forecast }
 import ./geometry { xy }
@@ -13,15 +13,25 @@ import ./toss { release_point }
 // A hidden tab gets no frames, so a long gap counts as a short one.
 const longest_frame_seconds = 0.1
 
-var camera = wanted_camera()
-var dragging_pointer: Int? = none
+// A new climb opens with a look at the whole course.
+const opening_seconds = 1.5
 
 live shelf = session.game.shelf()
 live arc = session.game.arc
 
+var prefers_stillness = Window.matches_media("(prefers-reduced-motion: reduce)")
+var clock = 0.0
+var camera = wanted_camera()
+var dragging_pointer: Int? = none
+
 fn wanted_camera() -> Camera {
-  if session.game.film_tick() is not none { return Camera.following(session.game.pose().center) }
-  Camera.overlooking(session.game.shelf())
+  if session.game.film_tick() is not none and session.game.attempt is some(attempt) {
+    if @prefers_stillness { return Camera.overlooking(attempt.from) }
+    return Camera.following(session.game.pose().center)
+  }
+
+  is_opening = @clock < opening_seconds and session.game.climb.throws == 0
+  if is_opening and not @prefers_stillness { whole_kitchen } else { Camera.overlooking(@shelf) }
 }
 
 fn animate(canvas: HTMLCanvasElement) {
@@ -29,13 +39,23 @@ fn animate(canvas: HTMLCanvasElement) {
   var last_frame = await Window.next_frame()
   loop {
     fit(canvas, pen)
-    scene.draw(pen, session.game, @dragging_pointer is not none)
+    scene.draw(
+      pen,
+      session.game,
+      @dragging_pointer is not none,
+      if @prefers_stillness { none } else { @clock },
+    )
 
     now = await Window.next_frame()
     seconds = ((now - last_frame) / 1000.0).clamp(0.0, longest_frame_seconds)
     last_frame = now
+    @clock += seconds
     session.advance(seconds)
-    @camera.glide(wanted_camera(), seconds)
+    if @prefers_stillness {
+      @camera = wanted_camera()
+    } else {
+      @camera.glide(wanted_camera(), seconds)
+    }
   }
 }
 
@@ -56,6 +76,12 @@ fn fit(canvas: HTMLCanvasElement, pen: Pen) {
 
 fn start_drag(event: PointerEvent) {
   if event.button != 0 or @dragging_pointer is not none or session.game.phase is not :aiming {
+    return
+  }
+
+  // A press during the opening only cuts it short, since the arc is too small to aim.
+  if @camera.is_distant() {
+    @clock = max(@clock, opening_seconds)
     return
   }
 

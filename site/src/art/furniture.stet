@@ -22,21 +22,22 @@ pub fn draw(pen: Pen) {
 }
 
 fn floor(pen: Pen) {
-  box(pen, "#f4e6cd", -400.0, -300.0, 1600.0, 300.0)
+  box(pen, "#f4e6cd", -400.0, -900.0, 1600.0, 900.0)
 
   // The tiles slant, and grow toward the viewer, to give the floor some depth.
-  var top = 0.0
-  for row in 0..8 {
-    bottom = top - 7.0 - 4.0 * F64(row)
-    for column in -5..20 {
-      x = F64(column * 2 + row % 2) * 26.0
-      corners = [xy(x, top), xy(x + 26.0, top), xy(x + 26.0, bottom), xy(x, bottom)]
-      polygon(pen, "#e0a487", corners.map(corner => corner + xy(corner.y * 0.8, 0.0)))
+  pen.save()
+  pen.transform(1, 0, 0.8, 1, 0, 0)
+  pen.fill_style = "#e0a487"
+  var bottom = 0.0
+  for row in 0..15 {
+    depth = 7.0 + 4.0 * F64(row)
+    bottom -= depth
+    for column in -5..22 {
+      pen.fill_rect((column * 2 + row % 2) * 26, bottom, 26, depth)
     }
-
-    top = bottom
   }
 
+  pen.restore()
   box(pen, "rgb(70 40 20 / 0.3)", -400.0, -0.8, 1600.0, 0.8)
 }
 
@@ -144,7 +145,7 @@ fn childs_drawing(pen: Pen) {
 fn lamp(pen: Pen) {
   hood = course.lamp
   middle = (hood.left + hood.right) / 2.0
-  line(pen, ink, 0.6, [xy(middle, hood.top), xy(middle, 700.0)])
+  line(pen, ink, 0.6, [xy(middle, hood.top), xy(middle, 1200.0)])
   for radius in [30.0, 20.0, 11.0] {
     disc(pen, "rgb(255 250 215 / 0.3)", middle, hood.bottom, radius)
   }

@@ -16,6 +16,7 @@ const pine = "#e2c299"
 pub fn draw(pen: Pen) {
   wall(pen)
   tiles(pen)
+  bunting(pen)
   placed(pen, xy(-12.0, 0.0), 0.0, () => plant(pen, 1.0))
   placed(pen, xy(2.0, 72.0), 0.0, () => lemon_print(pen))
   placed(pen, xy(176.0, 108.0), 0.0, () => garden_window(pen))
@@ -29,8 +30,8 @@ pub fn draw(pen: Pen) {
 }
 
 fn wall(pen: Pen) {
-  box(pen, "#fbeed3", -400.0, 0.0, 1600.0, 700.0)
-  for stripe in -14..50 { box(pen, "#f8e7c6", F64(stripe) * 16.0, 0.0, 7.0, 700.0) }
+  box(pen, "#fbeed3", -400.0, 0.0, 1600.0, 1200.0)
+  for stripe in -14..50 { box(pen, "#f8e7c6", F64(stripe) * 16.0, 0.0, 7.0, 1200.0) }
   box(pen, "#e9d3ac", -400.0, 0.0, 1600.0, 9.8)
   box(pen, cream, -400.0, 0.0, 1600.0, 9.0)
 }
@@ -137,4 +138,17 @@ fn kettle(pen: Pen) {
   line(pen, straw, 3.0, [xy(-8.0, 6.0), xy(-14.0, 13.0)])
   box(pen, straw, -10.0, 0.0, 20.0, 15.0, round: 6.0)
   disc(pen, slate, 0.0, 15.5, 1.5)
+}
+
+fn bunting(pen: Pen) {
+  knots = List.filled_by(
+    31,
+    i => xy(430.0 + 12.0 * F64(i), 272.0 - 16.0 * (F64(i % 10) * tau / 20.0).sin()),
+  )
+  for i in 1..knots.size {
+    tip = knots[i - 1].mix(knots[i], 0.5) - xy(0.0, 10.0)
+    polygon(pen, [rose, straw, sage, sky][i % 4], [knots[i - 1], knots[i], tip])
+  }
+
+  line(pen, pine, 0.4, knots)
 }

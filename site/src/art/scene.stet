@@ -1,6 +1,8 @@
 // Paints one frame, from the back to the front.
 import browser
 import ../game { Game }
+import ./cat
+import ./confetti
 import ./flight
 import ./furniture
 import ./glass
@@ -8,15 +10,26 @@ import ./guide
 import ./pen { Pen }
 import ./room
 
-pub fn draw(pen: Pen, game: Game, is_dragging: Bool) {
+// `clock` drives the decorations, and is none for someone who has asked for less motion.
+pub fn draw(pen: Pen, game: Game, is_dragging: Bool, clock: F64?) {
+  pose = game.pose()
   room.draw(pen)
   furniture.draw(pen)
+  cat.draw(pen, pose.center, clock else 0.0, game.is_won())
   match game.film_tick() {
     some(tick) => draw_flight(pen, game, tick)
     none => if not game.is_won() { draw_aim(pen, game, is_dragging) }
   }
 
-  glass.draw(pen, game.pose(), has_straw: game.is_sipping())
+  glass.draw(pen, pose, has_straw: game.is_sipping())
+  if clock is not none { draw_cheer(pen, game) }
+}
+
+fn draw_cheer(pen: Pen, game: Game) {
+  attempt = game.attempt else return
+  if game.film_tick() is none and attempt.outcome is :climbed(_, _) {
+    confetti.draw(pen, attempt.film.last_bottle.shell.center, game.seconds_since_film)
+  }
 }
 
 fn draw_flight(pen: Pen, game: Game, tick: F64) {
