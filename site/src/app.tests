@@ -355,3 +355,11 @@ test "with reduced motion, the camera stays put during a flight" {
   wait(1s)
   expect color(tab, :floor, 130.0, 19.0) == TestColor { r: 226, g: 84, b: 59, a: 255 }
 }
+
+test "the settings outlast a reload" {
+  tab = open_tab("/")
+  tab.click("Sound")
+  tab.click("Steady hand")
+  tab.reload()
+  expect tab.attribute("Sound", "aria-pressed") == "false" and tab.is_visible("Throw")
+}

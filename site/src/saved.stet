@@ -7,6 +7,7 @@ pub data Saved {
   fewest_throws: Size? = none,
   // With a steady hand, the flick is set on a slider and needs no timing.
   has_steady_hand: Bool = false,
+  has_sound: Bool = true,
 }
 
 pub Saved is Json

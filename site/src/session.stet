@@ -2,8 +2,10 @@
 import storage
 import widgets/dialog
 import ./climb { Climb }
-import ./game { Game, Input }
+import ./cues
+import ./game { Game, Input, Phase }
 import ./saved { Saved }
+import ./sound
 
 live slot = storage.slot("flip-the-bottle", Saved {}, on.outside_change: follow_other_tab())
 
@@ -11,22 +13,25 @@ pub var game = Game(@slot.value.climb)
 
 pub live fewest_throws = @slot.value.fewest_throws
 pub live has_steady_hand = @slot.value.has_steady_hand
+pub live has_sound = @slot.value.has_sound
 
 pub fn send(input: Input) {
-  before = @game.climb
+  (phase, climb) = (@game.phase, @game.climb)
   @game.handle(input)
-  save_if_changed(before)
+  react(phase, climb)
 }
 
 pub fn advance(seconds: F64) {
-  before = @game.climb
+  (phase, climb) = (@game.phase, @game.climb)
   @game.advance(seconds)
-  save_if_changed(before)
+  react(phase, climb)
 }
 
-fn save_if_changed(before: Climb) {
+// Saves and plays whatever has changed.
+fn react(old_phase: Phase, old_climb: Climb) {
   climb = @game.climb
-  if climb != before { @slot.change(it => it.record(climb)) }
+  if climb != old_climb { @slot.change(it => it.record(climb)) }
+  if @has_sound and cues.cue(old_phase, old_climb.sips, @game) is some(cue) { sound.play(cue) }
 }
 
 // Every tab plays the same climb, so an old one can't bring back water or undo a landing.
@@ -50,6 +55,8 @@ pub fn toggle_steady_hand() {
   send(:cancel)
   @slot.change(it => it.has_steady_hand = not it.has_steady_hand)
 }
+
+pub fn toggle_sound() { @slot.change(it => it.has_sound = not it.has_sound) }
 
 // What the big button does as it goes down, and the space bar too.
 pub fn press_flick() {

@@ -14,13 +14,16 @@ pub view Toolbar() {
       <Icon name={icons.hand}/>
       <span>"Steady hand"</span>
     </button>
-    <button
-      class="ghost icon"
-      title="Start over"
-      aria-label="Start over"
-      on.click={session.start_over()}
-    >
-      <Icon name={icons.rotate_ccw}/>
-    </button>
+    <Tool
+      label="Sound"
+      icon={if session.has_sound { icons.volume_2 } else { icons.volume_x }}
+      aria-pressed={session.has_sound}
+      on.click={session.toggle_sound()}
+    />
+    <Tool label="Start over" icon={icons.rotate_ccw} on.click={session.start_over()}/>
   </div>
+}
+
+view Tool(label: Str, icon: icons.Drawing, ...button) {
+  <button class="ghost icon" title={label} aria-label={label} ...><Icon name={icon}/></button>
 }
