@@ -363,3 +363,13 @@ test "the settings outlast a reload" {
   tab.reload()
   expect tab.attribute("Sound", "aria-pressed") == "false" and tab.is_visible("Throw")
 }
+
+test "keys do nothing to the game while the help is open" {
+  tab = open_tab("/")
+  tab.click("Help")
+  tab.press("s")
+  tab.click("Got it")
+  expect tab.texts(css(".water b")) == ["8 sips"]
+  tab.press("s")
+  expect tab.texts(css(".water b")) == ["7 sips"]
+}

@@ -3,9 +3,10 @@ import widgets/shortcuts { Command }
 import ./geometry { xy }
 import ./session
 
-type Action = nudge_arc(across: F64, up: F64) | sip | replay | cancel
+type Action = flick | nudge_arc(across: F64, up: F64) | sip | replay | cancel
 
 const commands: List<Command<Action>> = [
+  Command { id: Action.flick, label: "Flick", keys: "space" },
   Command { id: Action.nudge_arc(0.0, 2.0), label: "Raise the arc", keys: "up" },
   Command { id: Action.nudge_arc(0.0, -2.0), label: "Lower the arc", keys: "down" },
   Command { id: Action.nudge_arc(-2.0, 0.0), label: "Shorten the arc", keys: "left" },
@@ -19,11 +20,11 @@ var listener = shortcuts.Listener()
 var held_key: Text? = none
 
 pub fn press(event: KeyEvent) {
-  // Space flicks whichever button has the focus, or it would take a second sip after the first.
-  if event.key == " " { return hold_flick(event) }
-
-  pressed = @listener.press(event, commands) else return
+  // Space flicks even when a button has the focus, or it would take a second sip after the first.
+  found: Action? = if event.key == " " { :flick } else { @listener.press(event, commands) }
+  pressed = found else return
   match pressed {
+    :flick => hold_flick(event)
     :nudge_arc(across, up) => session.send(:aim(session.game.arc.peak() + xy(across, up)))
     // A key that's held down mustn't empty the bottle.
     :sip => if not event.repeat { session.send(:sip) }
@@ -49,4 +50,8 @@ pub fn release(event: KeyEvent) {
 // A slider that has the focus keeps the arrow keys for itself.
 pub fn keep_arrows(event: KeyEvent) {
   if event.key.starts_with("Arrow") { event.stop_propagation() }
+}
+
+pub view KeyList() {
+  <shortcuts.Sheet class="wide-only" commands={commands}/>
 }

@@ -1,12 +1,21 @@
 // The settings, at the end of the header.
 import icons { Icon }
+import widgets/tooltips
+import ./help { Help }
 import ./session
 
 pub view Toolbar() {
+  var shows_help = false
+
+  fn open_help() {
+    session.send(:cancel)
+    @shows_help = true
+  }
+
   <div class="toolbar">
     <button
       class="ghost"
-      title="Set the flick on a slider, with no timing"
+      data-tip="Set the flick on a slider, with no timing"
       aria-label="Steady hand"
       aria-pressed={session.has_steady_hand}
       on.click={session.toggle_steady_hand()}
@@ -21,9 +30,12 @@ pub view Toolbar() {
       on.click={session.toggle_sound()}
     />
     <Tool label="Start over" icon={icons.rotate_ccw} on.click={session.start_over()}/>
+    <Tool label="Help" icon={icons.circle_question_mark} on.click={open_help()}/>
+    <tooltips.Tooltips/>
+    if @shows_help { <Help on.close={@shows_help = false}/> }
   </div>
 }
 
 view Tool(label: Str, icon: icons.Drawing, ...button) {
-  <button class="ghost icon" title={label} aria-label={label} ...><Icon name={icon}/></button>
+  <button class="ghost icon" data-tip={label} aria-label={label} ...><Icon name={icon}/></button>
 }

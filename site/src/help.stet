@@ -1,0 +1,31 @@
+import widgets/dialog
+import ./keys
+
+pub view Help(on.close) {
+  <dialog.Dialog aria-label="How to play" on.close={on.close()}>
+    <h2 tabindex="-1" autofocus>"From the floor to the fridge"</h2>
+    <p>
+      <b>"Drag"</b>
+      " in the kitchen to move the top of the arc. It turns green when it comes down on a higher "
+      "shelf. Then "
+      <b>"hold to flick"</b>
+      ", and let go to throw. Steady hand lets you set the flick on a slider instead."
+    </p>
+    <p>
+      <b>"Watch the water."</b>
+      " It climbs the walls and slows the spin, as a skater's arms do, and then it deadens the impact."
+    </p>
+    <p>
+      <b>"A landing"</b>
+      " needs a full turn in the air, and a steady rest on the base. A miss returns you to the last "
+      "shelf that you reached."
+    </p>
+    <p>
+      <b>"A sip"</b>
+      " lets you throw further, and changes the flick that you need. Four or five sips land easily, "
+      "and an empty bottle hardly ever does. There are no refills."
+    </p>
+    <keys.KeyList/>
+    <button class="primary" on.click={on.close()}>"Got it"</button>
+  </dialog.Dialog>
+}
