@@ -59,6 +59,11 @@ h1 em {
   touch-action: none;
 }
 
+/* A remark gets out of the way of an arc that's being dragged. */
+.stage:has(canvas:active) .commentary {
+  opacity: 0.15;
+}
+
 .dock {
   display: grid;
   grid-template-columns: minmax(0, 17rem) minmax(0, 26rem) minmax(0, 22rem);
@@ -102,4 +107,73 @@ h1 em {
   color: var(--soft-ink);
   font-size: 0.8rem;
   line-height: 1.3;
+}
+
+@media (max-width: 60rem) {
+  main > header {
+    gap: 0.5rem;
+    padding: 0.35rem 0.6rem;
+  }
+
+  .dock {
+    column-gap: 1rem;
+    padding: 0.5rem 0.75rem 0.75rem;
+  }
+
+  .dock .spin h2 {
+    font-size: 0.75rem;
+  }
+
+  .dock .spin h2 b {
+    font-size: 0.8rem;
+    white-space: nowrap;
+  }
+}
+
+/* On an upright phone, the flick gets a row of its own, under the thumb. */
+@media (max-width: 40rem) {
+  h1 {
+    font-size: 0.85rem;
+  }
+
+  .dock {
+    grid-template-columns: minmax(0, 1fr) minmax(0, 1fr);
+    row-gap: 0.4rem;
+  }
+
+  .dock .flick {
+    grid-area: 2 / span 2;
+  }
+
+  /* These keep their height as their words change, so that the canvas doesn't jump. */
+  .dock .water .note {
+    min-height: 2.6em;
+  }
+
+  .dock .spin h2 {
+    flex-direction: column;
+    height: 2.4rem;
+    line-height: 1.2rem;
+  }
+}
+
+/* On a phone that's on its side, the panels stand beside the kitchen. */
+@media (max-height: 30rem) and (orientation: landscape) {
+  main {
+    grid-template: auto minmax(0, 1fr) / minmax(0, 1fr) 18rem;
+  }
+
+  main > header {
+    grid-column: span 2;
+  }
+
+  .dock {
+    grid-template-columns: minmax(0, 1fr);
+    overflow-y: auto;
+    border-top: none;
+  }
+
+  .dock .flick {
+    grid-area: 1 / 1;
+  }
 }

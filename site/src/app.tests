@@ -373,3 +373,20 @@ test "keys do nothing to the game while the help is open" {
   tab.press("s")
   expect tab.texts(css(".water b")) == ["7 sips"]
 }
+
+test "the page fits a phone, either way up" {
+  (width, height) = each((360, 640), (780, 360))
+  tab = open_game()
+  tab.resize(width, height)
+  canvas = tab.bounding_box(css("canvas"))
+  throw(tab, 40)
+  button = tab.bounding_box("Throw")
+  expect not tab.overflows_horizontally(css("html, .dock section"))
+  expect button.y + button.height <= F64(height)
+  expect tab.bounding_box(css("canvas")) == canvas and canvas.height > 250.0
+}
+
+test "random clicks and keys break nothing" {
+  set_time_limit(3m)
+  open_game().run_random_steps(40)
+}

@@ -80,3 +80,32 @@
 .victory button {
   margin-top: 0.5rem;
 }
+
+@media (max-width: 40rem), (max-height: 30rem) {
+  .stairs {
+    display: none;
+  }
+
+  .progress p {
+    font-size: 0.75rem;
+  }
+
+  .commentary {
+    top: 0.4rem;
+    padding: 0.3rem 0.8rem;
+    font-size: 0.8rem;
+  }
+
+  .commentary b {
+    font-size: 0.95rem;
+  }
+
+  .victory {
+    padding: 0.6rem;
+    font-size: 0.85rem;
+  }
+
+  .victory h2 {
+    font-size: 1.15rem;
+  }
+}
