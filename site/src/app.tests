@@ -390,3 +390,34 @@ test "random clicks and keys break nothing" {
   set_time_limit(3m)
   open_game().run_random_steps(40)
 }
+
+test "a press in the kitchen ends a replay, and leaves the arc alone" {
+  tab = open_game()
+  throw(tab, 40)
+  before = arc_words(tab)
+  tab.press("r")
+  expect tab.is_visible("Back to the climb")
+  tab.click(css("canvas"))
+  expect tab.is_visible("Throw") and arc_words(tab) == before
+}
+
+test "the dial is green only once the bottle has made a full turn" {
+  tab = open_game()
+  throw(tab, 62)
+  box = tab.bounding_box(css("canvas"))
+  badge = Camera.following(xy(0.0, 0.0)).to_screen(xy(-5.2, 24.5), xy(box.width, box.height))
+  for (tick, green) in [("100", 54), ("122", 148)] {
+    tab.type("Moment of the throw", tick)
+    wait(2s)
+    expect tab.color_at(css("canvas"), badge.x, badge.y).g == green
+  }
+}
+
+test "leaving the tab in the middle of a wind-up calls it off" {
+  tab = open_game(has_steady_hand: false)
+  tab.key_down("space")
+  wait(1s)
+  tab.hide()
+  tab.show()
+  expect tab.is_visible("Hold to flick") and progress(tab)[1] == "0 throws"
+}

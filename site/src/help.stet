@@ -22,8 +22,8 @@ pub view Help(on.close) {
     </p>
     <p>
       <b>"A sip"</b>
-      " lets you throw further, and changes the flick that you need. Four or five sips land easily, "
-      "and an empty bottle hardly ever does. There are no refills."
+      " lets you throw further, and changes the flick that you need. A bottle with four or five "
+      "left is forgiving, and an empty one hardly ever lands. There are no refills."
     </p>
     <keys.KeyList/>
     <button class="primary" on.click={on.close()}>"Got it"</button>

@@ -75,6 +75,7 @@ fn fit(canvas: HTMLCanvasElement, pen: Pen) {
 }
 
 fn start_drag(event: PointerEvent) {
+  if session.game.phase is :replaying(_) | :paused(_) { return session.send(:cancel) }
   if event.button != 0 or @dragging_pointer is not none or session.game.phase is not :aiming {
     return
   }

@@ -1,0 +1,3 @@
+p {
+  color: var(--ink);
+}
