@@ -44,6 +44,8 @@ pub fn release_point(from: Shelf) -> Vector { from.start() + xy(-2.0, 16.0) }
 
 // Every throw starts with calm water, so that the same arc and flick always do the same thing.
 fn ready_bottle(base: Vector, sips: Sips) -> Bottle {
+  claim result.drops.size == sips * drops_per_sip
+
   var bottle = Bottle(base, sips)
   (from, to) = (Shell.standing_at(base), backswing(base))
   for tick in 0..2 * backswing_ticks {
@@ -74,6 +76,9 @@ pub fn throw(from: Shelf, sips: Sips, arc: Arc, flick: Flick) -> Film {
   var readings: List<Reading> = [Reading { angle: bottle.shell.angle }]
   var still_ticks = 0
   while still_ticks < steady_ticks and readings.size < longest_film {
+    invariant bottle.drops.size == sips * drops_per_sip
+    invariant every pose in poses { pose.water.size == sips * drops_per_sip }
+
     reading = bottle.tick()
     still_ticks = if reading.is_still { still_ticks + 1 } else { 0 }
     readings.push(reading)
