@@ -1,0 +1,69 @@
+import test_tabs { css, wait }
+import ./helpers { commentary, open_game, progress, throw }
+
+with test_tabs
+
+test "holding the button builds the flick, and letting go throws, even off the button" {
+  tab = open_game(has_steady_hand: false)
+  tab.hover("Hold to flick")
+  tab.pointer_down()
+  wait(1500ms)
+  expect tab.is_visible("Let go to throw") and tab.texts(css(".flick b")) == ["60"]
+  tab.point_at(css("canvas"), 50.0, 50.0)
+  tab.pointer_up()
+  wait(6s)
+  expect progress(tab) == ["Shelf 1 of 8", "1 throw"]
+}
+
+test "a click that isn't held costs no throw, and gets a hint" {
+  tab = open_game(has_steady_hand: false)
+  if each(true, false) {
+    tab.click("Hold to flick")
+  } else {
+    tab.press_in("Hold to flick", "enter")
+  }
+
+  wait(1s)
+  expect commentary(tab)[0] == "Keep holding" and progress(tab)[1] == "0 throws"
+}
+
+test "a wind-up that's interrupted costs no throw" {
+  tab = open_game(has_steady_hand: false)
+  tab.finger_down("Hold to flick", 20.0, 20.0)
+  wait(1s)
+  expect tab.is_visible("Let go to throw")
+  tab.cancel_touch()
+
+  tab.key_down("space")
+  wait(1s)
+  tab.press("escape")
+  tab.key_up("space")
+  wait(1s)
+  expect tab.is_visible("Hold to flick") and progress(tab)[1] == "0 throws"
+}
+
+test "misses leave marks on the meter that point toward a better flick" {
+  tab = open_game()
+  throw(tab, 40)
+  throw(tab, 85)
+  expect tab.attribute(css(".harder"), "style") == "left: 40%;"
+  expect tab.attribute(css(".gentler"), "style") == "left: 85%;"
+}
+
+test "a double click on Skip ahead doesn't throw again" {
+  tab = open_game()
+  tab.click("Throw")
+  wait(600ms)
+  tab.double_click("Skip ahead")
+  wait(1s)
+  expect progress(tab)[1] == "1 throw"
+}
+
+test "leaving the tab in the middle of a wind-up calls it off" {
+  tab = open_game(has_steady_hand: false)
+  tab.key_down("space")
+  wait(1s)
+  tab.hide()
+  tab.show()
+  expect tab.is_visible("Hold to flick") and progress(tab)[1] == "0 throws"
+}

@@ -1,0 +1,54 @@
+// Steps and questions that the page tests share.
+import test_tabs { BrowserTab, TestColor, css, open_tab, wait }
+import ./camera { Camera }
+import ./course { Shelf }
+import ./geometry { Vector, xy }
+import ./toss { release_point }
+
+pub fn open_game(has_steady_hand: Bool = true) -> BrowserTab {
+  tab = open_tab("/")
+  tab.resize(900, 640)
+  tab.set_frame_rate(10)
+  if has_steady_hand { tab.click("Steady hand") }
+
+  // The camera opens on the whole kitchen, and then moves in.
+  wait(4500ms)
+  tab
+}
+
+// Where a point of the kitchen is on the canvas, while the player aims from this shelf.
+fn pixel(tab: BrowserTab, shelf: Shelf, x: F64, y: F64) -> Vector {
+  box = tab.bounding_box(css("canvas"))
+  Camera.overlooking(shelf).to_screen(xy(x, y), xy(box.width, box.height))
+}
+
+pub fn color(tab: BrowserTab, shelf: Shelf, x: F64, y: F64) -> TestColor {
+  point = pixel(tab, shelf, x, y)
+  tab.color_at(css("canvas"), point.x, point.y)
+}
+
+pub fn shows_water(tab: BrowserTab, shelf: Shelf, height: F64) -> Bool {
+  seen = color(tab, shelf, shelf.spot + 1.0, shelf.top + height)
+  seen.b > seen.r + 80
+}
+
+pub fn commentary(tab: BrowserTab) -> List<Text> { tab.texts(css(".commentary > *")) }
+
+pub fn progress(tab: BrowserTab) -> List<Text> { tab.texts(css(".progress p > *")) }
+
+// Throws, and skips the slow motion.
+pub fn throw(tab: BrowserTab, flick: Int) {
+  tab.type("Flick", "{flick}")
+  tab.click("Throw")
+  wait(600ms)
+  tab.click("Skip ahead")
+  wait(500ms)
+}
+
+pub fn arc_words(tab: BrowserTab) -> Text { tab.name_of(css("canvas")) }
+
+pub fn point_at(tab: BrowserTab, shelf: Shelf, across: F64, rise: F64) {
+  peak = release_point(shelf) + xy(across, rise)
+  point = pixel(tab, shelf, peak.x, peak.y)
+  tab.point_at(css("canvas"), point.x, point.y)
+}

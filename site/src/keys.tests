@@ -1,0 +1,42 @@
+import test_tabs { css, open_tab, wait }
+import ./helpers { arc_words, open_game, progress }
+
+with test_tabs
+
+test "the arrow keys move the arc, unless a slider has the focus" {
+  tab = open_game()
+  for key in ["up", "up", "down", "right", "right", "right", "left"] { tab.press(key) }
+  tab.press_in("Flick", "right")
+  expect arc_words(tab).contains("37 cm across and 42 cm up") and tab.value("Flick") == "1"
+}
+
+test "holding S takes just one sip" {
+  tab = open_game()
+  tab.key_down("s")
+  wait(1s)
+  tab.key_repeat("s")
+  expect tab.texts(css(".water b")) == ["7 sips"]
+}
+
+test "Space flicks, and doesn't press the sip button that has the focus" {
+  tab = open_game(has_steady_hand: false)
+  tab.focus("Take a sip")
+  tab.key_down("space")
+  wait(1s)
+  tab.key_repeat("space")
+  wait(500ms)
+  tab.key_up("space")
+  wait(300ms)
+  tab.press("space")
+  expect progress(tab) == ["Shelf 1 of 8", "1 throw"] and tab.texts(css(".water b")) == ["8 sips"]
+}
+
+test "keys do nothing to the game while the help is open" {
+  tab = open_tab("/")
+  tab.click("Help")
+  tab.press("s")
+  tab.click("Got it")
+  expect tab.texts(css(".water b")) == ["8 sips"]
+  tab.press("s")
+  expect tab.texts(css(".water b")) == ["7 sips"]
+}

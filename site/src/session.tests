@@ -1,0 +1,62 @@
+import test_tabs { css, open_blank_tab, open_tab, wait }
+import ./helpers { open_game, progress, throw }
+
+with test_tabs
+
+test "a reload keeps the shelf and the water, and can't undo a throw that's in the air" {
+  tab = open_game()
+  throw(tab, 62)
+  tab.click("Take a sip")
+  tab.type("Flick", "0")
+  tab.click("Throw")
+  wait(1s)
+  tab.reload()
+  expect progress(tab) == ["Shelf 1 of 8", "2 throws"] and tab.texts(css(".water b")) == ["7 sips"]
+}
+
+test "starting over asks first" {
+  tab = open_game()
+  throw(tab, 62)
+  tab.click("Take a sip")
+  tab.click("Start over")
+  tab.click("Cancel")
+  expect progress(tab) == ["Shelf 1 of 8", "1 throw"]
+
+  tab.click("Start over")
+  tab.click("Back to the floor")
+  tab.reload()
+  expect progress(tab) == ["Shelf 0 of 8", "0 throws"] and tab.texts(css(".water b")) == ["8 sips"]
+}
+
+test "two tabs share one climb, even while one of them has the bottle in the air" {
+  first = open_game()
+  second = open_game(has_steady_hand: false)
+  first.type("Flick", "62")
+  first.click("Throw")
+  wait(1s)
+  second.click("Take a sip")
+  wait(200ms)
+  for tab in [first, second] {
+    expect progress(tab) == ["Shelf 1 of 8", "1 throw"] and tab.texts(css(".water b")) == ["7 sips"]
+  }
+}
+
+test "a saved climb is used only if its water is a whole number of sips that fits" {
+  (saved, shown) = each(("3", "3 sips"), ("9", "8 sips"), ("-1", "8 sips"), ("2.5", "8 sips"))
+  tab = open_blank_tab()
+  tab.store(
+    :local,
+    "flip-the-bottle",
+    `{"climb":{"shelf":"chair","throws":4,"sips":` + saved + "}}",
+  )
+  tab.visit("/")
+  expect tab.texts(css(".water b")) == [shown]
+}
+
+test "the settings outlast a reload" {
+  tab = open_tab("/")
+  tab.click("Sound")
+  tab.click("Steady hand")
+  tab.reload()
+  expect tab.attribute("Sound", "aria-pressed") == "false" and tab.is_visible("Throw")
+}

@@ -1,0 +1,71 @@
+import test_tabs { TestColor, css, wait }
+import ./helpers { arc_words, color, open_game, point_at, throw }
+
+with test_tabs
+
+test "the stool is drawn where the bottle will find it" {
+  expect color(open_game(), :floor, 112.0, 19.0) == TestColor { r: 226, g: 84, b: 59, a: 255 }
+}
+
+test "dragging moves the arc's peak, which is green only if the arc reaches a higher shelf" {
+  tab = open_game()
+  origin = release_point(:floor)
+  point_at(tab, :floor, 10.0, 50.0)
+  tab.pointer_down()
+  wait(200ms)
+  expect arc_words(tab)
+    == "From the floor, the arc peaks 10 cm across and 50 cm up, and reaches no higher shelf."
+  expect color(tab, :floor, origin.x + 10.0, origin.y + 50.0)
+    == TestColor { r: 39, g: 54, b: 63, a: 255 }
+
+  point_at(tab, :floor, 35.0, 55.0)
+  tab.pointer_up()
+  point_at(tab, :floor, 20.0, 20.0)
+  wait(200ms)
+  expect arc_words(tab).ends_with("35 cm across and 55 cm up, and comes down on the step stool.")
+  expect color(tab, :floor, origin.x + 35.0, origin.y + 55.0)
+    == TestColor { r: 63, g: 148, b: 104, a: 255 }
+}
+
+test "a second finger doesn't take the arc, and an interrupted touch doesn't keep it" {
+  tab = open_game()
+  tab.finger_down(css("canvas"), 400.0, 150.0)
+  first = arc_words(tab)
+  tab.finger_down(css("canvas"), 480.0, 220.0, finger: 2)
+  expect arc_words(tab) == first
+
+  tab.cancel_touch()
+  tab.finger_down(css("canvas"), 480.0, 220.0, finger: 2)
+  expect arc_words(tab) != first
+}
+
+test "with reduced motion, the camera stays put during a flight" {
+  tab = open_game()
+  tab.set_reduced_motion(true)
+  tab.reload()
+  tab.click("Throw")
+  wait(1s)
+  expect color(tab, :floor, 130.0, 19.0) == TestColor { r: 226, g: 84, b: 59, a: 255 }
+}
+
+test "a press in the kitchen ends a replay, and leaves the arc alone" {
+  tab = open_game()
+  throw(tab, 40)
+  before = arc_words(tab)
+  tab.press("r")
+  expect tab.is_visible("Back to the climb")
+  tab.click(css("canvas"))
+  expect tab.is_visible("Throw") and arc_words(tab) == before
+}
+
+test "the dial is green only once the bottle has made a full turn" {
+  tab = open_game()
+  throw(tab, 62)
+  box = tab.bounding_box(css("canvas"))
+  badge = Camera.following(xy(0.0, 0.0)).to_screen(xy(-5.2, 24.5), xy(box.width, box.height))
+  for (tick, green) in [("100", 54), ("122", 148)] {
+    tab.type("Moment of the throw", tick)
+    wait(2s)
+    expect tab.color_at(css("canvas"), badge.x, badge.y).g == green
+  }
+}
