@@ -85,3 +85,10 @@ test "a bottle in the air touches nothing" {
   reading = bottle.tick()
   expect not reading.is_touching and not reading.is_still and reading.base_on is none
 }
+
+test "a bottle that's rocking on the edge of its base isn't on its base" {
+  var bottle = Bottle(xy(30.0, 0.4), 0)
+  for _ in 0..2 { bottle.carry(xy(30.0, 10.4), 0.1) }
+  reading = bottle.tick()
+  expect reading.is_touching and reading.base_on is none
+}

@@ -43,3 +43,8 @@ test "a lob from the table hits the lamp" {
   film = toss.throw(:dining_table, 8, Arc.toward(xy(38.0, 70.0), 8), 50)
   expect Outcome.of(film, :dining_table) == :hit_lamp
 }
+
+test "a headline says which way the bottle was out" {
+  expect Outcome.under_turned(40).headline() == "40° short of upright"
+  expect Outcome.over_turned(25).headline() == "25° past upright"
+}

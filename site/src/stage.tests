@@ -1,5 +1,6 @@
 import test_tabs { TestColor, css, wait }
 import ./helpers { arc_words, color, open_game, point_at, throw }
+import ./shell { Shell }
 
 with test_tabs
 
@@ -68,4 +69,17 @@ test "the dial is green only once the bottle has made a full turn" {
     wait(2s)
     expect tab.color_at(css("canvas"), badge.x, badge.y).g == green
   }
+}
+
+test "a miss leaves a ghost of its touchdown, with the cap at the right end" {
+  film = toss.throw(:floor, 8, Arc.toward(xy(33.0, 40.0), 8), 40)
+  touchdown = film.poses[film.touchdown()]
+  cap = Shell(touchdown.center, touchdown.angle).to_world(xy(0.5, 15.0))
+
+  tab = open_game()
+  expect color(tab, :floor, cap.x, cap.y).g > 220
+  throw(tab, 40)
+  wait(2s)
+  seen = color(tab, :floor, cap.x, cap.y)
+  expect seen.r > 200 and seen.g < 190
 }
