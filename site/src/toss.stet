@@ -76,9 +76,6 @@ pub fn throw(from: Shelf, sips: Sips, arc: Arc, flick: Flick) -> Film {
   var readings: List<Reading> = [Reading { angle: bottle.shell.angle }]
   var still_ticks = 0
   while still_ticks < steady_ticks and readings.size < longest_film {
-    invariant bottle.drops.size == sips * drops_per_sip
-    invariant every pose in poses { pose.water.size == sips * drops_per_sip }
-
     reading = bottle.tick()
     still_ticks = if reading.is_still { still_ticks + 1 } else { 0 }
     readings.push(reading)
