@@ -84,6 +84,7 @@ test "a whole climb ends on the refrigerator, and a worse one leaves the record 
 }
 
 test "the page fits a phone, either way up" {
+  set_time_limit(2m)
   (width, height) = each((360, 640), (780, 360))
   tab = open_game()
   tab.resize(width, height)

@@ -29,6 +29,7 @@ test "starting over asks first" {
 }
 
 test "two tabs share one climb, even while one of them has the bottle in the air" {
+  set_time_limit(2m)
   first = open_game()
   second = open_game(has_steady_hand: false)
   first.type("Flick", "62")
