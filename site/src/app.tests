@@ -1,6 +1,8 @@
 import test_tabs { BrowserTab, css, wait }
 import ./course { Shelf }
-import ./helpers { commentary, open_game, point_at, progress, shows_water, throw }
+import ./helpers {
+  aim, commentary, open_game, progress, resume_game, saved_text, shows_water, storage_key, throw,
+}
 
 with test_tabs
 
@@ -60,9 +62,7 @@ const route: List<(Shelf, F64, F64, Int)> = [
 fn climb_to_the_top(tab: BrowserTab) {
   for i, (shelf, across, rise, flick) in route {
     wait(1s)
-    point_at(tab, shelf, across, rise)
-    tab.pointer_down()
-    tab.pointer_up()
+    aim(tab, shelf, across, rise)
     throw(tab, flick)
     expect progress(tab)[0] == "Shelf {i + 1} of 8"
   }
@@ -81,6 +81,30 @@ test "a whole climb ends on the refrigerator, and a worse one leaves the record 
   throw(tab, 0)
   climb_to_the_top(tab)
   expect tab.texts(css(".victory p"))[..2] == ["9 throws, with 8 sips left.", "Your best is 8."]
+}
+
+fn finish_from_bookshelf(tab: BrowserTab) -> List<Text> {
+  aim(tab, :bookshelf, 39.0, 67.0)
+  throw(tab, 49)
+  tab.texts(css(".victory p"))[..2]
+}
+
+test "a better climb takes the record, and the next one has to beat that" {
+  set_time_limit(2m)
+  tab = resume_game(saved_text(:bookshelf, 8, 9, best: 12))
+  expect finish_from_bookshelf(tab) == ["10 throws, with 8 sips left.", "That's your best yet."]
+  tab.click("Climb again")
+
+  // Only the climb is moved on, so the record is still the one that the page saved.
+  fresh = tab.stored(:local, storage_key) else ""
+  tab.store(
+    :local,
+    storage_key,
+    fresh.replace(`"floor"`, `"bookshelf"`).replace(`"throws":0`, `"throws":10`),
+  )
+  tab.reload()
+  wait(500ms)
+  expect finish_from_bookshelf(tab) == ["11 throws, with 8 sips left.", "Your best is 10."]
 }
 
 test "the page fits a phone, either way up" {

@@ -17,7 +17,11 @@ pub fn Climb.new() -> Climb {
   Climb { shelf: :floor, sips: starting_sips, throws: 0 }
 }
 
-pub fn Climb.is_finished(self) -> Bool { @shelf == :fridge }
+pub fn Climb.is_finished(self) -> Bool {
+  claim result == (every shelf: Shelf { shelf.top <= @shelf.top })
+
+  @shelf == :fridge
+}
 
 pub fn Climb.sip(edit self) {
   claim @sips == max(old @sips - 1, 0)

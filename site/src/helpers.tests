@@ -1,5 +1,5 @@
 // Steps and questions that the page tests share.
-import test_tabs { BrowserTab, TestColor, css, open_tab, wait }
+import test_tabs { BrowserTab, TestColor, css, open_blank_tab, open_tab, wait }
 import ./camera { Camera }
 import ./course { Shelf }
 import ./geometry { Vector, xy }
@@ -13,6 +13,25 @@ pub fn open_game(has_steady_hand: Bool = true) -> BrowserTab {
 
   // The camera opens on the whole kitchen, and then moves in.
   wait(4500ms)
+  tab
+}
+
+pub const storage_key = "flip-the-bottle"
+
+// What the browser holds after an earlier visit, by a player who likes a steady hand.
+pub fn saved_text(shelf: Shelf, sips: Int, throws: Int, best: Int? = none) -> Text {
+  climb = "\{\"shelf\":\"{shelf.name}\",\"sips\":{sips},\"throws\":{throws}}"
+  fewest = best.map(it => "{it}") else "null"
+  "\{\"climb\":{climb},\"fewest_throws\":{fewest},\"has_steady_hand\":true}"
+}
+
+pub fn resume_game(saved: Str) -> BrowserTab {
+  tab = open_blank_tab()
+  tab.store(:local, storage_key, saved)
+  tab.resize(900, 640)
+  tab.visit("/")
+  tab.set_frame_rate(10)
+  wait(500ms)
   tab
 }
 
@@ -51,4 +70,10 @@ pub fn point_at(tab: BrowserTab, shelf: Shelf, across: F64, rise: F64) {
   peak = release_point(shelf) + xy(across, rise)
   point = pixel(tab, shelf, peak.x, peak.y)
   tab.point_at(css("canvas"), point.x, point.y)
+}
+
+pub fn aim(tab: BrowserTab, shelf: Shelf, across: F64, rise: F64) {
+  point_at(tab, shelf, across, rise)
+  tab.pointer_down()
+  tab.pointer_up()
 }

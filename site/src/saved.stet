@@ -14,7 +14,11 @@ pub Saved is Json
 
 pub fn Saved.record(edit self, climb: Climb) {
   claim @climb == climb
-  claim if not climb.is_finished() { @fewest_throws == old @fewest_throws }
+
+  // A climb becomes the best if it's at the top, and no earlier one got there in so few throws.
+  spec was_matched = old @fewest_throws is some(best) and best <= climb.throws
+  spec is_best = climb.shelf == :fridge and not was_matched
+  claim @fewest_throws == if is_best { some(climb.throws) } else { old @fewest_throws }
   claim if old @fewest_throws is some(before) { @fewest_throws is some(after) and after <= before }
 
   @climb = climb
