@@ -52,6 +52,17 @@ pub type Game {
   // The part of a tick that the last frame left over.
   spare_ticks: F64 = 0.0,
 }
+  // No throw is under way at the top, so nothing can add to a finished climb's score.
+  claim if @climb.is_finished() { @phase is not :winding(_) | :swinging(_) }
+  claim if @phase is :flying(_) | :replaying(_) | :paused(_) { @attempt is not none }
+
+  // The player stands on the shelf that was cheered for, or after a miss, where they threw from.
+  claim if @attempt is some(attempt) {
+    @climb.shelf == match attempt.outcome {
+      :climbed(shelf, _) => shelf
+      else => attempt.from
+    }
+  }
 
 // For this long after a film, a press was probably meant to skip it, and not to throw again.
 const grace_seconds = 0.4
@@ -68,7 +79,7 @@ fn wound_flick(ticks: F64) -> Flick {
 }
 
 pub fn Game.new(climb: Climb) -> Game {
-  claim result.climb == climb
+  claim result.climb == climb and result.phase is :aiming and result.attempt is none
 
   hand = Hand(Bottle(climb.shelf.start(), climb.sips))
   Game { climb, arc: Arc.toward(first_peak, climb.sips), hand }
@@ -77,7 +88,20 @@ pub fn Game.new(climb: Climb) -> Game {
 pub fn Game.handle(edit self, input: Input) {
   // Water decreases only when the player drinks, and then by exactly one sip.
   claim @climb.sips == old @climb.sips - (if input is :sip and old @can_sip() { 1 } else { 0 })
-  claim @climb.shelf == old @climb.shelf
+  claim @climb.shelf == old @climb.shelf and @climb.throws == old @climb.throws
+
+  // A swing starts when the player asks for one, and only then. Nothing calls it off.
+  claim (@phase is :swinging(_)) == match (old @phase, input) {
+    (:aiming, :throw) => not old @climb.is_finished() and old @seconds_since_film >= grace_seconds
+    (:winding(ticks), :release) => ticks >= F64(backswing_ticks)
+    (before, _) => before is :swinging(_)
+  }
+
+  claim if old @phase is :swinging(_) { identical(self, old self) }
+
+  // No input starts a flight or changes its film, so a replay or a skip is never another throw.
+  claim if @phase is :flying(_) { identical(self, old self) }
+  claim identical(@attempt, old @attempt)
 
   match (@phase, input) {
     (_, :wind_up | :throw) if @is_won() => {}
@@ -100,8 +124,31 @@ pub fn Game.advance(edit self, seconds: F64) {
   claim @climb.sips == old @climb.sips
   claim @climb.shelf.top >= (old @climb.shelf).top
 
-  // The climb moves only if the film that the player is shown ends in a landing there.
-  claim @climb.shelf == old @climb.shelf or @has_filmed_landing()
+  // The end of a swing lets the bottle go. That starts one flight and counts one throw, and nothing
+  // else does either.
+  spec lets_go = old @phase is :swinging(done) and not (done < F64(backswing_ticks))
+  claim lets_go == (@phase is :flying(_) and old @phase is not :flying(_))
+  claim (@phase is :swinging(_)) == (old @phase is :swinging(_) and not lets_go)
+  claim if lets_go { @climb.throws == old @climb.throws + 1 }
+  claim if not lets_go { @climb == old @climb and identical(@attempt, old @attempt) }
+
+  // The film is of the player's own throw: their shelf, their water, their arc and their flick.
+  claim if lets_go {
+    @attempt is some(attempt)
+      and attempt.from == old @climb.shelf
+      and identical(
+        attempt.film,
+        toss.throw(old @climb.shelf, old @climb.sips, old @arc, old @flick),
+      )
+  }
+
+  // The climb moves if, and only if, that film ends in a landing on a higher shelf.
+  claim @climb.shelf == old @climb.shelf or @has_filmed_landing(@climb.shelf)
+  claim every shelf: Shelf {
+    if lets_go and shelf.is_above(old @climb.shelf) and @has_filmed_landing(shelf) {
+      @climb.shelf == shelf
+    }
+  }
 
   ticks = seconds * F64(ticks_per_second)
   @seconds_since_film += seconds
@@ -125,8 +172,8 @@ pub fn Game.advance(edit self, seconds: F64) {
   }
 }
 
-spec fn Game.has_filmed_landing(self) -> Bool {
-  @attempt is some(attempt) and climb.is_landing(attempt.film.readings, @climb.shelf)
+spec fn Game.has_filmed_landing(self, shelf: Shelf) -> Bool {
+  @attempt is some(attempt) and climb.is_landing(attempt.film.readings, shelf)
 }
 
 pub fn Game.is_sipping(self) -> Bool { @hand.is_draining(@climb.sips) }
@@ -151,6 +198,8 @@ pub fn Game.can_replay(self) -> Bool {
 
 // The shelf that the player knows about, which doesn't give away how a flight will end.
 pub fn Game.shelf(self) -> Shelf {
+  claim if @phase is not :flying(_) { result == @climb.shelf }
+
   if @phase is :flying(_) and @attempt is some(attempt) { attempt.from } else { @climb.shelf }
 }
 
@@ -176,12 +225,16 @@ fn Game.put_down(edit self) {
 }
 
 fn Game.swing_back(edit self, phase: Phase) {
+  proved require not @climb.is_finished() and phase is :winding(_) | :swinging(_)
+
   @phase = phase
   @was_hasty = false
   @hand.move_to(toss.backswing(@climb.shelf.start()), backswing_ticks)
 }
 
 fn Game.release(edit self, wound_ticks: F64) {
+  proved require @phase is :winding(_)
+
   if wound_ticks >= F64(backswing_ticks) {
     @phase = :swinging(wound_ticks)
   } else {

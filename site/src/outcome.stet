@@ -26,6 +26,8 @@ pub fn Outcome.of(film: Film, from: Shelf) -> Outcome {
     shelf.is_above(from) and climb.is_landing(film.readings, shelf)
   })
 
+  claim if result is :climbed(shelf, _) { climb.is_landing(film.readings, shelf) }
+
   degrees = film.turned_by(F64(film.last_tick())).to_degrees().floor().to_int_clamped()
   match referee.judge(film.readings) {
     :landed(shelf) if shelf.is_above(from) => :climbed(shelf, degrees / 360)
