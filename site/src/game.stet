@@ -9,6 +9,7 @@ import ./outcome { Outcome }
 import ./pose { Pose }
 import ./referee { ticks_per_second }
 import ./toss { Film, Flick, backswing_ticks }
+import ./water { drops_per_sip }
 
 // A flick is either timed, by `wind_up` and `release`, or chosen, by `set_flick` and `throw`.
 pub type Input =
@@ -56,6 +57,9 @@ pub type Game {
   claim if @climb.is_finished() { @phase is not :winding(_) | :swinging(_) }
   claim if @phase is :flying(_) | :replaying(_) | :paused(_) { @attempt is not none }
 
+  // Between throws, the bottle shows all of the climb's water, and at most one sip that's going.
+  claim 0 <= @hand.bottle.drops.size - @climb.sips * drops_per_sip <= drops_per_sip
+
   // The player stands on the shelf that was cheered for, or after a miss, where they threw from.
   claim if @attempt is some(attempt) {
     @climb.shelf == match attempt.outcome {
@@ -80,6 +84,7 @@ fn wound_flick(ticks: F64) -> Flick {
 
 pub fn Game.new(climb: Climb) -> Game {
   claim result.climb == climb and result.phase is :aiming and result.attempt is none
+  claim not result.is_sipping()
 
   hand = Hand(Bottle(climb.shelf.start(), climb.sips))
   Game { climb, arc: Arc.toward(first_peak, climb.sips), hand }
@@ -87,7 +92,9 @@ pub fn Game.new(climb: Climb) -> Game {
 
 pub fn Game.handle(edit self, input: Input) {
   // Water decreases only when the player drinks, and then by exactly one sip.
-  claim @climb.sips == old @climb.sips - (if input is :sip and old @can_sip() { 1 } else { 0 })
+  spec drinks = input is :sip and old @can_sip()
+  claim @climb.sips == old @climb.sips - (if drinks { 1 } else { 0 })
+  claim @is_sipping() == (drinks or old @is_sipping())
   claim @climb.shelf == old @climb.shelf and @climb.throws == old @climb.throws
 
   // A swing starts when the player asks for one, and only then. Nothing calls it off.
@@ -122,6 +129,7 @@ pub fn Game.handle(edit self, input: Input) {
 
 pub fn Game.advance(edit self, seconds: F64) {
   claim @climb.sips == old @climb.sips
+  claim if @is_sipping() { old @is_sipping() }
   claim @climb.shelf.top >= (old @climb.shelf).top
 
   // The end of a swing lets the bottle go. That starts one flight and counts one throw, and nothing
@@ -179,7 +187,12 @@ spec fn Game.has_filmed_landing(self, shelf: Shelf) -> Bool {
 pub fn Game.is_sipping(self) -> Bool { @hand.is_draining(@climb.sips) }
 
 pub fn Game.can_sip(self) -> Bool {
-  claim if result { @phase is :aiming and @climb.sips > 0 }
+  // Between throws the player may drink, as long as there's water and the last sip has gone down.
+  claim result
+    == (@phase is :aiming
+      and @climb.shelf != :fridge
+      and @climb.sips > 0
+      and @hand.bottle.drops.size == @climb.sips * drops_per_sip)
 
   @phase is :aiming and @climb.sips > 0 and not @is_sipping() and not @is_won()
 }
@@ -214,6 +227,8 @@ pub fn Game.pose(self) -> Pose {
 pub fn Game.similar_misses(self) -> List<Miss> { @misses.filter(miss => miss.arc == @arc) }
 
 fn Game.sip(edit self) {
+  proved require @can_sip()
+
   @climb.sip()
   @misses.clear()
   @put_down()
@@ -268,6 +283,8 @@ fn Game.leave_film(edit self) {
 }
 
 fn Game.move_hand(edit self, ticks: F64) {
+  claim @hand.bottle.drops.size <= old @hand.bottle.drops.size
+
   @spare_ticks += ticks
   while @spare_ticks >= 1.0 {
     @spare_ticks -= 1.0

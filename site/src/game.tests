@@ -1,3 +1,9 @@
+import json
+
+fn resumed(shelf: Shelf, sips: Int) -> Game {
+  Game(json.decode<Climb>("\{\"shelf\":\"{shelf.name}\",\"sips\":{sips},\"throws\":0}"))
+}
+
 fn Game.wait(edit self, seconds: F64) {
   for _ in 0..(seconds * 20.0).round().to_int_clamped() { @advance(0.05) }
 }
@@ -43,6 +49,17 @@ test "a sip drains ten drops, and another has to wait for it" {
   game.handle(:sip)
   game.wait(1.0)
   expect game.climb.sips == 7 and game.pose().water.size == 70 and game.can_sip()
+}
+
+test "on any shelf below the top, every sip can be drunk, and each is down within a second" {
+  shelf = each(Shelf.all.filter(shelf => shelf != :fridge))
+  var game = resumed(shelf, 8)
+  for left in reverse 0..8 {
+    game.handle(:sip)
+    game.wait(0.8)
+    expect game.climb.sips == left and game.pose().water.size == 10 * left
+    expect game.can_sip() == (left > 0)
+  }
 }
 
 test "a throw in the middle of a sip has the whole sip gone" {

@@ -42,6 +42,10 @@ pub fn Hand.stand_at(edit self, base: Vector) {
 pub fn Hand.is_draining(self, sips: Sips) -> Bool { @bottle.drops.size > sips * drops_per_sip }
 
 pub fn Hand.tick(edit self, sips: Sips) {
+  // Drops leave only by the straw, and none comes back.
+  spec before = old @bottle.drops.size
+  claim min(before, sips * drops_per_sip) <= @bottle.drops.size <= before
+
   if @ticks > @duration + calm_ticks and not @is_draining(sips) { return }
 
   @ticks += 1

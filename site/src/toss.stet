@@ -67,6 +67,7 @@ pub type Film {
 pub fn throw(from: Shelf, sips: Sips, arc: Arc, flick: Flick) -> Film {
   // Not a drop is lost, at any moment of any throw.
   claim every pose in result.poses { pose.water.size == sips * drops_per_sip }
+  claim result.last_bottle.drops.size == sips * drops_per_sip
 
   var bottle = ready_bottle(from.start(), sips)
   spin = geometry.mix(gentlest_spin, hardest_spin, F64(flick) / 100.0)
