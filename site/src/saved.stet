@@ -12,17 +12,25 @@ pub data Saved {
 
 pub Saved is Json
 
-pub fn Saved.record(edit self, climb: Climb) {
-  claim @climb == climb
+// Saves a move from one climb to the next. If another tab has saved since `from`, this one's move
+// is dropped, since it could bring back water or undo a landing.
+pub fn Saved.record(edit self, from: Climb, to: Climb) {
+  spec is_current = from == old @climb
+  claim if is_current { @climb == to } else { self == old self }
 
   // A climb becomes the best if it's at the top, and no earlier one got there in so few throws.
-  spec was_matched = old @fewest_throws is some(best) and best <= climb.throws
-  spec is_best = climb.shelf == :fridge and not was_matched
-  claim @fewest_throws == if is_best { some(climb.throws) } else { old @fewest_throws }
+  spec was_matched = old @fewest_throws is some(best) and best <= to.throws
+  spec is_best = is_current and to.shelf == :fridge and not was_matched
+  claim @fewest_throws == if is_best { some(to.throws) } else { old @fewest_throws }
   claim if old @fewest_throws is some(before) { @fewest_throws is some(after) and after <= before }
 
-  @climb = climb
-  if climb.is_finished() {
-    @fewest_throws = min(climb.throws, @fewest_throws else climb.throws)
-  }
+  if from != @climb { return }
+  @climb = to
+  if to.is_finished() { @fewest_throws = min(to.throws, @fewest_throws else to.throws) }
+}
+
+pub fn Saved.start_over(edit self) {
+  claim self == Saved { ..old self, climb: Climb() }
+
+  @climb = Climb()
 }

@@ -30,7 +30,7 @@ pub fn advance(seconds: F64) {
 // Saves and plays whatever has changed.
 fn react(old_phase: Phase, old_climb: Climb) {
   climb = @game.climb
-  if climb != old_climb { @slot.change(it => it.record(climb)) }
+  if climb != old_climb { @slot.change(it => it.record(old_climb, climb)) }
   if @has_sound and cues.cue(old_phase, old_climb.sips, @game) is some(cue) { sound.play(cue) }
 }
 
@@ -42,12 +42,16 @@ fn follow_other_tab() {
 pub action start_over() {
   skip if running
 
+  // The win that this tab shows may be one that another tab has already moved on from.
+  @slot.read_again()
+  follow_other_tab()
+
   send(:cancel)
   detail = "You'll be back on the floor, with a new bottle."
   if @game.is_won()
       or await dialog.confirm("Start over?", detail: detail, accept: "Back to the floor") {
     @game = Game(Climb())
-    @slot.change(it => it.record(Climb()))
+    @slot.change(it => it.start_over())
   }
 }
 

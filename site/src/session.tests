@@ -1,5 +1,5 @@
 import test_tabs { css, open_blank_tab, open_tab, wait }
-import ./helpers { open_game, progress, throw }
+import ./helpers { open_game, progress, resume_game, saved_text, storage_key, throw }
 
 with test_tabs
 
@@ -42,14 +42,41 @@ test "two tabs share one climb, even while one of them has the bottle in the air
   }
 }
 
+test "a tab that hasn't yet heard from another can't bring back water or undo a landing" {
+  tab = resume_game(saved_text(:stool, 7, 1))
+  tab.store(:local, storage_key, saved_text(:chair, 2, 4), is_heard: false)
+  tab.click(each("Take a sip", "Throw", "Sound"))
+  wait(1s)
+  expect progress(tab) == ["Shelf 2 of 8", "4 throws"] and tab.texts(css(".water b")) == ["2 sips"]
+  tab.reload()
+  expect progress(tab) == ["Shelf 2 of 8", "4 throws"] and tab.texts(css(".water b")) == ["2 sips"]
+}
+
+test "a tab that still shows an old win asks before it ends another tab's climb" {
+  tab = resume_game(saved_text(:fridge, 8, 9, best: 9))
+  tab.store(:local, storage_key, saved_text(:chair, 2, 4, best: 9), is_heard: false)
+  tab.click("Climb again")
+  expect tab.is_visible("Start over?")
+  tab.click("Cancel")
+  expect progress(tab) == ["Shelf 2 of 8", "4 throws"]
+}
+
+test "a climb goes on while it can't be saved, and is saved once there's room" {
+  tab = resume_game(saved_text(:floor, 8, 1))
+  tab.set_storage_full(true)
+  throw(tab, 62)
+  tab.click("Take a sip")
+  wait(1s)
+  tab.set_storage_full(false)
+  tab.click("Take a sip")
+  tab.reload()
+  expect progress(tab) == ["Shelf 1 of 8", "2 throws"] and tab.texts(css(".water b")) == ["6 sips"]
+}
+
 test "a saved climb is used only if its water is a whole number of sips that fits" {
   (saved, shown) = each(("3", "3 sips"), ("9", "8 sips"), ("-1", "8 sips"), ("2.5", "8 sips"))
   tab = open_blank_tab()
-  tab.store(
-    :local,
-    "flip-the-bottle",
-    `{"climb":{"shelf":"chair","throws":4,"sips":` + saved + "}}",
-  )
+  tab.store(:local, storage_key, `{"climb":{"shelf":"chair","throws":4,"sips":` + saved + "}}")
   tab.visit("/")
   expect tab.texts(css(".water b")) == [shown]
 }
