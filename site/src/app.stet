@@ -1,12 +1,41 @@
 // A game about flipping a bottle from a kitchen floor to the top of the refrigerator.
 import widgets/dialog
+import ./climb { Climb }
 import ./flick_panel { FlickPanel }
+import ./game { Game }
 import ./keys
+import ./saved { Saved }
+import ./session
 import ./scoreboard { Commentary, Progress, Victory }
 import ./spin_panel { SpinPanel }
 import ./stage { Stage }
 import ./toolbar { Toolbar }
 import ./water_panel { WaterPanel }
+
+// Only a confirmed Start over, or a new climb after a win, refills the bottle or returns it to the
+// floor. `Saved` has the claim that none of its other methods can.
+claim before session.begin_new_climb() {
+  dialog.confirm("Start over?") returned true or session.is_climb_over returned true
+}
+
+claim never uses Saved.start_over except [session.begin_new_climb]
+
+// No handler goes round that, by making a game of its own or by writing to storage itself.
+claim never uses Game.new except [session.saved_game]
+
+claim never uses Storage.set except [
+  session.save_move,
+  session.begin_new_climb,
+  session.toggle_sound,
+  session.toggle_steady_hand,
+]
+
+// Nor does one drink or count a throw outside the game, or play without saving.
+claim never uses Climb.sip except [Game.handle]
+claim never uses Climb.record_throw except [Game.advance]
+claim never uses Game.handle except [session.send]
+claim never uses Game.advance except [session.advance]
+claim never uses session.save_move except [session.react]
 
 view Page() {
   <main class="light" on.keydown={keys.press(event)} on.keyup={keys.release(event)}>

@@ -9,7 +9,14 @@ pub const starting_sips = 8
 pub type Sips = Int where 0 <= it <= starting_sips
 
 pub type Climb { pub readonly shelf: Shelf, pub readonly sips: Sips, pub readonly throws: Size }
+  claim every method { @follows(old self) }
+
 pub Climb is Json
+
+// Whether this could be a later moment of the same climb: no refill, no fall, and no throw undone.
+pub spec fn Climb.follows(self, earlier: Climb) -> Bool {
+  @sips <= earlier.sips and @shelf.top >= earlier.shelf.top and @throws >= earlier.throws
+}
 
 pub fn Climb.new() -> Climb {
   claim result.shelf == :floor and result.sips == starting_sips and result.throws == 0

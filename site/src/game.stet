@@ -62,10 +62,17 @@ pub type Game {
 
   // The player stands on the shelf that was cheered for, or after a miss, where they threw from.
   claim if @attempt is some(attempt) {
-    @climb.shelf == match attempt.outcome {
-      :climbed(shelf, _) => shelf
-      else => attempt.from
-    }
+    attempt.from != :fridge
+      and @climb.shelf == match attempt.outcome {
+        :climbed(shelf, _) => shelf
+        else => attempt.from
+      }
+  }
+
+  // Only an input drinks and only a frame throws, whatever methods are added later.
+  claim every pub method except [handle] { @climb.sips == old @climb.sips }
+  claim every pub method except [advance] {
+    @climb.shelf == old @climb.shelf and @climb.throws == old @climb.throws
   }
 
 // For this long after a film, a press was probably meant to skip it, and not to throw again.
@@ -95,7 +102,6 @@ pub fn Game.handle(edit self, input: Input) {
   spec drinks = input is :sip and old @can_sip()
   claim @climb.sips == old @climb.sips - (if drinks { 1 } else { 0 })
   claim @is_sipping() == (drinks or old @is_sipping())
-  claim @climb.shelf == old @climb.shelf and @climb.throws == old @climb.throws
 
   // A swing starts when the player asks for one, and only then. Nothing calls it off.
   claim (@phase is :swinging(_)) == match (old @phase, input) {
@@ -128,7 +134,6 @@ pub fn Game.handle(edit self, input: Input) {
 }
 
 pub fn Game.advance(edit self, seconds: F64) {
-  claim @climb.sips == old @climb.sips
   claim if @is_sipping() { old @is_sipping() }
   claim @climb.shelf.top >= (old @climb.shelf).top
 
@@ -216,7 +221,11 @@ pub fn Game.shelf(self) -> Shelf {
   if @phase is :flying(_) and @attempt is some(attempt) { attempt.from } else { @climb.shelf }
 }
 
-pub fn Game.is_won(self) -> Bool { @shelf() == :fridge }
+pub fn Game.is_won(self) -> Bool {
+  claim result == (@climb.shelf == :fridge and @phase is not :flying(_))
+
+  @shelf() == :fridge
+}
 
 pub fn Game.pose(self) -> Pose {
   if @film_tick() is some(tick) and @attempt is some(attempt) { return attempt.film.pose_at(tick) }
@@ -259,6 +268,8 @@ fn Game.release(edit self, wound_ticks: F64) {
 }
 
 fn Game.let_go(edit self) {
+  proved require @phase is :swinging(_)
+
   from = @climb.shelf
   film = toss.throw(from, @climb.sips, @arc, @flick)
   @climb.record_throw(film.readings)

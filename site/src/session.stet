@@ -7,9 +7,12 @@ import ./game { Game, Input, Phase }
 import ./saved { Saved }
 import ./sound
 
-live slot = storage.slot("flip-the-bottle", Saved {}, on.outside_change: follow_other_tab())
+live slot = storage.slot("flip-the-bottle", Saved(), on.outside_change: follow_other_tab())
 
-pub var game = Game(@slot.value.climb)
+pub var game = saved_game()
+
+// The bottle on the screen is always the saved one, so no older copy of the game can be put back.
+tested claim @game.climb == @slot.value.climb
 
 pub live fewest_throws = @slot.value.fewest_throws
 pub live has_steady_hand = @slot.value.has_steady_hand
@@ -29,30 +32,52 @@ pub fn advance(seconds: F64) {
 
 // Saves and plays whatever has changed.
 fn react(old_phase: Phase, old_climb: Climb) {
-  climb = @game.climb
-  if climb != old_climb { @slot.change(it => it.record(old_climb, climb)) }
+  proved require @game.climb.follows(old_climb)
+
+  if @game.climb != old_climb { save_move(old_climb, @game.climb) }
   if @has_sound and cues.cue(old_phase, old_climb.sips, @game) is some(cue) { sound.play(cue) }
+}
+
+fn save_move(from: Climb, to: Climb) {
+  proved require to.follows(from)
+
+  @slot.change(it => it.record(from, to))
+}
+
+fn saved_game() -> Game {
+  claim result.climb == @slot.value.climb
+
+  Game(@slot.value.climb)
 }
 
 // Every tab plays the same climb, so an old one can't bring back water or undo a landing.
 fn follow_other_tab() {
-  if @slot.value.climb != @game.climb { @game = Game(@slot.value.climb) }
+  if @slot.value.climb != @game.climb { @game = saved_game() }
 }
 
 pub action start_over() {
   skip if running
 
-  // The win that this tab shows may be one that another tab has already moved on from.
-  @slot.read_again()
-  follow_other_tab()
-
   send(:cancel)
   detail = "You'll be back on the floor, with a new bottle."
-  if @game.is_won()
+  if is_climb_over()
       or await dialog.confirm("Start over?", detail: detail, accept: "Back to the floor") {
-    @game = Game(Climb())
-    @slot.change(it => it.start_over())
+    begin_new_climb()
   }
+}
+
+// The win that this tab shows may be one that another tab has already moved on from.
+fn is_climb_over() -> Bool {
+  claim if result { @game.climb.shelf == :fridge }
+
+  @slot.read_again()
+  follow_other_tab()
+  @game.is_won()
+}
+
+fn begin_new_climb() {
+  @slot.change(it => it.start_over())
+  @game = saved_game()
 }
 
 pub fn toggle_steady_hand() {
