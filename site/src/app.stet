@@ -7,10 +7,13 @@ import ./keys
 import ./saved { Saved }
 import ./session
 import ./scoreboard { Commentary, Progress, Victory }
+import ./sound { BrowserSpeaker, Speaker }
 import ./spin_panel { SpinPanel }
 import ./stage { Stage }
 import ./toolbar { Toolbar }
 import ./water_panel { WaterPanel }
+
+with Speaker = BrowserSpeaker {}
 
 // Only a confirmed Start over, or a new climb after a win, refills the bottle or returns it to the
 // floor. `Saved` has the claim that none of its other methods can.
@@ -36,6 +39,9 @@ claim never uses Climb.record_throw except [Game.advance]
 claim never uses Game.handle except [session.send]
 claim never uses Game.advance except [session.advance]
 claim never uses session.save_move except [session.react]
+
+// Every sound goes by way of one function, which can't be called while the game is muted.
+claim never uses Speaker except [session.play]
 
 view Page() {
   <main class="light" on.keydown={keys.press(event)} on.keyup={keys.release(event)}>

@@ -2,10 +2,10 @@
 import storage
 import widgets/dialog
 import ./climb { Climb }
-import ./cues
+import ./cues { Cue }
 import ./game { Game, Input, Phase }
 import ./saved { Saved }
-import ./sound
+import ./sound { Speaker }
 
 live slot = storage.slot("flip-the-bottle", Saved(), on.outside_change: follow_other_tab())
 
@@ -35,7 +35,13 @@ fn react(old_phase: Phase, old_climb: Climb) {
   proved require @game.climb.follows(old_climb)
 
   if @game.climb != old_climb { save_move(old_climb, @game.climb) }
-  if @has_sound and cues.cue(old_phase, old_climb.sips, @game) is some(cue) { sound.play(cue) }
+  if @has_sound and cues.cue(old_phase, old_climb.sips, @game) is some(cue) { play(cue) }
+}
+
+fn play(cue: Cue) {
+  proved require @has_sound
+
+  Speaker.play(cue)
 }
 
 fn save_move(from: Climb, to: Climb) {

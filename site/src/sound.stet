@@ -2,6 +2,17 @@
 import browser
 import ./cues { Cue }
 
+// Tests listen here, since they can't hear the browser.
+pub port Speaker {
+  play(cue: Cue)
+}
+
+pub data BrowserSpeaker {}
+
+pub BrowserSpeaker is Speaker {
+  fn play(self, cue: Cue) { play_notes(cue) }
+}
+
 // A browser allows sound only after a click or a key press, so this is made for the first note.
 var audio: AudioContext? = none
 
@@ -19,7 +30,7 @@ fn notes(cue: Cue) -> List<Note> {
   }
 }
 
-pub fn play(cue: Cue) {
+fn play_notes(cue: Cue) {
   if @audio is none and window.supports("AudioContext") { @audio = AudioContext() }
   context = @audio else return
   for i, note in notes(cue) {
