@@ -107,6 +107,15 @@ test "a better climb takes the record, and the next one has to beat that" {
   expect finish_from_bookshelf(tab) == ["11 throws, with 8 sips left.", "Your best is 10."]
 }
 
+test "a light bottle wins in one throw from the spice rack, by skipping the bookshelf" {
+  tab = resume_game(saved_text(:spice_rack, 3, 6))
+  aim(tab, :spice_rack, 77.0, 59.0)
+  throw(tab, 56)
+  expect commentary(tab) == ["Landed on the refrigerator!", "That's the top."]
+  expect progress(tab) == ["Shelf 8 of 8", "7 throws"] and tab.count(css(".reached")) == 8
+  expect tab.texts(css(".victory p"))[0] == "7 throws, with 3 sips left."
+}
+
 test "the page fits a phone, either way up" {
   set_time_limit(2m)
   (width, height) = each((360, 640), (780, 360))

@@ -29,6 +29,25 @@ test "a landing moves up, and a miss comes back to that shelf" {
   expect game.climb.throws == 2 and game.pose().water.size == 80
 }
 
+test "a light bottle can skip a shelf that a full one falls short of" {
+  (from, to, sips, peak, flick) = each(
+    (Shelf.floor, Shelf.chair, 3, xy(74.0, 74.0), 38),
+    (Shelf.stool, Shelf.dining_table, 4, xy(94.0, 67.0), 63),
+    (Shelf.counter, Shelf.spice_rack, 3, xy(79.0, 88.0), 97),
+    (Shelf.microwave, Shelf.bookshelf, 4, xy(73.0, 84.0), 50),
+    (Shelf.spice_rack, Shelf.fridge, 3, xy(77.0, 59.0), 56),
+  )
+
+  var light = resumed(from, sips), full = resumed(from, 8)
+  light.handle(:aim(peak))
+  light.play(flick)
+  expect light.shelf() == to and light.stands_at(to.spot, to.top) and light.climb.throws == 1
+
+  full.handle(:aim(peak))
+  full.play(flick)
+  expect to.is_above(full.shelf())
+}
+
 test "a flight can't be changed, and doesn't give away its result" {
   var game = Game(Climb())
   game.handle(:set_flick(62))
