@@ -71,6 +71,7 @@ pub fn Bottle.launch(edit self, pivot: Vector, velocity: Vector, spin: F64) {
 // Moves the bottle on by one tick, and tells what the referee would see of it.
 pub fn Bottle.tick(edit self) -> Reading {
   claim @drops.size == old @drops.size
+  claim identical(result.angle, @shell.angle)
 
   var touches = List<Knock>()
   for _ in 0..steps_per_tick { touches.append(@step()) }

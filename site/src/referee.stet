@@ -8,6 +8,8 @@ pub const ticks_per_second = 240
 // A rest is steady once it has lasted this long, which is 0.4 seconds.
 pub const steady_ticks = 96
 
+claim steady_ticks * 10 == 4 * ticks_per_second
+
 pub data Reading {
   // This is 0 when the bottle is upright, and keeps counting past a whole turn.
   angle: F64,

@@ -63,11 +63,21 @@ pub type Film {
   pub readonly last_bottle: Bottle,
 }
   claim @poses.size == @readings.size and @poses.size > 0
+  // The turn that the referee is told about is the one that the player sees.
+  claim every tick in 0..@poses.size { identical(@readings[tick].angle, @poses[tick].angle) }
 
 pub fn throw(from: Shelf, sips: Sips, arc: Arc, flick: Flick) -> Film {
   // Not a drop is lost, at any moment of any throw.
   claim every pose in result.poses { pose.water.size == sips * drops_per_sip }
   claim result.last_bottle.drops.size == sips * drops_per_sip
+
+  // A throw gets four seconds to settle, and is judged sooner only if it has been still for long
+  // enough.
+  spec ticks = result.readings.size
+  claim steady_ticks <= ticks <= 4 * ticks_per_second
+  claim if ticks < 4 * ticks_per_second {
+    every tick in ticks - steady_ticks..ticks { result.readings[tick].is_still }
+  }
 
   var bottle = ready_bottle(from.start(), sips)
   spin = geometry.mix(gentlest_spin, hardest_spin, F64(flick) / 100.0)
@@ -77,6 +87,11 @@ pub fn throw(from: Shelf, sips: Sips, arc: Arc, flick: Flick) -> Film {
   var readings: List<Reading> = [Reading { angle: bottle.shell.angle }]
   var still_ticks = 0
   while still_ticks < steady_ticks and readings.size < longest_film {
+    invariant 0 <= still_ticks < readings.size
+    invariant every tick in readings.size - still_ticks..readings.size { readings[tick].is_still }
+    invariant poses.size == readings.size
+    invariant every tick in 0..poses.size { identical(readings[tick].angle, poses[tick].angle) }
+
     reading = bottle.tick()
     still_ticks = if reading.is_still { still_ticks + 1 } else { 0 }
     readings.push(reading)

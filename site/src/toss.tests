@@ -39,7 +39,9 @@ test "any throw keeps its water in, stays out of the furniture and lands only if
   flick: Flick,
 ) {
   set_time_limit(3m)
-  expect_believable(throw(from, sips, Arc.toward(xy(F64(across), F64(rise)), sips), flick))
+  film = throw(from, sips, Arc.toward(xy(F64(across), F64(rise)), sips), flick)
+  expect (film.poses[0].center - xy(from.spot, from.top + 19.0)).length() < 6.0
+  expect_believable(film)
 }
 
 test "a hard flick that slams the cap into the shelf spills nothing" {
@@ -59,11 +61,70 @@ fn expect_believable(film: Film) {
 fn expect_standing(film: Film, shelf: Shelf) {
   last = film.poses[film.last_tick()]
   expect film.poses[film.touchdown()].angle - film.poses[0].angle >= tau
+  for pose in film.poses {
+    if pose.angle - film.poses[0].angle >= tau { break }
+    expect not meets_furniture(pose)
+  }
+
   expect shelf.left < last.center.x < shelf.right
   for pose in film.poses[film.poses.size - 96..] {
     expect pose.angle.cos() > 0.999 and (pose.center - last.center).length() < 0.5
     expect (pose.center.y + shell.base_y - shelf.top).abs() < 0.3
   }
+}
+
+// What someone would decide from the pictures, knowing nothing of the readings.
+fn seen_landing(poses: [Pose]) -> Shelf? {
+  turn = try poses.find_where(pose => pose.angle - poses[0].angle >= tau)
+  if poses[..turn].any(meets_furniture) { return none }
+
+  rest = poses[poses.size - 96..]
+  if not rest.all(pose => pose.angle.cos() > 0.9994 and pose.spin.abs() < 0.15) { return none }
+  if (rest[95].center - rest[0].center).length() > 0.8 { return none }
+
+  base = rest[95].center + xy(0.0, shell.base_y)
+  Shelf.all.first_where(
+    shelf => shelf.left < base.x < shelf.right and base.y.is_near(shelf.top, 0.3)
+  )
+}
+
+fn meets_furniture(pose: Pose) -> Bool {
+  body = Shell(pose.center, pose.angle)
+  course.solids.any(
+    solid => shell.outline.any(point => solid.block.has(body.to_world(point), margin: 0.05))
+  )
+}
+
+fn judged_landing(film: Film) -> Shelf? {
+  if referee.judge(film.readings) is :landed(shelf) { shelf } else { none }
+}
+
+test "the referee counts just the landings that the pictures show" {
+  set_time_limit(3m)
+  shelf = each(Shelf.all.filter(shelf => shelf != :fridge))
+  var landings = 0
+  for (sips, clearance) in [(8, 30.0), (3, 26.0), (5, 12.0)] {
+    for flick in 0..=100 by 10 {
+      film = throw(shelf, sips, arc_to_next(shelf, sips, clearance), Flick(flick))
+      expect judged_landing(film) == seen_landing(film.poses)
+      if judged_landing(film) is not none { landings += 1 }
+    }
+  }
+
+  expect landings > 0
+}
+
+test "a bottle that ends nearly as a landing does is still a miss" {
+  // These finish the turn on the stool, lean on the refrigerator, and still rock at four seconds.
+  (from, sips, peak, flick) = each(
+    (Shelf.floor, 8, xy(36.0, 25.0), 0),
+    (Shelf.spice_rack, 3, xy(42.0, 73.0), 23),
+    (Shelf.spice_rack, 0, xy(87.0, 106.0), 86),
+  )
+
+  film = throw(from, sips, Arc.toward(peak, sips), flick)
+  expect film.poses[film.last_tick()].angle.cos() > 0.999
+  expect judged_landing(film) is none and seen_landing(film.poses) is none
 }
 
 test "a good throw ends standing on the next shelf" {
