@@ -105,3 +105,31 @@ test "a miss is remembered only for its own arc, water and shelf" {
   if each(true, false) { game.handle(:sip) } else { game.play(62) }
   expect game.similar_misses().is_empty()
 }
+
+type Step = press(Input) | frames(count: u8) | throw_well
+type Steps = List<Step> where it.size <= 12
+
+test "after any play, the bottle is back on the last shelf reached, with all its water" (
+  steps: Steps,
+) {
+  set_time_limit(3m)
+  var game = Game(Climb())
+  for step in steps {
+    match step {
+      :press(input) => game.handle(input)
+      :frames(count) => game.wait(F64(count % 32) * 0.05)
+      :throw_well => game.play(62)
+    }
+
+    // Only a sip that's going down can make the picture differ from the count.
+    expect game.is_sipping() or game.pose().water.size == 10 * game.climb.sips
+  }
+
+  game.handle(:cancel)
+  game.wait(0.5)
+  game.handle(:skip)
+  game.wait(1.1)
+  shelf = game.climb.shelf
+  expect game.phase is :aiming and game.stands_at(shelf.spot, shelf.top)
+  expect game.pose().water.size == 10 * game.climb.sips
+}
