@@ -42,6 +42,21 @@ test "a wind-up that's interrupted costs no throw" {
   expect tab.is_visible("Hold to flick") and progress(tab)[1] == "0 throws"
 }
 
+test "a tool that's pressed in the middle of a wind-up calls it off" {
+  tab = open_game(has_steady_hand: false)
+  tab.key_down("space")
+  wait(1s)
+  expect tab.texts(css(".flick button")) == ["Let go to throw"]
+  (tool, shown) =
+    each(("Help", "Hold to flick"), ("Start over", "Hold to flick"), ("Steady hand", "Throw"))
+  tab.click(tool)
+  expect tab.texts(css(".flick button")) == [shown]
+
+  tab.key_up("space")
+  wait(1s)
+  expect progress(tab)[1] == "0 throws"
+}
+
 test "misses leave marks on the meter that point toward a better flick" {
   tab = open_game()
   throw(tab, 40)

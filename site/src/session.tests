@@ -42,6 +42,15 @@ test "two tabs share one climb, even while one of them has the bottle in the air
   }
 }
 
+test "two tabs that throw at the same moment agree on the one throw that counts" {
+  set_time_limit(2m)
+  tabs = [open_game(), open_game(has_steady_hand: false)]
+  for tab in tabs { tab.type("Flick", "62") }
+  for tab in tabs { tab.click("Throw") }
+  wait(7s)
+  for tab in tabs { expect progress(tab) == ["Shelf 1 of 8", "1 throw"] }
+}
+
 test "a tab that hasn't yet heard from another can't bring back water or undo a landing" {
   tab = resume_game(saved_text(:stool, 7, 1))
   tab.store(:local, storage_key, saved_text(:chair, 2, 4), is_heard: false)
@@ -87,4 +96,11 @@ test "the settings outlast a reload" {
   tab.click("Steady hand")
   tab.reload()
   expect tab.attribute("Sound", "aria-pressed") == "false" and tab.is_visible("Throw")
+}
+
+test "changing a setting leaves the climb and the record alone" {
+  tab = resume_game(saved_text(:fridge, 5, 14, best: 11))
+  tab.click(each("Sound", "Steady hand"))
+  tab.reload()
+  expect tab.texts(css(".victory p"))[..2] == ["14 throws, with 5 sips left.", "Your best is 11."]
 }
