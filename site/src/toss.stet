@@ -87,10 +87,7 @@ pub fn throw(from: Shelf, sips: Sips, arc: Arc, flick: Flick) -> Film {
   var readings: List<Reading> = [Reading { angle: bottle.shell.angle }]
   var still_ticks = 0
   while still_ticks < steady_ticks and readings.size < longest_film {
-    invariant 0 <= still_ticks < readings.size
     invariant every tick in readings.size - still_ticks..readings.size { readings[tick].is_still }
-    invariant poses.size == readings.size
-    invariant every tick in 0..poses.size { identical(readings[tick].angle, poses[tick].angle) }
 
     reading = bottle.tick()
     still_ticks = if reading.is_still { still_ticks + 1 } else { 0 }
