@@ -21,16 +21,23 @@ Outside a dialog, Space always flicks, so use Enter to press another button. The
 
 ## The rules
 
-| Rule | How it's checked |
-|-|-|
-| Water is a whole number of sips, from 0 to 8. | Its type allows nothing else, and a saved climb is checked as it's read. |
-| During a climb, water changes only when the player drinks, and then falls by one sip. | Proved, for every input to the game and every frame. Which key or button sends which input is only tested. |
-| Every moment of a throw has ten drops for each sip. | Proved. That they stay inside the plastic is only tested. |
-| A landing counts if, and only if, the bottle turned 360° before it touched anything, and ended with 0.4 seconds of rest on its base. | Proved of the referee, for any readings. That the readings describe the simulated bottle is only tested. |
-| The climb moves only by a landing on a higher shelf, and stays at the last shelf reached after a miss. | Proved. Drawing the bottle back on that shelf is only tested. |
-| The best score changes only at the top, and never gets worse. | Proved of the function that records it. Saving it is only tested. |
+| Rule | What's proved | What's only tested |
+|-|-|-|
+| Water is a whole number of sips, from 0 to 8. | Its type allows nothing else. A saved climb is checked as it's read. | |
+| During a climb, water changes only when the player drinks, and then falls by one sip. | This, for every input to the game and every frame. | Which key or button sends which input. |
+| The player may drink while aiming, below the top, once the last sip has gone down. | A sip is taken then, if there's water, and at no other time. | That a sip goes down within a second. |
+| The bottle holds ten drops for each sip. | It does at every tick of a throw. Between throws it has at most one sip more, which is being drunk. | That they stay inside the plastic, and how they're drawn. |
+| A landing counts if, and only if, the bottle turned 360° before it touched anything, and ended with 0.4 seconds of rest on its base. | This, of the referee, for any readings. The angle in each reading is the one in the film, and a throw is judged before four seconds only if it has been read as still for those 0.4. | That the readings of touching, stillness and standing agree with the film. |
+| Each throw counts once, and nothing else counts. | The score rises by one as a swing ends and its flight starts, and at no other time. A swing starts only on a throw or a release, and never at the top. | That a swing ends, and that the flick is the one on the meter. |
+| A landing on a higher shelf moves the climb there, and a miss leaves it at the last shelf reached. | This, of the film that's made from the player's shelf, water, arc and flick. The shelf that's cheered for is the one reached. | That the film starts at that shelf, and that the bottle is drawn back on it. |
+| Only a confirmed Start over, or a new climb after a win, refills the bottle or returns it to the floor. | No other move that's saved adds water, loses height or takes back a throw. No handler can start a new climb without that yes or that win, make a game from anything but the saved climb, or write to storage, except by four small functions in `session`. | That those four save just what they should, and that the game on the screen is the saved one. `session` could put back an older copy, so the page tests check that after every event. |
+| All of a browser's tabs share one climb. | A move is saved if, and only if, it starts from the climb that's saved. | That the other tabs then follow. |
+| The best score is the fewest throws of any finished climb. | A saved move to the top takes the record if it beats it or is the first, and nothing else in `Saved` changes it. | Storing it and showing it. |
+| Muting silences the game. | No sound starts while it's muted, and no file but `sound` can use the browser's audio. | That the button mutes it, and that each sound comes when it's due. |
 
-The rest is only tested. That includes the physics (angular momentum is kept, and water slows the spin and deadens a bounce), that some throw gets from each shelf to the next with any amount of water, the advice, the controls and parts of the drawing. Tests cover when a sound is due, but not how it sounds or that muting silences it.
+The proofs about the whole page rest on Stet's experimental model of pages. They say nothing of someone who edits or clears the browser's storage, and a browser has no lock on that, so of two saves within a few milliseconds, one may be lost. Nothing is proved about panics.
+
+The rest is only tested. That includes the physics (angular momentum is kept, and water slows the spin and deadens a bounce), that some throw gets from each shelf to the next with any amount of water, that a light bottle can skip a shelf, the advice, the controls and parts of the drawing. No test hears what comes out of the browser.
 
 Where the brief is silent, these were our choices:
 
@@ -38,7 +45,9 @@ Where the brief is silent, these were our choices:
 - A landing on any higher shelf counts, so a light bottle can skip some. A landing on the same shelf or a lower one is a miss, and so is a bottle that hasn't settled within four simulated seconds.
 - Each shelf has one spot to throw from, and throws go to the right.
 - The bottle can hit the shelves, the lamp and the far wall. It passes in front of everything else, including the cat.
-- A throw counts as soon as it's let go, so reloading doesn't undo it. All of a browser's tabs share one climb.
+- A throw counts as soon as it's let go, so reloading doesn't undo it.
+- If a tab moves before it has heard of another's move, its own is dropped, and it catches up.
+- A sound that has already started when the game is muted plays out, which takes under a second.
 
 ## The code
 
