@@ -30,10 +30,10 @@ Outside a dialog, Space always flicks, so use Enter to press another button. The
 | A landing counts if, and only if, the bottle turned 360° before it touched anything, and ended with 0.4 seconds of rest on its base. | This, of the referee, for any readings. The angle in each reading is the one in the film, and a throw is judged before four seconds only if it has been read as still for those 0.4. | That the readings of touching, stillness and standing agree with the film. |
 | Each throw counts once, and nothing else counts. | The score rises by one as a swing ends and its flight starts, and at no other time. A swing starts only on a throw or a release, and never at the top. | That a swing ends, and that the flick is the one on the meter. |
 | A landing on a higher shelf moves the climb there, and a miss leaves it at the last shelf reached. | This, of the film that's made from the player's shelf, water, arc and flick. The shelf that's cheered for is the one reached. | That the film starts at that shelf, and that the bottle is drawn back on it. |
-| Only a confirmed Start over, or a new climb after a win, refills the bottle or returns it to the floor. | No other move that's saved adds water, loses height or takes back a throw. No handler can start a new climb without that yes or that win, make a game from anything but the saved climb, or write to storage, except by four small functions in `session`. | That those four save just what they should, and that the game on the screen is the saved one. `session` could put back an older copy, so the page tests check that after every event. |
+| Only a confirmed Start over, or a new climb after a win, refills the bottle or returns it to the floor. | No other move that's saved adds water, loses height or takes back a throw. No handler can start a new climb without that yes or that win, or make a game from anything but the saved climb. Only four small functions in `session` write to storage. | That those four save just what they should, and that the game on the screen is the saved one. `session` could put back an older copy, so the page tests check that after every event. |
 | All of a browser's tabs share one climb. | A move is saved if, and only if, it starts from the climb that's saved. | That the other tabs then follow. |
 | The best score is the fewest throws of any finished climb. | A saved move to the top takes the record if it beats it or is the first, and nothing else in `Saved` changes it. | Storing it and showing it. |
-| Muting silences the game. | No sound starts while it's muted, and no file but `sound` can use the browser's audio. | That the button mutes it, and that each sound comes when it's due. |
+| Muting silences the game. | No sound starts while it's muted, and no file but `sound` can use Web Audio. | That the button mutes it, and that each sound comes when it's due. |
 
 The proofs about the whole page rest on Stet's experimental model of pages. They say nothing of someone who edits or clears the browser's storage, and a browser has no lock on that, so of two saves within a few milliseconds, one may be lost. Nothing is proved about panics.
 
