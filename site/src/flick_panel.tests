@@ -42,6 +42,16 @@ test "a wind-up that's interrupted costs no throw" {
   expect tab.is_visible("Hold to flick") and progress(tab)[1] == "0 throws"
 }
 
+test "a second finger that brushes the button doesn't throw" {
+  tab = open_game(has_steady_hand: false)
+  tab.finger_down("Hold to flick", 20.0, 20.0)
+  wait(1s)
+  tab.finger_down("Let go to throw", 120.0, 20.0, finger: 2)
+  tab.finger_up(finger: 2)
+  wait(500ms)
+  expect progress(tab)[1] == "0 throws"
+}
+
 test "a tool that's pressed in the middle of a wind-up calls it off" {
   tab = open_game(has_steady_hand: false)
   tab.key_down("space")
