@@ -30,7 +30,13 @@ pub view FlickPanel() {
     <Meter/>
     <p class="note ends"><span>"gentle"</span><span>"hard"</span></p>
     if session.has_steady_hand {
-      <button class="primary" disabled={@is_over} on.click={session.press_flick()}>{@label}</button>
+      <button
+        class="primary"
+        disabled={@is_over}
+        on.click={session.press_flick(:pointer(event.id))}
+      >
+        {@label}
+      </button>
     } else {
       <HoldButton/>
     }
@@ -63,12 +69,12 @@ view HoldButton() {
   <button
     class="primary"
     disabled={@is_over}
-    on.pointerdown={if event.button == 0 { session.press_flick() }}
+    on.pointerdown={if event.button == 0 { session.press_flick(:pointer(event.id)) }}
     on.pointermove={}
-    on.pointerup={session.send(:release)}
+    on.pointerup={session.send(:release(:pointer(event.id)))}
     on.pointercancel={session.send(:cancel)}
     on.contextmenu={event.prevent_default()}
-    on.keydown.enter={keys.hold_flick(event)}
+    on.keydown.enter={keys.hold_flick(event, :enter)}
   >
     {@label}
   </button>

@@ -1,4 +1,4 @@
-import test_tabs { css, wait }
+import test_tabs { BrowserTab, css, wait }
 import ./helpers { commentary, open_game, progress, throw }
 
 with test_tabs
@@ -50,6 +50,53 @@ test "a second finger that brushes the button doesn't throw" {
   tab.finger_up(finger: 2)
   wait(500ms)
   expect progress(tab)[1] == "0 throws"
+}
+
+type Holder = space_bar | enter_key | mouse | first_finger | second_finger
+
+fn hold(tab: BrowserTab, holder: Holder) {
+  button = css(".flick button")
+  match holder {
+    :space_bar => tab.key_down("space")
+    :enter_key => {
+      tab.focus(button)
+      tab.key_down("enter")
+    }
+    :mouse => {
+      tab.hover(button)
+      tab.pointer_down()
+    }
+    :first_finger => tab.finger_down(button, 20.0, 20.0)
+    :second_finger => tab.finger_down(button, 120.0, 20.0, finger: 2)
+  }
+}
+
+fn let_go(tab: BrowserTab, holder: Holder) {
+  match holder {
+    :space_bar => tab.key_up("space")
+    :enter_key => tab.key_up("enter")
+    :mouse => tab.pointer_up()
+    :first_finger => tab.finger_up()
+    :second_finger => tab.finger_up(finger: 2)
+  }
+}
+
+test "whatever holds the flick, the bottle is thrown when that lets go, and no sooner" {
+  set_time_limit(2m)
+  holder = each(Holder.all)
+  tab = open_game(has_steady_hand: false)
+  hold(tab, holder)
+  wait(500ms)
+  for other in Holder.all.filter(other => other != holder) {
+    hold(tab, other)
+    let_go(tab, other)
+    wait(200ms)
+    expect tab.is_visible("Let go to throw") and progress(tab)[1] == "0 throws"
+  }
+
+  let_go(tab, holder)
+  wait(200ms)
+  expect progress(tab)[1] == "1 throw"
 }
 
 test "a tool that's pressed in the middle of a wind-up calls it off" {

@@ -11,11 +11,14 @@ import ./referee { ticks_per_second }
 import ./toss { Film, Flick, backswing_ticks }
 import ./water { drops_per_sip }
 
+// What the player holds a wind-up with.
+pub type Grip = space | enter | pointer(id: Int)
+
 // A flick is either timed, by `wind_up` and `release`, or chosen, by `set_flick` and `throw`.
 pub type Input =
   | aim(peak: Vector)
-  | wind_up
-  | release
+  | wind_up(Grip)
+  | release(Grip)
   | cancel
   | set_flick(Flick)
   | throw
@@ -27,7 +30,7 @@ pub type Input =
 // Winding goes on until the player lets go, and swinging ends by itself with the backswing.
 pub type Phase =
   | aiming
-  | winding(ticks: F64)
+  | winding(ticks: F64, grip: Grip)
   | swinging(ticks: F64)
   | flying(tick: F64)
   | replaying(tick: F64)
@@ -54,7 +57,7 @@ pub type Game {
   spare_ticks: F64 = 0.0,
 }
   // No throw is under way at the top, so nothing can add to a finished climb's score.
-  claim if @climb.is_finished() { @phase is not :winding(_) | :swinging(_) }
+  claim if @climb.is_finished() { @phase is not :winding(_, _) | :swinging(_) }
   claim if @phase is :flying(_) | :replaying(_) | :paused(_) { @attempt is not none }
 
   // Between throws, the bottle shows all of the climb's water, and at most one sip that's going.
@@ -106,22 +109,31 @@ pub fn Game.handle(edit self, input: Input) {
   // A swing starts when the player asks for one, and only then. Nothing calls it off.
   claim (@phase is :swinging(_)) == match (old @phase, input) {
     (:aiming, :throw) => not old @climb.is_finished() and old @seconds_since_film >= grace_seconds
-    (:winding(ticks), :release) => ticks >= F64(backswing_ticks)
+    (:winding(ticks, held), :release(lifted)) => lifted == held and ticks >= F64(backswing_ticks)
     (before, _) => before is :swinging(_)
   }
 
   claim if old @phase is :swinging(_) { identical(self, old self) }
+
+  // A wind-up belongs to the finger or key that began it, and no other can end it or take it over.
+  claim if old @phase is :winding(_, held) and input != :release(held) and input is not :cancel {
+    identical(self, old self)
+  }
+
+  claim if @phase is :winding(_, held) and old @phase is not :winding(_, _) {
+    input == :wind_up(held)
+  }
 
   // No input starts a flight or changes its film, so a replay or a skip is never another throw.
   claim if @phase is :flying(_) { identical(self, old self) }
   claim identical(@attempt, old @attempt)
 
   match (@phase, input) {
-    (_, :wind_up | :throw) if @is_won() => {}
+    (_, :wind_up(_) | :throw) if @is_won() => {}
     (:aiming, :aim(peak)) => @arc = Arc.toward(peak, @climb.sips)
-    (:aiming, :wind_up) => @swing_back(:winding(0.0))
-    (:winding(done), :release) => @release(done)
-    (:winding(_), :cancel) => @put_down()
+    (:aiming, :wind_up(grip)) => @swing_back(:winding(0.0, grip))
+    (:winding(done, _), :release(_)) => @release(done)
+    (:winding(_, _), :cancel) => @put_down()
     (:aiming, :set_flick(flick)) => @flick = flick
     (:aiming, :throw) if @seconds_since_film >= grace_seconds => @swing_back(:swinging(0.0))
     (:flying(_), :skip) => @finish_flight()
@@ -168,9 +180,9 @@ pub fn Game.advance(edit self, seconds: F64) {
   @move_hand(ticks)
   match @phase {
     :aiming | :paused(_) => {}
-    :winding(done) => {
+    :winding(done, grip) => {
       @flick = wound_flick(done + ticks)
-      @phase = :winding(done + ticks)
+      @phase = :winding(done + ticks, grip)
     }
     :swinging(done) if done < F64(backswing_ticks) => @phase = :swinging(done + ticks)
     :swinging(_) => @let_go()
@@ -206,7 +218,7 @@ pub fn Game.can_sip(self) -> Bool {
 pub fn Game.film_tick(self) -> F64? {
   match @phase {
     :flying(tick) | :replaying(tick) | :paused(tick) => tick
-    :aiming | :winding(_) | :swinging(_) => none
+    :aiming | :winding(_, _) | :swinging(_) => none
   }
 }
 
@@ -249,7 +261,7 @@ fn Game.put_down(edit self) {
 }
 
 fn Game.swing_back(edit self, phase: Phase) {
-  proved require not @climb.is_finished() and phase is :winding(_) | :swinging(_)
+  proved require not @climb.is_finished() and phase is :winding(_, _) | :swinging(_)
 
   @phase = phase
   @was_hasty = false
@@ -257,7 +269,7 @@ fn Game.swing_back(edit self, phase: Phase) {
 }
 
 fn Game.release(edit self, wound_ticks: F64) {
-  proved require @phase is :winding(_)
+  proved require @phase is :winding(_, _)
 
   if wound_ticks >= F64(backswing_ticks) {
     @phase = :swinging(wound_ticks)

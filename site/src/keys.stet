@@ -1,5 +1,6 @@
 // The keyboard.
 import widgets/shortcuts { Command }
+import ./game { Grip }
 import ./geometry { xy }
 import ./session
 
@@ -24,7 +25,7 @@ pub fn press(event: KeyEvent) {
   found: Action? = if event.key == " " { :flick } else { @listener.press(event, commands) }
   pressed = found else return
   match pressed {
-    :flick => hold_flick(event)
+    :flick => hold_flick(event, :space)
     :nudge_arc(across, up) => session.send(:aim(session.game.arc.peak() + xy(across, up)))
     // A key that's held down mustn't empty the bottle.
     :sip => if not event.repeat { session.send(:sip) }
@@ -33,18 +34,18 @@ pub fn press(event: KeyEvent) {
   }
 }
 
-pub fn hold_flick(event: KeyEvent) {
+pub fn hold_flick(event: KeyEvent, grip: Grip) {
   event.prevent_default()
   if event.repeat { return }
   @held_key = event.key
-  session.press_flick()
+  session.press_flick(grip)
 }
 
 pub fn release(event: KeyEvent) {
   if @held_key != event.key { return }
   event.prevent_default()
   @held_key = none
-  session.send(:release)
+  session.send(:release(if event.key == " " { :space } else { :enter }))
 }
 
 // A slider that has the focus keeps the arrow keys for itself.

@@ -3,7 +3,7 @@ import storage
 import widgets/dialog
 import ./climb { Climb }
 import ./cues { Cue }
-import ./game { Game, Input, Phase }
+import ./game { Game, Grip, Input, Phase }
 import ./saved { Saved }
 import ./sound { Speaker }
 
@@ -94,9 +94,9 @@ pub fn toggle_steady_hand() {
 pub fn toggle_sound() { @slot.change(it => it.has_sound = not it.has_sound) }
 
 // What the big button does as it goes down, and the space bar too.
-pub fn press_flick() {
+pub fn press_flick(grip: Grip) {
   if @game.film_tick() is not none { return send(:skip) }
-  send(if @has_steady_hand { :throw } else { :wind_up })
+  send(if @has_steady_hand { :throw } else { :wind_up(grip) })
 }
 
 // A key or a button that's let go in another window is never reported.
