@@ -132,7 +132,7 @@ pub fn Game.handle(edit self, input: Input) {
     (_, :wind_up(_) | :throw) if @is_won() => {}
     (:aiming, :aim(peak)) => @arc = Arc.toward(peak, @climb.sips)
     (:aiming, :wind_up(grip)) => @swing_back(:winding(0.0, grip))
-    (:winding(done, _), :release(_)) => @release(done)
+    (:winding(done, held), :release(lifted)) if lifted == held => @release(done)
     (:winding(_, _), :cancel) => @put_down()
     (:aiming, :set_flick(flick)) => @flick = flick
     (:aiming, :throw) if @seconds_since_film >= grace_seconds => @swing_back(:swinging(0.0))

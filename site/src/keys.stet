@@ -18,7 +18,7 @@ const commands: List<Command<Action>> = [
 ]
 
 var listener = shortcuts.Listener()
-var held_key: Text? = none
+var is_space_held = false
 
 pub fn press(event: KeyEvent) {
   // Space flicks even when a button has the focus, or it would take a second sip after the first.
@@ -37,15 +37,19 @@ pub fn press(event: KeyEvent) {
 pub fn hold_flick(event: KeyEvent, grip: Grip) {
   event.prevent_default()
   if event.repeat { return }
-  @held_key = event.key
+  if grip is :space { @is_space_held = true }
   session.press_flick(grip)
 }
 
 pub fn release(event: KeyEvent) {
-  if @held_key != event.key { return }
-  event.prevent_default()
-  @held_key = none
-  session.send(:release(if event.key == " " { :space } else { :enter }))
+  if event.key == "Enter" { session.send(:release(:enter)) }
+
+  // A Space that went down in a dialog is left to press the dialog's button.
+  if event.key == " " and @is_space_held {
+    event.prevent_default()
+    @is_space_held = false
+    session.send(:release(:space))
+  }
 }
 
 // A slider that has the focus keeps the arrow keys for itself.

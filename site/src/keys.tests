@@ -40,3 +40,12 @@ test "keys do nothing to the game while the help is open" {
   tab.press("s")
   expect tab.texts(css(".water b")) == ["7 sips"]
 }
+
+test "Space presses a dialog's button, even after a flick" {
+  tab = open_game(has_steady_hand: false)
+  tab.press("space")
+  tab.click("Help")
+  expect tab.is_visible("Got it")
+  tab.press_in("Got it", "space")
+  expect not tab.is_visible("Got it")
+}
