@@ -49,3 +49,10 @@ test "Space presses a dialog's button, even after a flick" {
   tab.press_in("Got it", "space")
   expect not tab.is_visible("Got it")
 }
+
+test "switching the keyboard's language with Ctrl+Space costs no throw" {
+  tab = open_game()
+  tab.press("ctrl+space")
+  wait(1s)
+  expect progress(tab)[1] == "0 throws"
+}
