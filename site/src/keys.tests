@@ -1,5 +1,5 @@
 import test_tabs { css, open_tab, wait }
-import ./helpers { arc_words, open_game, progress }
+import ./helpers { arc_words, open_game, progress, throw }
 
 with test_tabs
 
@@ -55,4 +55,22 @@ test "switching the keyboard's language with Ctrl+Space costs no throw" {
   tab.press("ctrl+space")
   wait(1s)
   expect progress(tab)[1] == "0 throws"
+}
+
+test "no game key does anything with Ctrl, Alt or Meta, wherever the focus is" {
+  set_time_limit(2m)
+  focused = each("Help", "Take a sip", "Throw")
+  tab = open_game()
+  throw(tab, 40)
+  tab.focus(focused)
+  before = tab.screen()
+  for modifier in ["ctrl", "alt", "meta"] {
+    for command in commands {
+      tab.press("{modifier}+{command.keys}")
+      expect progress(tab)[1] == "1 throw" and tab.texts(css(".water b")) == ["8 sips"]
+    }
+
+    wait(1s)
+    expect tab.screen() == before
+  }
 }
