@@ -36,9 +36,11 @@ pub fn press(event: KeyEvent) {
 
 pub fn hold_flick(event: KeyEvent, grip: Grip) {
   event.prevent_default()
-  if event.repeat { return }
   if grip is :space { @is_space_held = true }
-  session.press_flick(grip)
+
+  // A chord such as Ctrl+Space is meant for the system.
+  is_chord = event.ctrl or event.alt or event.meta
+  if not event.repeat and not is_chord { session.press_flick(grip) }
 }
 
 pub fn release(event: KeyEvent) {
