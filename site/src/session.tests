@@ -104,3 +104,10 @@ test "changing a setting leaves the climb and the record alone" {
   tab.reload()
   expect tab.texts(css(".victory p"))[..2] == ["14 throws, with 5 sips left.", "Your best is 11."]
 }
+
+test "muting a tab that hasn't heard that another was muted leaves the game muted" {
+  tab = open_tab("/")
+  tab.store(:local, storage_key, `{"has_sound":false}`, is_heard: false)
+  tab.click("Sound")
+  expect tab.attribute("Sound", "aria-pressed") == "false"
+}
