@@ -111,3 +111,14 @@ test "muting a tab that hasn't heard that another was muted leaves the game mute
   tab.click("Sound")
   expect tab.attribute("Sound", "aria-pressed") == "false"
 }
+
+test "a setting's button changes it from what was showing, whatever another tab has saved" {
+  (button, field) = each(("Sound", "has_sound"), ("Steady hand", "has_steady_hand"))
+  (shown, saved) = (each(true, false), each(true, false))
+  tab = resume_game("\{\"{field}\":{shown}}")
+  tab.store(:local, storage_key, "\{\"{field}\": {saved}}", is_heard: false)
+  tab.click(button)
+  expect tab.attribute(button, "aria-pressed") == "{not shown}"
+  tab.reload()
+  expect tab.attribute(button, "aria-pressed") == "{not shown}"
+}
