@@ -86,12 +86,17 @@ fn begin_new_climb() {
   @game = saved_game()
 }
 
+// These go by what the button shows, since another tab may have saved something else.
 pub fn toggle_steady_hand() {
   send(:cancel)
-  @slot.change(it => it.has_steady_hand = not it.has_steady_hand)
+  is_on = not @has_steady_hand
+  @slot.change(it => it.has_steady_hand = is_on)
 }
 
-pub fn toggle_sound() { @slot.change(it => it.has_sound = not it.has_sound) }
+pub fn toggle_sound() {
+  is_on = not @has_sound
+  @slot.change(it => it.has_sound = is_on)
+}
 
 // What the big button does as it goes down, and the space bar too.
 pub fn press_flick(grip: Grip) {
