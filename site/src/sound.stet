@@ -5,16 +5,23 @@ import ./cues { Cue }
 // Tests listen here, since they can't hear the browser.
 pub port Speaker {
   play(cue: Cue)
+
+  // Cuts off whatever is still playing.
+  stop()
 }
 
 pub data BrowserSpeaker {}
 
 pub BrowserSpeaker is Speaker {
   fn play(self, cue: Cue) { play_notes(cue) }
+  fn stop(self) { stop_notes() }
 }
 
 // A browser allows sound only after a click or a key press, so this is made for the first note.
 var audio: AudioContext? = none
+
+// Notes reach the speakers by way of this, so unplugging it silences them all.
+var outlet: GainNode? = none
 
 // A note slides between two pitches, in hertz.
 data Note { from: F64, to: F64, seconds: F64, volume: F64 = 0.12 }
@@ -33,12 +40,20 @@ fn notes(cue: Cue) -> List<Note> {
 fn play_notes(cue: Cue) {
   if @audio is none and window.supports("AudioContext") { @audio = AudioContext() }
   context = @audio else return
+  output = @outlet else GainNode(context)
+  output.connect(context.destination)
+  @outlet = output
   for i, note in notes(cue) {
-    play_note(context, note, context.current_time + 0.11 * F64(i))
+    play_note(context, output, note, context.current_time + 0.11 * F64(i))
   }
 }
 
-fn play_note(context: AudioContext, note: Note, start: F64) {
+fn stop_notes() {
+  if @outlet is some(outlet) { outlet.disconnect() }
+  @outlet = none
+}
+
+fn play_note(context: AudioContext, output: GainNode, note: Note, start: F64) {
   end = start + note.seconds
   tone = OscillatorNode(context, type: :triangle)
   tone.frequency.set_value_at_time(note.from, start)
@@ -49,7 +64,7 @@ fn play_note(context: AudioContext, note: Note, start: F64) {
   volume.gain.exponential_ramp_to_value_at_time(0.001, end)
 
   tone.connect(volume)
-  volume.connect(context.destination)
+  volume.connect(output)
   tone.start(start)
   tone.stop(end)
 }

@@ -5,6 +5,7 @@ data SilentSpeaker {}
 
 SilentSpeaker is Speaker {
   fn play(self, _cue: Cue) {}
+  fn stop(self) {}
 }
 
 with test_tabs, Speaker = SilentSpeaker {}
@@ -47,4 +48,12 @@ test "muting in the middle of a flight silences the rest of it" {
   tab.click("Sound")
   wait(8s)
   expect tab.is_visible("Throw") and Speaker.play.calls.map(call => call.args.cue) == [:whoosh]
+}
+
+test "muting cuts off a sound that has started" {
+  tab = open_game()
+  tab.click("Take a sip")
+  expect Speaker.play.calls.size == 1 and Speaker.stop.calls.is_empty()
+  tab.click("Sound")
+  expect Speaker.stop.calls.size == 1
 }
