@@ -1,5 +1,5 @@
 import test_tabs { BrowserTab, css, wait }
-import ./helpers { open_game, progress }
+import ./helpers { open_game, progress, resume_game, saved_text, storage_key }
 
 data SilentSpeaker {}
 
@@ -56,4 +56,32 @@ test "muting cuts off a sound that has started" {
   expect Speaker.play.calls.size == 1 and Speaker.stop.calls.is_empty()
   tab.click("Sound")
   expect Speaker.stop.calls.size == 1
+}
+
+type Muting = by_its_button | by_another_tab | on_catching_up
+
+test "however the game comes to be muted, the speaker is stopped each time, and only then" {
+  set_time_limit(2m)
+  muting = each(Muting.all)
+  tab = resume_game(saved_text(:floor, 8, 1))
+  for round in 0..2 {
+    tab.click("Take a sip")
+    expect Speaker.play.calls.size == round + 1 and Speaker.stop.calls.size == round
+
+    muted =
+      (tab.stored(:local, storage_key) else "").replace(`"has_sound":true`, `"has_sound":false`)
+    match muting {
+      :by_its_button => tab.click("Sound")
+      :by_another_tab => tab.store(:local, storage_key, muted)
+      :on_catching_up => {
+        tab.store(:local, storage_key, muted, is_heard: false)
+        tab.click("Steady hand")
+      }
+    }
+
+    expect tab.attribute("Sound", "aria-pressed") == "false"
+    expect Speaker.stop.calls.size == round + 1
+    wait(1s)
+    tab.click("Sound")
+  }
 }
