@@ -33,7 +33,7 @@ Outside a dialog, Space always flicks, so use Enter to press another button. The
 | Only a confirmed Start over, or a new climb after a win, refills the bottle or returns it to the floor. | No other move that's saved adds water, loses height or takes back a throw. No handler can start a new climb without that yes or that win, or make a game from anything but the saved climb. Only four small functions in `session` write to storage. | That those four save just what they should, and that the game on the screen is the saved one. `session` could put back an older copy, so the page tests check that after every event. |
 | All of a browser's tabs share one climb. | A move is saved if, and only if, it starts from the climb that's saved. | That the other tabs then follow. |
 | The best score is the fewest throws of any finished climb. | A saved move to the top takes the record if it beats it or is the first, and nothing else in `Saved` changes it. | Storing it and showing it. |
-| Muting silences the game. | No sound starts while it's muted, and no file but `sound` can use Web Audio. | That the button mutes it, and that each sound comes when it's due. |
+| Muting silences the game. | No sound starts while it's muted, and no file but `sound` can use Web Audio. | That the button mutes it, that a sound which has started is then cut off, and that each sound comes when it's due. |
 
 The proofs about the whole page rest on Stet's experimental model of pages. They say nothing of someone who edits or clears the browser's storage, and a browser has no lock on that, so of two saves within a few milliseconds, one may be lost. Nothing is proved about panics.
 
@@ -47,7 +47,6 @@ Where the brief is silent, these were our choices:
 - The bottle can hit the shelves, the lamp and the far wall. It passes in front of everything else, including the cat.
 - A throw counts as soon as it's let go, so reloading doesn't undo it.
 - If a tab moves before it has heard of another's move, its own is dropped, and it catches up.
-- A sound that has already started when the game is muted plays out, which takes under a second.
 
 ## The code
 

@@ -41,7 +41,7 @@ claim never uses Game.advance except [session.advance]
 claim never uses session.save_move except [session.react]
 
 // Every sound goes by way of one function, which can't be called while the game is muted.
-claim never uses Speaker except [session.play]
+claim never uses Speaker except [session.play, Speaker.stop]
 
 view Page() {
   <main class="light" on.keydown={keys.press(event)} on.keyup={keys.release(event)}>

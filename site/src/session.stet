@@ -44,6 +44,13 @@ fn play(cue: Cue) {
   Speaker.play(cue)
 }
 
+// This follows the setting and not its button, since another tab can mute this one.
+task fall_silent {
+  run while not @has_sound
+
+  Speaker.stop()
+}
+
 fn save_move(from: Climb, to: Climb) {
   proved require to.follows(from)
 
