@@ -1,5 +1,5 @@
 import test_tabs { BrowserTab, css, wait }
-import ./helpers { commentary, open_game, progress, throw }
+import ./helpers { commentary, open_game, progress, saved_text, storage_key, throw }
 
 with test_tabs
 
@@ -138,4 +138,14 @@ test "leaving the tab in the middle of a wind-up calls it off" {
   tab.hide()
   tab.show()
   expect tab.is_visible("Hold to flick") and progress(tab)[1] == "0 throws"
+}
+
+test "another window that turns on Steady hand doesn't leave this one winding up" {
+  tab = open_game(has_steady_hand: false)
+  hold(tab, :mouse)
+  wait(1s)
+  tab.store(:local, storage_key, saved_text(:floor, 8, 0))
+  let_go(tab, :mouse)
+  wait(1s)
+  expect tab.is_enabled("Flick") and tab.is_enabled("Take a sip")
 }
