@@ -14,6 +14,9 @@ pub var game = saved_game()
 // The bottle on the screen is always the saved one, so no older copy of the game can be put back.
 tested claim @game.climb == @slot.value.climb
 
+// A steady hand has no button to let go of, so a wind-up would never end.
+tested claim if @has_steady_hand { @game.phase is not :winding(_, _) }
+
 pub live fewest_throws = @slot.value.fewest_throws
 pub live has_steady_hand = @slot.value.has_steady_hand
 pub live has_sound = @slot.value.has_sound
