@@ -69,6 +69,7 @@ fn saved_game() -> Game {
 // Every tab plays the same climb, so an old one can't bring back water or undo a landing.
 fn follow_other_tab() {
   if @slot.value.climb != @game.climb { @game = saved_game() }
+  if @has_steady_hand and @game.phase is :winding(_, _) { send(:cancel) }
 }
 
 pub action start_over() {
