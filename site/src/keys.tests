@@ -74,3 +74,15 @@ test "no game key does anything with Ctrl, Alt or Meta, wherever the focus is" {
     expect tab.screen() == before
   }
 }
+
+test "the arrow keys still set the flick after a throw" {
+  tab = open_game()
+  tab.press_in("Flick", "right")
+  for _ in 0..2 {
+    tab.press("space")
+    wait(1s)
+  }
+
+  tab.press("right")
+  expect tab.value("Flick") == "2" and arc_words(tab).contains("33 cm across")
+}
