@@ -86,3 +86,29 @@ test "the arrow keys still set the flick after a throw" {
   tab.press("right")
   expect tab.value("Flick") == "2" and arc_words(tab).contains("33 cm across")
 }
+
+test "a control keeps the focus while the game is busy, and does nothing until it's free" {
+  set_time_limit(2m)
+  (control, key) = each(
+    ("Flick", "left"),
+    ("Moment of the throw", "left"),
+    ("Take a sip", "enter"),
+    ("Replay", "enter"),
+  )
+
+  tab = open_game()
+  throw(tab, 40)
+  tab.press_in(control, "s")
+  wait(1s)
+  tab.press("space")
+  wait(1s)
+  before = tab.screen()
+  expect tab.is_disabled(control)
+  tab.press(key)
+  expect tab.screen() == before
+
+  tab.press("space")
+  wait(1s)
+  expect tab.is_enabled(control) and tab.is_focused(control)
+  expect tab.value("Flick") == "40" and progress(tab)[1] == "2 throws"
+}
