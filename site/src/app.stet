@@ -55,6 +55,7 @@ view Page() {
       <Commentary/>
       <Victory/>
     </div>
+    // While the game is busy, its controls are only aria-disabled, so that they keep the focus.
     <div class="dock">
       <WaterPanel/>
       <FlickPanel/>

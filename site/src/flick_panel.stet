@@ -50,7 +50,8 @@ view Meter() {
       aria-label="Flick"
       min="0"
       max="100"
-      disabled={not session.has_steady_hand or session.game.phase is not :aiming}
+      disabled={not session.has_steady_hand}
+      aria-disabled={session.game.phase is not :aiming}
       value={@flick}
       on.keydown={keys.keep_arrows(event)}
       on.input={session.send(:set_flick(value))}

@@ -10,11 +10,13 @@ test "the arrow keys move the arc, unless a slider has the focus" {
   expect arc_words(tab).contains("37 cm across and 42 cm up") and tab.value("Flick") == "1"
 }
 
-test "holding S takes just one sip" {
+test "holding S, or Enter on the sip button, takes just one sip" {
+  key = each("s", "enter")
   tab = open_game()
-  tab.key_down("s")
+  tab.focus("Take a sip")
+  tab.key_down(key)
   wait(1s)
-  tab.key_repeat("s")
+  tab.key_repeat(key)
   expect tab.texts(css(".water b")) == ["7 sips"]
 }
 

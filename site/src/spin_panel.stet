@@ -64,7 +64,7 @@ view Replay() {
   live tick = @shown_tick?.to_int_clamped() else @last_tick
 
   <div class="replay">
-    <button disabled={not session.game.can_replay()} on.click={session.send(:replay)}>
+    <button aria-disabled={not session.game.can_replay()} on.click={session.send(:replay)}>
       <Icon name={icons.play}/>
       "Replay"
     </button>
@@ -73,7 +73,8 @@ view Replay() {
       aria-label="Moment of the throw"
       min="0"
       max={@last_tick}
-      disabled={not session.game.can_replay()}
+      disabled={@attempt is none}
+      aria-disabled={not session.game.can_replay()}
       value={@tick}
       on.keydown={keys.keep_arrows(event)}
       on.input={session.send(:pause_at(value))}

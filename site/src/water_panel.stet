@@ -21,7 +21,7 @@ pub view WaterPanel() {
       for sip in 0..starting_sips { <Icon name={icons.droplet} class.full={sip < @sips}/> }
     </div>
     <p class="note">{balance(@sips)}</p>
-    <button disabled={not session.game.can_sip()} on.click={session.send(:sip)}>
+    <button aria-disabled={not session.game.can_sip()} on.click={session.send(:sip)}>
       <Icon name={icons.cup_soda}/>
       "Take a sip"
     </button>
