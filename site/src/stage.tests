@@ -83,3 +83,23 @@ test "a miss leaves a ghost of its touchdown, with the cap at the right end" {
   seen = color(tab, :floor, cap.x, cap.y)
   expect seen.r > 200 and seen.g < 190
 }
+
+test "a replay that starts during a sip shows the bottle with its cap on" {
+  release = toss.throw(:floor, 8, Arc.toward(xy(33.0, 40.0), 8), 40).poses[0]
+  tab = open_game()
+  box = tab.bounding_box(css("canvas"))
+  cap = Camera.following(release.center).to_screen(
+    Shell(release.center, release.angle).to_world(xy(1.6, 15.0)),
+    xy(box.width, box.height),
+  )
+
+  // The first pause is only to bring the camera in.
+  throw(tab, 40)
+  tab.type("Moment of the throw", "0")
+  wait(2s)
+  tab.click("Back to the climb")
+  tab.click("Take a sip")
+  tab.type("Moment of the throw", "0")
+  wait(200ms)
+  expect tab.color_at(css("canvas"), cap.x, cap.y).g < 100
+}
