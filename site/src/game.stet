@@ -240,8 +240,16 @@ pub fn Game.is_won(self) -> Bool {
 }
 
 pub fn Game.pose(self) -> Pose {
-  if @film_tick() is some(tick) and @attempt is some(attempt) { return attempt.film.pose_at(tick) }
-  Pose.of(@hand.bottle)
+  // A flight or a replay shows the bottle as it was filmed, whatever has happened to it since.
+  claim if @phase is :flying(tick) | :replaying(tick) | :paused(tick) {
+    @attempt is some(attempt) and identical(result, attempt.film.pose_at(tick))
+  }
+
+  if @film_tick() is some(tick) and @attempt is some(attempt) {
+    return Pose { ..attempt.film.pose_at(tick), has_straw: @is_sipping() }
+  }
+
+  Pose { ..Pose.of(@hand.bottle), has_straw: @is_sipping() }
 }
 
 // The misses that tell the player something about the throw that they're lining up.

@@ -4,7 +4,13 @@ import ./bottle { Bottle }
 import ./geometry { Vector, xy }
 
 // The drops of `water` are in the shell's own coordinates.
-pub data Pose { center: Vector, angle: F64, spin: F64, water: List<Vector> }
+pub data Pose {
+  center: Vector,
+  angle: F64,
+  spin: F64,
+  water: List<Vector>,
+  has_straw: Bool = false,
+}
 
 pub fn Pose.of(bottle: Bottle) -> Pose {
   claim result.water.size == bottle.drops.size

@@ -9,7 +9,7 @@ import ./pen { Pen, box, cream, line, placed, stroke, tomato }
 const water_blue = "#2ba5e8"
 const plastic_edge = "#3f7490"
 
-pub fn draw(pen: Pen, pose: Pose, opacity: F64 = 1.0, has_straw: Bool = false) {
+pub fn draw(pen: Pen, pose: Pose, opacity: F64 = 1.0) {
   placed(pen, pose.center, pose.angle, () => {
     pen.global_alpha = opacity
     trace_shell(pen)
@@ -22,7 +22,7 @@ pub fn draw(pen: Pen, pose: Pose, opacity: F64 = 1.0, has_straw: Bool = false) {
     pen.restore()
 
     plastic(pen)
-    if has_straw { straw(pen) } else { cap(pen) }
+    if pose.has_straw { straw(pen) } else { cap(pen) }
   })
 }
 

@@ -21,7 +21,7 @@ pub fn draw(pen: Pen, game: Game, is_dragging: Bool, clock: F64?) {
     none => if not game.is_won() { draw_aim(pen, game, is_dragging) }
   }
 
-  glass.draw(pen, pose, has_straw: game.is_sipping())
+  glass.draw(pen, pose)
   if clock is not none { draw_cheer(pen, game) }
 }
 
