@@ -245,10 +245,7 @@ pub fn Game.pose(self) -> Pose {
     @attempt is some(attempt) and identical(result, attempt.film.pose_at(tick))
   }
 
-  if @film_tick() is some(tick) and @attempt is some(attempt) {
-    return Pose { ..attempt.film.pose_at(tick), has_straw: @is_sipping() }
-  }
-
+  if @film_tick() is some(tick) and @attempt is some(attempt) { return attempt.film.pose_at(tick) }
   Pose { ..Pose.of(@hand.bottle), has_straw: @is_sipping() }
 }
 

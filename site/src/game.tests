@@ -66,7 +66,9 @@ test "a sip drains ten drops, and another has to wait for it" {
   game.wait(5.0)
   game.handle(:sip)
   game.handle(:sip)
+  expect game.pose().has_straw
   game.wait(1.0)
+  expect not game.pose().has_straw
   expect game.climb.sips == 7 and game.pose().water.size == 70 and game.can_sip()
 }
 
