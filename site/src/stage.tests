@@ -1,4 +1,4 @@
-import test_tabs { TestColor, css, wait }
+import test_tabs { BrowserTab, TestColor, css, wait }
 import ./helpers { arc_words, color, open_game, point_at, throw }
 import ./shell { Shell }
 
@@ -102,4 +102,31 @@ test "a replay that starts during a sip shows the bottle with its cap on" {
   tab.type("Moment of the throw", "0")
   wait(200ms)
   expect tab.color_at(css("canvas"), cap.x, cap.y).g < 100
+}
+
+// The colors along the top of a full bottle's reach, which is a dashed line when it shows.
+fn along_the_reach(tab: BrowserTab) -> List<TestColor> {
+  List.filled_by(6, i => {
+    across = 4.0 + F64(i)
+    rise = 38.0 * (1.0 + (1.0 - (across / 76.0).powi(2)).sqrt())
+    point = release_point(:floor) + xy(across, rise)
+    color(tab, :floor, point.x, point.y)
+  })
+}
+
+// With reduced motion, the camera is already at rest.
+fn open_still_game() -> BrowserTab {
+  tab = open_game()
+  tab.set_reduced_motion(true)
+  tab.reload()
+  wait(200ms)
+  tab
+}
+
+test "an arrow key shows how far the arc can go" {
+  tab = open_still_game()
+  bare = along_the_reach(tab)
+  tab.press("up")
+  wait(200ms)
+  expect along_the_reach(tab) != bare
 }
