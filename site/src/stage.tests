@@ -130,3 +130,21 @@ test "an arrow key shows how far the arc can go" {
   wait(200ms)
   expect along_the_reach(tab) != bare
 }
+
+test "however the arc is moved, its limit shows for a moment and then goes" {
+  set_time_limit(2m)
+  tab = open_still_game()
+  bare = along_the_reach(tab)
+  for way in ["click", "tap", "up", "down", "left", "right"] {
+    match way {
+      "click" => tab.click(css("canvas"))
+      "tap" => tab.tap(css("canvas"))
+      else => tab.press(way)
+    }
+
+    wait(500ms)
+    expect along_the_reach(tab) != bare
+    wait(1s)
+    expect along_the_reach(tab) == bare
+  }
+}
