@@ -52,6 +52,7 @@ pub type Game {
   // The misses from this shelf, with this much water.
   misses: List<Miss> = [],
   pub readonly seconds_since_film: F64 = grace_seconds,
+  seconds_since_aim: F64 = reach_seconds,
   hand: Hand,
   // The part of a tick that the last frame left over.
   spare_ticks: F64 = 0.0,
@@ -80,6 +81,9 @@ pub type Game {
 
 // For this long after a film, a press was probably meant to skip it, and not to throw again.
 const grace_seconds = 0.4
+
+// The limit of the player's reach shows for this long after the arc has moved.
+const reach_seconds = 1.0
 
 // The first arc comes down on the stool, so a new player has only the flick to learn.
 const first_peak = xy(33.0, 40.0)
@@ -130,7 +134,7 @@ pub fn Game.handle(edit self, input: Input) {
 
   match (@phase, input) {
     (_, :wind_up(_) | :throw) if @is_won() => {}
-    (:aiming, :aim(peak)) => @arc = Arc.toward(peak, @climb.sips)
+    (:aiming, :aim(peak)) => @aim(peak)
     (:aiming, :wind_up(grip)) => @swing_back(:winding(0.0, grip))
     (:winding(done, held), :release(lifted)) if lifted == held => @release(done)
     (:winding(_, _), :cancel) => @put_down()
@@ -177,6 +181,7 @@ pub fn Game.advance(edit self, seconds: F64) {
 
   ticks = seconds * F64(ticks_per_second)
   @seconds_since_film += seconds
+  @seconds_since_aim += seconds
   @move_hand(ticks)
   match @phase {
     :aiming | :paused(_) => {}
@@ -202,6 +207,8 @@ spec fn Game.has_filmed_landing(self, shelf: Shelf) -> Bool {
 }
 
 pub fn Game.is_sipping(self) -> Bool { @hand.is_draining(@climb.sips) }
+
+pub fn Game.shows_reach(self) -> Bool { @seconds_since_aim < reach_seconds or @is_sipping() }
 
 pub fn Game.can_sip(self) -> Bool {
   // Between throws the player may drink, as long as there's water and the last sip has gone down.
@@ -251,6 +258,11 @@ pub fn Game.pose(self) -> Pose {
 
 // The misses that tell the player something about the throw that they're lining up.
 pub fn Game.similar_misses(self) -> List<Miss> { @misses.filter(miss => miss.arc == @arc) }
+
+fn Game.aim(edit self, peak: Vector) {
+  @arc = Arc.toward(peak, @climb.sips)
+  @seconds_since_aim = 0.0
+}
 
 fn Game.sip(edit self) {
   proved require @can_sip()

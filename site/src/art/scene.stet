@@ -44,5 +44,5 @@ fn draw_aim(pen: Pen, game: Game, is_dragging: Bool) {
     flight.draw_trail(pen, attempt.film, F64.infinity())
   }
 
-  guide.draw(pen, game.climb, game.arc, is_dragging or game.is_sipping())
+  guide.draw(pen, game.climb, game.arc, is_dragging or game.shows_reach())
 }
