@@ -1,4 +1,5 @@
 import test_tabs { css, open_tab, wait }
+import ./arc { Arc }
 import ./helpers { arc_words, open_game, progress, throw }
 
 with test_tabs
@@ -113,4 +114,26 @@ test "a control keeps the focus while the game is busy, and does nothing until i
   wait(1s)
   expect tab.is_enabled(control) and tab.is_focused(control)
   expect tab.value("Flick") == "40" and progress(tab)[1] == "2 throws"
+}
+
+test "the keys can reach every arc that a pointer can" {
+  sips = each(0..=8)
+  var found: List<Arc> = [Arc.toward(xy(33.0, 40.0), sips)]
+  var seen = Set.of(found)
+  while found.pop() is some(arc) {
+    for command in commands {
+      :nudge_arc(across, up) = command.id else continue
+      next = Arc.toward(arc.peak() + xy(across, up), sips)
+      if not seen.has(next) {
+        seen.add(next)
+        found.push(next)
+      }
+    }
+  }
+
+  for across in 0..130 {
+    for rise in 0..130 {
+      expect seen.has(Arc.toward(xy(F64(across), F64(rise)), sips))
+    }
+  }
 }
