@@ -128,6 +128,17 @@ pub fn Game.handle(edit self, input: Input) {
     input == :wind_up(held)
   }
 
+  // The arc and the flick change only when the player sets them, and not on the way to a throw.
+  claim @arc == match (old @phase, input) {
+    (:aiming, :aim(peak)) => Arc.toward(peak, @climb.sips)
+    else => old @arc
+  }
+
+  claim @flick == match (old @phase, input) {
+    (:aiming, :set_flick(flick)) => flick
+    else => old @flick
+  }
+
   // No input starts a flight or changes its film, so a replay or a skip is never another throw.
   claim if @phase is :flying(_) { identical(self, old self) }
   claim identical(@attempt, old @attempt)
@@ -160,6 +171,10 @@ pub fn Game.advance(edit self, seconds: F64) {
   claim (@phase is :swinging(_)) == (old @phase is :swinging(_) and not lets_go)
   claim if lets_go { @climb.throws == old @climb.throws + 1 }
   claim if not lets_go { @climb == old @climb and identical(@attempt, old @attempt) }
+
+  // Time moves only the flick, and only until the player lets go.
+  claim @arc == old @arc
+  claim @flick == old @flick or old @phase is :winding(_, _)
 
   // The film is of the player's own throw: their shelf, their water, their arc and their flick.
   claim if lets_go {
