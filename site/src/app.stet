@@ -26,19 +26,13 @@ claim never uses Saved.start_over except [session.begin_new_climb]
 // No handler goes round that, by making a game of its own or by writing to storage itself.
 claim never uses Game.new except [session.saved_game]
 
-claim never uses Storage.set except [
-  session.save_move,
-  session.begin_new_climb,
-  session.toggle_sound,
-  session.toggle_steady_hand,
-]
+claim never uses Storage.set except [session.save, session.begin_new_climb]
 
 // Nor does one drink or count a throw outside the game, or play without saving.
 claim never uses Climb.sip except [Game.handle]
 claim never uses Climb.record_throw except [Game.advance]
 claim never uses Game.handle except [session.send]
 claim never uses Game.advance except [session.advance]
-claim never uses session.save_move except [session.react]
 
 // Every sound goes by way of one function, which can't be called while the game is muted.
 claim never uses Speaker except [session.play, Speaker.stop]

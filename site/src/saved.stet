@@ -6,8 +6,8 @@ pub type Saved {
   pub readonly climb: Climb = Climb(),
   pub readonly fewest_throws: Size? = none,
   // With a steady hand, the flick is set on a slider and needs no timing.
-  pub has_steady_hand: Bool = false,
-  pub has_sound: Bool = true,
+  pub readonly has_steady_hand: Bool = false,
+  pub readonly has_sound: Bool = true,
 }
   claim every method except [start_over] { @climb.follows(old @climb) }
   claim every method {
@@ -18,18 +18,34 @@ pub Saved is Json
 
 pub fn Saved.new() -> Saved { Saved {} }
 
-// Saves a move from one climb to the next. If another tab has saved since `from`, this one's move
-// is dropped, since it could bring back water or undo a landing.
-pub fn Saved.record(edit self, from: Climb, to: Climb) {
-  proved require to.follows(from)
+pub type Change = move(from: Climb, to: Climb) | sound(is_on: Bool) | steady_hand(is_on: Bool)
 
-  spec is_current = from == old @climb
-  claim if is_current { @climb == to } else { self == old self }
+pub fn Saved.apply(edit self, change: Change) {
+  proved require if change is :move(from, to) { to.follows(from) }
+
+  // Each change touches only what it's about.
+  claim @has_sound == if change is :sound(is_on) { is_on } else { old @has_sound }
+  claim @has_steady_hand == if change is :steady_hand(is_on) { is_on } else { old @has_steady_hand }
+  claim @climb == if change is :move(from, to) and from == old @climb { to } else { old @climb }
 
   // A climb becomes the best if it's at the top, and no earlier one got there in so few throws.
-  spec was_matched = old @fewest_throws is some(best) and best <= to.throws
-  spec is_best = is_current and to.shelf == :fridge and not was_matched
-  claim @fewest_throws == if is_best { some(to.throws) } else { old @fewest_throws }
+  spec is_best = change is :move(from, to)
+    and from == old @climb
+    and to.shelf == :fridge
+    and not (old @fewest_throws is some(best) and best <= to.throws)
+  claim @fewest_throws == if is_best { some(@climb.throws) } else { old @fewest_throws }
+
+  match change {
+    :move(from, to) => @record(from, to)
+    :sound(is_on) => @has_sound = is_on
+    :steady_hand(is_on) => @has_steady_hand = is_on
+  }
+}
+
+// Saves a move from one climb to the next. If another tab has saved since `from`, this one's move
+// is dropped, since it could bring back water or undo a landing.
+fn Saved.record(edit self, from: Climb, to: Climb) {
+  proved require to.follows(from)
 
   if from != @climb { return }
   @climb = to

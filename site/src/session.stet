@@ -4,7 +4,7 @@ import widgets/dialog
 import ./climb { Climb }
 import ./cues { Cue }
 import ./game { Game, Grip, Input, Phase }
-import ./saved { Saved }
+import ./saved { Change, Saved }
 import ./sound { Speaker }
 
 live slot = storage.slot("flip-the-bottle", Saved(), on.outside_change: follow_other_tab())
@@ -22,12 +22,16 @@ pub live has_steady_hand = @slot.value.has_steady_hand
 pub live has_sound = @slot.value.has_sound
 
 pub fn send(input: Input) {
+  claim react(old_climb: old @game.climb) called
+
   (phase, climb) = (@game.phase, @game.climb)
   @game.handle(input)
   react(phase, climb)
 }
 
 pub fn advance(seconds: F64) {
+  claim react(old_climb: old @game.climb) called
+
   (phase, climb) = (@game.phase, @game.climb)
   @game.advance(seconds)
   react(phase, climb)
@@ -36,8 +40,9 @@ pub fn advance(seconds: F64) {
 // Saves and plays whatever has changed.
 fn react(old_phase: Phase, old_climb: Climb) {
   proved require @game.climb.follows(old_climb)
+  claim old @game.climb == old_climb or save(:move(old_climb, old @game.climb)) called
 
-  if @game.climb != old_climb { save_move(old_climb, @game.climb) }
+  if @game.climb != old_climb { save(:move(old_climb, @game.climb)) }
   if @has_sound and cues.cue(old_phase, old_climb.sips, @game) is some(cue) { play(cue) }
 }
 
@@ -54,10 +59,12 @@ task fall_silent {
   Speaker.stop()
 }
 
-fn save_move(from: Climb, to: Climb) {
-  proved require to.follows(from)
+fn save(change: Change) {
+  // The only move that can be saved is the one that the game has made.
+  proved require if change is :move(from, to) { to == @game.climb and to.follows(from) }
+  claim Saved.apply(change: change) called
 
-  @slot.change(it => it.record(from, to))
+  @slot.change(it => it.apply(change))
 }
 
 fn saved_game() -> Game {
@@ -93,6 +100,8 @@ fn is_climb_over() -> Bool {
 }
 
 fn begin_new_climb() {
+  claim Saved.start_over called
+
   @slot.change(it => it.start_over())
   @game = saved_game()
 }
@@ -100,14 +109,10 @@ fn begin_new_climb() {
 // These go by what the button shows, since another tab may have saved something else.
 pub fn toggle_steady_hand() {
   send(:cancel)
-  is_on = not @has_steady_hand
-  @slot.change(it => it.has_steady_hand = is_on)
+  save(:steady_hand(not @has_steady_hand))
 }
 
-pub fn toggle_sound() {
-  is_on = not @has_sound
-  @slot.change(it => it.has_sound = is_on)
-}
+pub fn toggle_sound() { save(:sound(not @has_sound)) }
 
 // What the big button does as it goes down, and the space bar too.
 pub fn press_flick(grip: Grip) {
