@@ -36,6 +36,7 @@ claim never uses Game.advance except [session.advance]
 
 // Every sound goes by way of one function, which can't be called while the game is muted.
 claim never uses Speaker except [session.play, Speaker.stop]
+claim never uses sound.play_note except [session.play]
 
 view Page() {
   <main class="light" on.keydown={keys.press(event)} on.keyup={keys.release(event)}>
