@@ -10,14 +10,24 @@ It's written in Stet, whose pages are experimental, and has only been tried in C
     stet test
     stet prove
 
+## Questions for the owner
+
+The brief doesn't settle these, so they stay as they were built.
+
+- **Should green promise a landing?** It says only that the middle of the bottle comes down on a higher shelf. Of 1,000 green arcs picked at random, 244 couldn't be landed with any flick, such as 48 cm across and 49 up from the floor with a full bottle. A stricter guide would mislead less, and would turn fewer good arcs green.
+- **Should a reload keep the arc, the flick and the marks of misses?** It keeps only the climb, the best score and the settings. A move in another tab resets the rest too.
+- **Should the view widen as the bottle gets lighter?** It's fixed for each shelf. With three sips or fewer the highest arcs peak above it, and on an upright phone a shelf that can be skipped to may be off to the right.
+- **Is four seconds long enough to settle?** In 100,000 random throws, 27 were cut off that would have come to stand, but none on a higher shelf.
+- **Is it worth a lock on storage?** Of two tabs' saves within a few milliseconds, one may be lost. A lock would make every move wait for it.
+
 ## How to play
 
-- **Drag** in the kitchen, or use the arrow keys, to move the top of the arc. It turns green when it comes down on a higher shelf. That's a guide, and a flat arc may still clip the edge.
+- **Drag** in the kitchen, or use the arrow keys, to move the top of the arc. It turns green when it comes down on a higher shelf. That's a guide, and the bottle may still clip an edge or slide off. A dashed line shows the limit of your reach.
 - **Hold** the big button or Space to build the flick, and let go to throw. A miss leaves a mark on the meter. **Steady hand** lets you set the flick on a slider, with no timing.
 - **Take a sip** (S) to lighten the bottle. It then flies further, and needs a different flick. There are no refills.
 - **Replay** (R) shows the last throw again, and its slider stops at any moment.
 
-Outside a dialog, Space always flicks, so use Enter to press another button. The browser keeps your climb and your best score.
+Outside a dialog, Space flicks wherever the focus is, so use Enter to press another button. The browser keeps your climb and your best score.
 
 ## The rules
 
@@ -28,12 +38,12 @@ Outside a dialog, Space always flicks, so use Enter to press another button. The
 | The player may drink while aiming, below the top, once the last sip has gone down. | A sip is taken then, if there's water, and at no other time. | That a sip goes down within a second. |
 | The bottle holds ten drops for each sip. | It does at every tick of a throw. Between throws it has at most one sip more, which is being drunk. | That they stay inside the plastic, and how they're drawn. |
 | A landing counts if, and only if, the bottle turned 360° before it touched anything, and ended with 0.4 seconds of rest on its base. | This, of the referee, for any readings. The angle in each reading is the one in the film, and a throw is judged before four seconds only if it has been read as still for those 0.4. | That the readings of touching, stillness and standing agree with the film. |
-| Each throw counts once, and nothing else counts. | The score rises by one as a swing ends and its flight starts, and at no other time. A swing starts only on a throw or a release, and never at the top. | That a swing ends, and that the flick is the one on the meter. |
-| A landing on a higher shelf moves the climb there, and a miss leaves it at the last shelf reached. | This, of the film that's made from the player's shelf, water, arc and flick. The shelf that's cheered for is the one reached. | That the film starts at that shelf, and that the bottle is drawn back on it. |
-| Only a confirmed Start over, or a new climb after a win, refills the bottle or returns it to the floor. | No other move that's saved adds water, loses height or takes back a throw. No handler can start a new climb without that yes or that win, or make a game from anything but the saved climb. Only four small functions in `session` write to storage. | That those four save just what they should, and that the game on the screen is the saved one. `session` could put back an older copy, so the page tests check that after every event. |
-| All of a browser's tabs share one climb. | A move is saved if, and only if, it starts from the climb that's saved. | That the other tabs then follow. |
+| Each throw counts once, and nothing else counts. | The score rises by one as a swing ends and its flight starts, and at no other time. A swing starts only on a throw, or when the finger or key that began a wind-up lets go, and never at the top. From then on, the arc and the flick don't change. | That a swing ends, that the meter shows the flick, and that each control says which finger or key it was. |
+| A landing on a higher shelf moves the climb there, and a miss leaves it at the last shelf reached. | This, of the film that's made from the player's shelf, water, arc and flick. The shelf that's cheered for is the one reached. A flight or a replay takes the bottle's pose from that film alone. | That the film starts at that shelf, and that the bottle is drawn back on it. |
+| Only a confirmed Start over, or a new climb after a win, refills the bottle or returns it to the floor. | No other move that's saved adds water, loses height or takes back a throw. No handler can start a new climb without that yes or that win, or make a game from anything but the saved climb. Only two small functions in `session` write to storage, and each makes the change that it's asked for. | That those two write nothing more, and that the game on the screen is the saved one. `session` could put back an older copy, whose moves would then be dropped, so the page tests check that after every event. |
+| All of a browser's tabs share one climb. | Every sip and throw is sent to be saved, and is taken if, and only if, it starts from the climb that's saved. A move leaves the settings alone, and a setting leaves all else alone. | That the other tabs then follow, and that a wind-up is called off if one turns on Steady hand. |
 | The best score is the fewest throws of any finished climb. | A saved move to the top takes the record if it beats it or is the first, and nothing else in `Saved` changes it. | Storing it and showing it. |
-| Muting silences the game. | No sound starts while it's muted, and no file but `sound` can use Web Audio. | That the button mutes it, that a sound which has started is then cut off, and that each sound comes when it's due. |
+| Muting silences the game. | `session` starts no sound while it's muted, nothing else calls for a note, and no file but `sound` can use Web Audio. | That the button mutes it, that a sound which has started is then cut off, and that each sound comes when it's due. |
 
 The proofs about the whole page rest on Stet's experimental model of pages. They say nothing of someone who edits or clears the browser's storage, and a browser has no lock on that, so of two saves within a few milliseconds, one may be lost. Nothing is proved about panics.
 
@@ -47,6 +57,7 @@ Where the brief is silent, these were our choices:
 - The bottle can hit the shelves, the lamp and the far wall. It passes in front of everything else, including the cat.
 - A throw counts as soon as it's let go, so reloading doesn't undo it.
 - If a tab moves before it has heard of another's move, its own is dropped, and it catches up.
+- If a save fails, the page says so and plays on. That tab stops following the others until it can save again, and if one of them saves first, it stays by itself until it's reloaded, which drops its moves.
 
 ## The code
 

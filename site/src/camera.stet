@@ -7,7 +7,7 @@ pub data Camera { focus: Vector, extent: Vector }
 
 pub const whole_kitchen = Camera { focus: xy(362.0, 125.0), extent: xy(830.0, 300.0) }
 
-// Shows a shelf, and the space that a throw from it can reach.
+// Shows a shelf and the way to the next. A light bottle can be thrown further than this shows.
 pub fn Camera.overlooking(shelf: Shelf) -> Camera {
   if shelf == :fridge {
     return Camera { focus: shelf.start() + xy(16.0, -4.0), extent: xy(110.0, 125.0) }

@@ -13,7 +13,7 @@ import ./toss { release_point }
 // A hidden tab gets no frames, so a long gap counts as a short one.
 const longest_frame_seconds = 0.1
 
-// A new climb opens with a look at the whole course.
+// Until the first throw, the page opens with a look at the whole course.
 const opening_seconds = 1.5
 
 live shelf = session.game.shelf()
