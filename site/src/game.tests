@@ -108,6 +108,18 @@ test "a miss is remembered only for its own arc, water and shelf" {
   expect game.similar_misses().is_empty()
 }
 
+test "a replay after a sip shows the water that was thrown, and gives none back" {
+  var game = Game(Climb())
+  game.play(62)
+  game.handle(:sip)
+  game.handle(:pause_at(0))
+  game.wait(1.1)
+  expect game.pose().water.size == 80 and game.climb.sips == 7
+
+  game.handle(:skip)
+  expect game.pose().water.size == 70
+}
+
 type Step = press(Input) | frames(count: u8) | throw_well
 type Steps = List<Step> where it.size <= 12
 
@@ -115,16 +127,22 @@ test "after any play, the bottle is back on the last shelf reached, with all its
   steps: Steps,
 ) {
   set_time_limit(3m)
-  var game = Game(Climb())
+  var game = Game(Climb()), thrown_sips = 0
   for step in steps {
+    throws = game.climb.throws
     match step {
       :press(input) => game.handle(input)
       :frames(count) => game.wait(F64(count % 32) * 0.05)
       :throw_well => game.play(62)
     }
 
-    // Only a sip that's going down can make the picture differ from the count.
-    expect game.is_sipping() or game.pose().water.size == 10 * game.climb.sips
+    if game.climb.throws > throws { thrown_sips = game.climb.sips }
+    if game.phase is :replaying(_) | :paused(_) {
+      expect game.pose().water.size == 10 * thrown_sips
+    } else {
+      // Only a sip that's going down can make the picture differ from the count.
+      expect game.is_sipping() or game.pose().water.size == 10 * game.climb.sips
+    }
   }
 
   game.handle(:cancel)
