@@ -17,7 +17,7 @@ The brief doesn't settle these, so they stay as they were built.
 - **Should green promise a landing?** It says only that the middle of the bottle comes down on a higher shelf. Of 1,000 green arcs picked at random, 244 couldn't be landed with any flick, such as 48 cm across and 49 up from the floor with a full bottle. A stricter guide would mislead less, and would turn fewer good arcs green.
 - **Should a reload keep the arc, the flick and the marks of misses?** It keeps only the climb, the best score and the settings. A move in another tab resets the rest too.
 - **Should the view widen as the bottle gets lighter?** It's fixed for each shelf. With three sips or fewer the highest arcs peak above it, and on an upright phone a shelf that can be skipped to may be off to the right.
-- **Is four seconds long enough to settle?** In 100,000 random throws, 27 were cut off that would have come to stand, but none on a higher shelf.
+- **Is four seconds long enough to settle?** In 100,000 random throws, 27 were cut off that would have been clean flips, but none onto a higher shelf.
 - **Is it worth a lock on storage?** Of two tabs' saves within a few milliseconds, one may be lost. A lock would make every move wait for it.
 
 ## How to play
@@ -25,7 +25,7 @@ The brief doesn't settle these, so they stay as they were built.
 - **Drag** in the kitchen, or use the arrow keys, to move the top of the arc. It turns green when it comes down on a higher shelf. That's a guide, and the bottle may still clip an edge or slide off. A dashed line shows the limit of your reach.
 - **Hold** the big button or Space to build the flick, and let go to throw. A miss leaves a mark on the meter. **Steady hand** lets you set the flick on a slider, with no timing.
 - **Take a sip** (S) to lighten the bottle. It then flies further, and needs a different flick. There are no refills.
-- **Replay** (R) shows the last throw again, and its slider stops at any moment.
+- **Replay** (R) shows the last throw again, with the water that it had then, and its slider stops at any moment.
 
 Outside a dialog, Space flicks wherever the focus is, so use Enter to press another button. The browser keeps your climb and your best score.
 
