@@ -122,3 +122,12 @@ test "a setting's button changes it from what was showing, whatever another tab 
   tab.reload()
   expect tab.attribute(button, "aria-pressed") == "{not shown}"
 }
+
+test "a saved count that's too large to add to doesn't stop the game" {
+  tab = resume_game(saved_text(:chair, 3, 72057594037927936))
+  expect progress(tab) == ["Shelf 0 of 8", "0 throws"] and tab.texts(css(".water b")) == ["8 sips"]
+
+  tab.click("Steady hand")
+  throw(tab, 62)
+  expect progress(tab) == ["Shelf 1 of 8", "1 throw"]
+}
