@@ -131,3 +131,26 @@ test "a saved count that's too large to add to doesn't stop the game" {
   throw(tab, 62)
   expect progress(tab) == ["Shelf 1 of 8", "1 throw"]
 }
+
+test "a count above a billion is as unreadable as nine sips, and any other can be added to" {
+  set_time_limit(3m)
+  (sips, throws, best, is_readable) = each(
+    (3, 1_000_000_000, 1_000_000_000, true),
+    (3, 1_000_000_001, 9, false),
+    (3, 4, 1_000_000_001, false),
+    (9, 4, 9, false),
+  )
+
+  // It's there when the page opens, or else it arrives from another tab during a climb.
+  saved = saved_text(:chair, sips, throws, best: best)
+  (first, fallback) = each((saved, (0, 0)), (saved_text(:stool, 7, 1), (1, 1)))
+  tab = resume_game(first)
+  tab.store(:local, storage_key, saved)
+  if tab.is_visible("Hold to flick") { tab.click("Steady hand") }
+
+  (shelf, before) = if is_readable { (2, throws) } else { fallback }
+  for thrown in 1..=2 {
+    throw(tab, 0)
+    expect progress(tab) == ["Shelf {shelf} of 8", (before + thrown).with_noun("throw", "throws")]
+  }
+}
