@@ -56,6 +56,7 @@ Where the brief is silent, these were our choices:
 - Each shelf has one spot to throw from, and throws go to the right.
 - The bottle can hit the shelves, the lamp and the far wall. It passes in front of everything else, including the cat.
 - A throw counts as soon as it's let go, so reloading doesn't undo it.
+- A save that can't be read, such as one with 9 sips or with a count of throws or a best score above a billion, gives a new climb, with the first settings and no best score. Every throw counts, so that also goes for a climb that's played past a billion and then reloaded.
 - If a tab moves before it has heard of another's move, its own is dropped, and it catches up.
 - If a save fails, the page says so and plays on. That tab stops following the others until it can save again, and if one of them saves first, it stays by itself until it's reloaded, which drops its moves.
 

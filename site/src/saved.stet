@@ -18,6 +18,17 @@ pub Saved is Json
 
 pub fn Saved.new() -> Saved { Saved {} }
 
+const largest_count = 1_000_000_000
+
+// The limit is on what's read, and not on the count's type, so that every throw can be counted.
+pub fn Saved.read(text: Str) -> Saved? {
+  claim if result is some(saved) { saved.climb.throws <= largest_count }
+  claim if result?.fewest_throws is some(best) { best <= largest_count }
+
+  saved = try json.try_decode<Saved>(text)
+  if max(saved.climb.throws, saved.fewest_throws else 0) <= largest_count { saved } else { none }
+}
+
 pub type Change = move(from: Climb, to: Climb) | sound(is_on: Bool) | steady_hand(is_on: Bool)
 
 pub fn Saved.apply(edit self, change: Change) {

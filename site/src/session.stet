@@ -7,7 +7,12 @@ import ./game { Game, Grip, Input, Phase }
 import ./saved { Change, Saved }
 import ./sound { Speaker }
 
-live slot = storage.slot("flip-the-bottle", Saved(), on.outside_change: follow_other_tab())
+live slot = storage.slot(
+  "flip-the-bottle",
+  Saved(),
+  from_text: Saved.read,
+  on.outside_change: follow_other_tab(),
+)
 
 pub var game = saved_game()
 
