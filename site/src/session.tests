@@ -1,4 +1,5 @@
 import test_tabs { css, open_blank_tab, open_tab, wait }
+import ./course { Shelf }
 import ./helpers { open_game, progress, resume_game, saved_text, storage_key, throw }
 
 with test_tabs
@@ -152,5 +153,29 @@ test "a count above a billion is as unreadable as nine sips, and any other can b
   for thrown in 1..=2 {
     throw(tab, 0)
     expect progress(tab) == ["Shelf {shelf} of 8", (before + thrown).with_noun("throw", "throws")]
+  }
+}
+
+test "a new climb leaves the settings and the best score alone" {
+  set_time_limit(3m)
+  shelf = each(Shelf.fridge, :chair)
+  (is_loud, is_steady) = each((false, true), (true, false))
+  tab = resume_game(saved_text(shelf, 5, 12, best: 9))
+  if not is_loud { tab.click("Sound") }
+  if not is_steady { tab.click("Steady hand") }
+
+  if shelf == :fridge {
+    tab.click("Climb again")
+  } else {
+    tab.click("Start over")
+    tab.click("Back to the floor")
+  }
+
+  for _ in 0..2 {
+    expect progress(tab) == ["Shelf 0 of 8", "0 throws"]
+    expect tab.attribute("Sound", "aria-pressed") == "{is_loud}"
+    expect tab.attribute("Steady hand", "aria-pressed") == "{is_steady}"
+    expect Saved.read(tab.stored(:local, storage_key) else "")?.fewest_throws == 9
+    tab.reload()
   }
 }
