@@ -41,6 +41,7 @@ Outside a dialog, Space flicks wherever the focus is, so use Enter to press anot
 | Each throw counts once, and nothing else counts. | The score rises by one as a swing ends and its flight starts, and at no other time. A swing starts only on a throw, or when the finger or key that began a wind-up lets go, and never at the top. From then on, the arc and the flick don't change. | That a swing ends, that the meter shows the flick, and that each control says which finger or key it was. |
 | A landing on a higher shelf moves the climb there, and a miss leaves it at the last shelf reached. | This, of the film that's made from the player's shelf, water, arc and flick. The shelf that's cheered for is the one reached. A flight or a replay takes the bottle's pose from that film alone. | That the film starts at that shelf, and that the bottle is drawn back on it. |
 | Only a confirmed Start over, or a new climb after a win, refills the bottle or returns it to the floor. | No other move that's saved adds water, loses height or takes back a throw. No handler can start a new climb without that yes or that win, or make a game from anything but the saved climb. Only two small functions in `session` write to storage, and each makes the change that it's asked for. | That those two write nothing more, and that the game on the screen is the saved one. `session` could put back an older copy, whose moves would then be dropped, so the page tests check that after every event. |
+| A new climb changes neither the settings nor the best score. | `Saved.start_over` changes only the climb. Any other change of `Saved` is made only for a move or by a setting's own function, and starting over calls neither setting's. | That the save isn't replaced whole, and what the page then shows. |
 | All of a browser's tabs share one climb. | Every sip and throw is sent to be saved, and is taken if, and only if, it starts from the climb that's saved. A move leaves the settings alone, and a setting leaves all else alone. | That the other tabs then follow, and that a wind-up is called off if one turns on Steady hand. |
 | The best score is the fewest throws of any finished climb. | A saved move to the top takes the record if it beats it or is the first, and nothing else in `Saved` changes it. | Storing it and showing it. |
 | Muting silences the game. | `session` starts no sound while it's muted, nothing else calls for a note, and no file but `sound` can use Web Audio. | That the button mutes it, that a sound which has started is then cut off, and that each sound comes when it's due. |

@@ -28,7 +28,16 @@ claim never uses Game.new except [session.saved_game]
 
 claim never uses Storage.set except [session.save, session.begin_new_climb]
 
-// Nor does one drink or count a throw outside the game, or play without saving.
+// Any other change is saved only for a move, or by a setting's own button.
+claim never uses Saved.apply except [session.save]
+
+claim never uses session.save except [
+  session.react,
+  session.toggle_sound,
+  session.toggle_steady_hand,
+]
+
+// No handler drinks or counts a throw outside the game, or plays without saving.
 claim never uses Climb.sip except [Game.handle]
 claim never uses Climb.record_throw except [Game.advance]
 claim never uses Game.handle except [session.send]

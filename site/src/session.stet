@@ -87,6 +87,10 @@ fn follow_other_tab() {
 pub action start_over() {
   skip if running
 
+  // A new climb leaves the settings alone.
+  claim never uses toggle_sound
+  claim never uses toggle_steady_hand
+
   send(:cancel)
   detail = "You'll be back on the floor, with a new bottle."
   if is_climb_over()
