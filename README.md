@@ -7,7 +7,7 @@ The water is simulated as up to 80 drops that push on the bottle. Nothing else s
 It's written in Stet, whose pages are experimental, and has only been tried in Chromium.
 
     stet run --watch    # serves the page, and prints its address
-    stet test
+    stet test --scripts
     stet prove
 
 ## Questions for the owner
@@ -48,7 +48,7 @@ Outside a dialog, Space flicks wherever the focus is, so use Enter to press anot
 
 The proofs about the whole page rest on Stet's experimental model of pages. They say nothing of someone who edits or clears the browser's storage, and a browser has no lock on that, so of two saves within a few milliseconds, one may be lost. Nothing is proved about panics.
 
-The rest is only tested. That includes the physics (angular momentum is kept, and water slows the spin and deadens a bounce), that some throw gets from each shelf to the next with any amount of water, that a light bottle can skip a shelf, the advice, the controls and parts of the drawing. No test hears what comes out of the browser.
+The rest is only tested. That includes the physics (angular momentum is kept, and water slows the spin and deadens a bounce), that some throw gets from each shelf to the next with any amount of water, that a light bottle can skip a shelf, the advice, the controls and parts of the drawing. A script, test/audio.mjs, checks in Chromium that audio which the browser has suspended comes back with the next sip or throw, unless the game is muted. No test hears what comes out of the browser.
 
 Where the brief is silent, these were our choices:
 

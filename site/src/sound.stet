@@ -40,12 +40,21 @@ fn notes(cue: Cue) -> List<Note> {
 fn play_notes(cue: Cue) {
   if @audio is none and window.supports("AudioContext") { @audio = AudioContext() }
   context = @audio else return
+  if context.state != :running { resume(context) }
   output = @outlet else GainNode(context)
   output.connect(context.destination)
   @outlet = output
   for i, note in notes(cue) {
     play_note(context, output, note, context.current_time + 0.11 * F64(i))
   }
+}
+
+// A browser may suspend the audio at any time. If it won't yet resume, it refuses or never answers,
+// and the next sound asks again.
+action resume(context: AudioContext) {
+  restart if running
+
+  await context.resume() catch _ { return }
 }
 
 fn stop_notes() {
