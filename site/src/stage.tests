@@ -1,5 +1,7 @@
 import test_tabs { BrowserTab, TestColor, css, wait }
-import ./helpers { arc_words, color, open_game, point_at, throw }
+import ./helpers {
+  aim, arc_words, color, open_game, point_at, progress, resume_game, saved_text, throw,
+}
 import ./shell { Shell }
 
 with test_tabs
@@ -147,4 +149,21 @@ test "however the arc is moved, its limit shows for a moment and then goes" {
     wait(1s)
     expect along_the_reach(tab) == bare
   }
+}
+
+test "a double click on Climb again leaves the first arc alone" {
+  tab = resume_game(saved_text(:bookshelf, 8, 7))
+  aim(tab, :bookshelf, 39.0, 67.0)
+  throw(tab, 49)
+  wait(3s)
+  tab.click("Climb again")
+  wait(150ms)
+  tab.pointer_down()
+  tab.pointer_up()
+  expect progress(tab) == ["Shelf 0 of 8", "0 throws"] and tab.texts(css(".water b")) == ["8 sips"]
+  expect arc_words(tab).contains("33 cm across and 40 cm up")
+
+  wait(1s)
+  aim(tab, :floor, 35.0, 55.0)
+  expect arc_words(tab).contains("35 cm across and 55 cm up")
 }
