@@ -165,5 +165,58 @@ test "a double click on Climb again leaves the first arc alone" {
 
   wait(1s)
   aim(tab, :floor, 35.0, 55.0)
-  expect arc_words(tab).contains("35 cm across and 55 cm up")
+  expect arc_words(tab).ends_with("55 cm up, and comes down on the step stool.")
+}
+
+// Opens a game in which this button is showing over the kitchen.
+fn open_with_button(button: Str) -> BrowserTab {
+  tab = resume_game(saved_text(if button == "Climb again" { :fridge } else { :stool }, 8, 9))
+  match button {
+    "Back to the floor" | "Cancel" => tab.click("Start over")
+    "Got it" => tab.click("Help")
+    "Dismiss" => {
+      tab.resize(1100, 400)
+      tab.set_storage_full(true)
+      tab.click("Sound")
+    }
+    else => {}
+  }
+
+  wait(500ms)
+  tab
+}
+
+test "the second click or tap on any button that vanishes doesn't aim, and a later one does" {
+  set_time_limit(4m)
+  button = each("Climb again", "Back to the floor", "Cancel", "Got it", "Dismiss")
+  tab = open_with_button(button)
+  if button == "Got it" { tab.resize(900, 1000) }
+  (box, kitchen) = (tab.bounding_box(button), tab.bounding_box(css("canvas")))
+  (x, y) = (box.x + box.width / 2.0 - kitchen.x, box.y + box.height / 2.0 - kitchen.y)
+
+  // A finger doesn't come down in quite the same place twice.
+  is_finger = each(false, true)
+  if is_finger { tab.tap(button) } else { tab.click(button) }
+  for (pause, aims) in [(400ms, false), (1500ms, true)] {
+    wait(pause)
+    if is_finger {
+      tab.finger_down(css("canvas"), x + 12.0, y - 8.0)
+      tab.finger_up()
+    } else {
+      tab.point_at(css("canvas"), x, y)
+      tab.pointer_down()
+      tab.pointer_up()
+    }
+
+    expect arc_words(tab).contains("33 cm across and 40 cm up") != aims
+  }
+}
+
+test "a quick press aims if it's away from the last button, or follows one in the kitchen" {
+  tab = open_with_button("Cancel")
+  tab.click("Cancel")
+  for across in [20, 22] {
+    aim(tab, :stool, F64(across), 60.0)
+    expect arc_words(tab).contains("{across} cm across and 60 cm up")
+  }
 }
