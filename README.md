@@ -56,6 +56,7 @@ Where the brief is silent, these were our choices:
 - A landing on any higher shelf counts, so a light bottle can skip some. A landing on the same shelf or a lower one is a miss, and so is a bottle that hasn't settled within four simulated seconds.
 - Each shelf has one spot to throw from, and throws go to the right.
 - The bottle can hit the shelves, the lamp and the far wall. It passes in front of everything else, including the cat.
+- A press in the kitchen does nothing if it comes within half a second and 40 pixels of a click on something else, so a double click on a button that vanishes doesn't aim.
 - A throw counts as soon as it's let go, so reloading doesn't undo it.
 - A save that can't be read, such as one with 9 sips or with a count of throws or a best score above a billion, gives a new climb, with the first settings and no best score. Every throw counts, so that also goes for a climb that's played past a billion and then reloaded.
 - If a tab moves before it has heard of another's move, its own is dropped, and it catches up.
@@ -70,7 +71,7 @@ It's all in site/src.
 | Rules | `course`, `referee`, `climb`, `game`, `saved` |
 | Physics | `shell`, `water`, `contacts`, `bottle`, `arc`, `toss`, `hand`, `geometry` |
 | What to show and play | `outcome`, `forecast`, `pose`, `waterline`, `camera`, `cues` |
-| The page | `app`, `session`, `stage`, `keys`, `sound`, and the panels and other views |
+| The page | `app`, `session`, `stage`, `keys`, `double_click`, `sound`, and the panels and other views |
 | Drawing | `art/` |
 
 The page uses Stet's look, icons, dialog, tooltips and shortcuts. It leaves out toasts, since advice has to stay up until the next throw, and extra/gestures, which pans and zooms where the arc needs only one pointer's position. Space is handled by hand, because a shortcut doesn't report when its key is let go.

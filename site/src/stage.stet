@@ -5,6 +5,7 @@ import ./art/pen { Pen }
 import ./art/scene
 import ./camera { Camera, whole_kitchen }
 import ./course { Shelf }
+import ./double_click
 import ./forecast { Forecast }
 import ./geometry { xy }
 import ./session
@@ -36,6 +37,7 @@ fn wanted_camera() -> Camera {
 
 fn animate(canvas: HTMLCanvasElement) {
   pen = canvas.get_context("2d") else return
+  double_click.watch_outside(canvas)
   var last_frame = await Window.next_frame()
   loop {
     fit(canvas, pen)
@@ -75,6 +77,9 @@ fn fit(canvas: HTMLCanvasElement, pen: Pen) {
 }
 
 fn start_drag(event: PointerEvent) {
+  // This press was meant for a button that has just gone from over the kitchen.
+  if double_click.is_second_click(event) { return }
+
   if session.game.phase is :replaying(_) | :paused(_) { return session.send(:cancel) }
   if event.button != 0 or @dragging_pointer is not none or session.game.phase is not :aiming {
     return
