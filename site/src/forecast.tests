@@ -33,3 +33,11 @@ test "the real bottle follows the path that was forecast" (sips: Sips, flick: to
   center_of_mass = moment / (shell.mass + F64(pose.water.size))
   expect (center_of_mass - Forecast.of(:stool, arc).path[100]).length() < 1.0
 }
+
+fn is_green(from: Shelf, arc: Arc) -> Bool { Forecast.of(from, arc).target is not none }
+
+test "an arc that's too flat to land, or too near the far edge, isn't green" {
+  (from, peak) = each((Shelf.chair, xy(60.0, 29.0)), (Shelf.floor, xy(48.0, 49.0)))
+  arc = Arc.toward(peak, 8)
+  expect not is_green(from, arc)
+}
