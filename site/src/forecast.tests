@@ -1,3 +1,4 @@
+import random
 import ./climb { Sips }
 import ./geometry { xy }
 import ./shell { Shell }
@@ -40,4 +41,39 @@ test "an arc that's too flat to land, or too near the far edge, isn't green" {
   (from, peak) = each((Shelf.chair, xy(60.0, 29.0)), (Shelf.floor, xy(48.0, 49.0)))
   arc = Arc.toward(peak, 8)
   expect not is_green(from, arc)
+}
+
+// An arc that comes down on a higher shelf, and how many flicks land it, counting up to five.
+data Trial { is_green: Bool, landings: Int }
+
+fn try_random_arc(edit rng: random.Rng) -> Trial {
+  loop {
+    (from, sips) = (Shelf.all[rng.below(8)], Sips(rng.below(9)))
+    peak = xy(F64(rng.below(125)), F64(rng.below(125)))
+    arc = Arc.toward(peak, sips)
+    if arc.peak() != peak or Forecast.of(from, arc).target is none { continue }
+    return Trial { is_green: is_green(from, arc), landings: count_landings(from, sips, arc) }
+  }
+}
+
+fn count_landings(from: Shelf, sips: Sips, arc: Arc) -> Int {
+  var landings = 0
+
+  // Stepping by 13 still tries every flick, and comes to those that land sooner.
+  for step in 0..=100 {
+    verdict = referee.judge(toss.throw(from, sips, arc, toss.Flick(step * 13 % 101)).readings)
+    if verdict is :landed(shelf) and shelf.is_above(from) { landings += 1 }
+    if landings == 5 { break }
+  }
+
+  landings
+}
+
+test "nine green arcs in ten can be landed, and four in five that land easily are green" {
+  set_time_limit(10m)
+  var rng = random.new(1)
+  trials = List.filled_by(100, _ => try_random_arc(edit rng))
+  (green, easy) = (trials.filter(it => it.is_green), trials.filter(it => it.landings == 5))
+  expect 10 * green.count(it => it.landings == 0) <= green.size
+  expect 5 * easy.count(it => it.is_green) >= 4 * easy.size
 }
