@@ -9,8 +9,23 @@ import ./toss { release_point }
 const base_distance = 7.0
 const cap_distance = 15.0
 
-// `target` is the higher shelf that the path comes down on, if there is one.
-pub data Forecast { path: List<Vector>, target: Shelf? }
+// A landing needs room: this far to fall from the peak, and this far in from the near edge. A
+// longer arc slides further, so the room before the far edge is a share of how far across it peaks.
+const least_fall = 22.0
+const near_margin = 2.0
+const far_margin_share = 0.2
+
+// Why an arc that comes down on a higher shelf is unlikely to land there.
+pub table Flaw | advice: Str {
+  too_flat     | "The arc is too flat. Move it higher."
+  too_long     | "The arc ends too near the far edge. Move it left."
+  too_short    | "The arc barely reaches the shelf. Move it right."
+}
+
+// `target` is the higher shelf that the path comes down on, if there is one. The arc is then green,
+// or amber if it has a flaw.
+pub data Forecast { path: List<Vector>, target: Shelf?, flaw: Flaw? }
+  where flaw is none or target is not none
 
 pub fn Forecast.of(from: Shelf, arc: Arc) -> Forecast {
   var path = List<Vector>()
@@ -18,7 +33,8 @@ pub fn Forecast.of(from: Shelf, arc: Arc) -> Forecast {
     point = release_point(from) + arc.offset_after(F64(path.size) / F64(ticks_per_second))
     path.push(point)
     solid = course.solids.first_where(solid => is_in_the_way(solid, point)) else continue
-    return Forecast { path, target: target(solid, point, from) }
+    shelf = target(solid, point, from) else return Forecast { path, target: none, flaw: none }
+    return Forecast { path, target: shelf, flaw: flaw(from, arc, shelf, point) }
   }
 }
 
@@ -30,4 +46,11 @@ fn target(solid: Solid, point: Vector, from: Shelf) -> Shelf? {
   shelf = try solid.shelf
   is_on_top = point.y > shelf.top and shelf.left < point.x < shelf.right
   if is_on_top and shelf.is_above(from) { shelf } else { none }
+}
+
+fn flaw(from: Shelf, arc: Arc, to: Shelf, end: Vector) -> Flaw? {
+  peak = release_point(from) + arc.peak()
+  if peak.y - to.top < least_fall { return :too_flat }
+  if to.right - end.x < far_margin_share * F64(arc.across) { return :too_long }
+  if end.x - to.left < near_margin { :too_short } else { none }
 }

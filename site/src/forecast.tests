@@ -35,12 +35,39 @@ test "the real bottle follows the path that was forecast" (sips: Sips, flick: to
   expect (center_of_mass - Forecast.of(:stool, arc).path[100]).length() < 1.0
 }
 
-fn is_green(from: Shelf, arc: Arc) -> Bool { Forecast.of(from, arc).target is not none }
+fn is_green(from: Shelf, arc: Arc) -> Bool {
+  Forecast.of(from, arc) is Forecast { target: some(_), flaw: none, .. }
+}
 
-test "an arc that's too flat to land, or too near the far edge, isn't green" {
-  (from, peak) = each((Shelf.chair, xy(60.0, 29.0)), (Shelf.floor, xy(48.0, 49.0)))
+test "an arc that's too flat to land, or too near an edge, isn't green" {
+  (from, peak, expected) = each(
+    (Shelf.chair, xy(60.0, 29.0), Flaw.too_flat),
+    (Shelf.floor, xy(48.0, 49.0), Flaw.too_long),
+    (Shelf.floor, xy(21.0, 50.0), Flaw.too_short),
+  )
+
   arc = Arc.toward(peak, 8)
-  expect not is_green(from, arc)
+  expect not is_green(from, arc) and Forecast.of(from, arc).flaw == expected
+}
+
+test "these good arcs are green, and land" {
+  (from, sips, peak, flick, to) = each(
+    (Shelf.floor, 8, xy(33.0, 40.0), 62, Shelf.stool),
+    (Shelf.chair, 8, xy(40.0, 48.0), 57, Shelf.dining_table),
+    (Shelf.spice_rack, 8, xy(27.0, 39.0), 59, Shelf.bookshelf),
+    (Shelf.bookshelf, 8, xy(39.0, 67.0), 49, Shelf.fridge),
+    (Shelf.stool, 4, xy(93.0, 65.0), 68, Shelf.dining_table),
+  )
+
+  arc = Arc.toward(peak, sips)
+  expect arc.peak() == peak and is_green(from, arc)
+  expect referee.judge(toss.throw(from, sips, arc, flick).readings) == :landed(to)
+}
+
+test "a full bottle has a green arc from every shelf, and so every bottle has" {
+  from = each(Shelf.all.filter(shelf => shelf != :fridge))
+  arcs = List.filled_by(30, i => Arc.toward(xy(25.0 + F64(i), 68.0 - F64(i)), 8))
+  expect arcs.any(arc => is_green(from, arc))
 }
 
 // An arc that comes down on a higher shelf, and how many flicks land it, counting up to five.

@@ -30,6 +30,22 @@ test "dragging moves the arc's peak, which is green only if the arc reaches a hi
     == TestColor { r: 63, g: 148, b: 104, a: 255 }
 }
 
+test "an arc turns amber during a drag, and its end mark changes shape" {
+  tab = open_game()
+  (amber, green) =
+    (TestColor { r: 217, g: 127, b: 0, a: 255 }, TestColor { r: 63, g: 148, b: 104, a: 255 })
+  point_at(tab, :floor, 48.0, 49.0)
+  tab.pointer_down()
+  wait(200ms)
+  expect color(tab, :floor, 96.0, 65.0) == amber
+
+  // The triangle stands well above the shelf, and the green bar lies flat on it.
+  expect color(tab, :floor, 135.8, 25.0) == amber
+  point_at(tab, :floor, 33.0, 40.0)
+  wait(200ms)
+  expect color(tab, :floor, 112.0, 23.0) == green and color(tab, :floor, 112.0, 25.0).r > 200
+}
+
 test "a second finger doesn't take the arc, and an interrupted touch doesn't keep it" {
   tab = open_game()
   tab.finger_down(css("canvas"), 400.0, 150.0)

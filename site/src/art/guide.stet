@@ -6,18 +6,19 @@ import ../climb { Climb }
 import ../forecast { Forecast }
 import ../geometry { Vector, direction, xy }
 import ../toss { release_point }
-import ./pen { Pen, box, cream, disc, ink, leaf, line, placed, polygon, stroke }
+import ./pen { Pen, amber, box, cream, disc, ink, leaf, line, placed, polygon, stroke }
 
 pub fn draw(pen: Pen, climb: Climb, arc: Arc, shows_reach: Bool) {
   origin = release_point(climb.shelf)
   if shows_reach { reach_limit(pen, origin, reach(climb.sips)) }
 
-  Forecast { path, target } = Forecast.of(climb.shelf, arc)
-  color = if target is none { ink } else { leaf }
+  Forecast { path, target, flaw } = Forecast.of(climb.shelf, arc)
+  color = if target is none { ink } else if flaw is none { leaf } else { amber }
   for i in 10..path.size by 5 { disc(pen, color, path[i].x, path[i].y, 0.75) }
 
   end = path[path.size - 1]
   match target {
+    some(shelf) if flaw is not none => warning(pen, xy(end.x, shelf.top))
     some(shelf) => box(pen, leaf, end.x - 6.0, shelf.top, 12.0, 1.8, round: 0.9)
     none => cross(pen, end)
   }
@@ -37,6 +38,15 @@ fn reach_limit(pen: Pen, origin: Vector, height: F64) {
 
 fn cross(pen: Pen, center: Vector) {
   for arm in [xy(2.2, 2.2), xy(2.2, -2.2)] { line(pen, ink, 1.1, [center - arm, center + arm]) }
+}
+
+// A triangle with an exclamation mark, which stands on `base`.
+fn warning(pen: Pen, base: Vector) {
+  placed(pen, base, 0.0, () => {
+    polygon(pen, amber, [xy(-5.0, 0.0), xy(5.0, 0.0), xy(0.0, 8.5)])
+    line(pen, ink, 1.0, [xy(0.0, 5.4), xy(0.0, 3.2)])
+    disc(pen, ink, 0.0, 1.5, 0.6)
+  })
 }
 
 fn handle(pen: Pen, color: Str, center: Vector) {

@@ -9,6 +9,7 @@ pub const ink = "#27363f"
 pub const cream = "#fffaf0"
 pub const tomato = "#e2543b"
 pub const mustard = "#f0b43c"
+pub const amber = "#d97f00"
 pub const leaf = "#3f9468"
 pub const teal = "#2f7f86"
 pub const oak = "#d39a5c"
