@@ -22,7 +22,7 @@ The brief doesn't settle these, so they stay as they were built.
 
 ## How to play
 
-- **Drag** in the kitchen, or use the arrow keys, to move the top of the arc. It turns green when it comes down on a higher shelf. That's a guide, and the bottle may still clip an edge or slide off. A dashed line shows the limit of your reach.
+- **Drag** in the kitchen, or use the arrow keys, to move the top of the arc. It turns green when it comes down on a higher shelf with room to land. Without that room it's amber and ends in a warning triangle, and the page says which way to move it. You can still throw it, and a landing counts. A dashed line shows the limit of your reach.
 - **Hold** the big button or Space to build the flick, and let go to throw. A miss leaves a mark on the meter. **Steady hand** lets you set the flick on a slider, with no timing.
 - **Take a sip** (S) to lighten the bottle. It then flies further, and needs a different flick. There are no refills.
 - **Replay** (R) shows the last throw again, with the water that it had then, and its slider stops at any moment.
@@ -57,6 +57,7 @@ Where the brief is silent, these were our choices:
 - Each shelf has one spot to throw from, and throws go to the right.
 - The bottle can hit the shelves, the lamp and the far wall. It passes in front of everything else, including the cat.
 - A press in the kitchen does nothing if it comes within half a second and 40 pixels of a click on something else, so a double click on a button that vanishes doesn't aim.
+- While the arc is amber, its warning takes the place of any other advice. A miss with it leaves a mark that points to no other flick, and its message goes once the arc is no longer amber.
 - A throw counts as soon as it's let go, so reloading doesn't undo it.
 - A save that can't be read, such as one with 9 sips or with a count of throws or a best score above a billion, gives a new climb, with the first settings and no best score. Every throw counts, so that also goes for a climb that's played past a billion and then reloaded.
 - If a tab moves before it has heard of another's move, its own is dropped, and it catches up.

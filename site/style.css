@@ -12,6 +12,7 @@
   --sand: #eadcc0;
   --tomato: #c8432b;
   --leaf: #2b7a52;
+  --amber: #f5b03e;
   --water: #1787c7;
 }
 
@@ -59,8 +60,8 @@ h1 em {
   touch-action: none;
 }
 
-/* A remark gets out of the way of an arc that's being dragged. */
-.stage:has(canvas:active) .commentary {
+/* A remark gets out of the way of an arc that's being dragged, unless it's about that arc. */
+.stage:has(canvas:active) .commentary:not(.warning) {
   opacity: 0.15;
 }
 

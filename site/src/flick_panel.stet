@@ -4,11 +4,12 @@ import ./keys
 import ./outcome { Outcome }
 import ./session
 
-// A miss leaves a mark on the meter, which points toward a better flick.
-table mark(outcome: Outcome) -> Literal {
-  :under_turned(_) or :short_of_a_turn(_) => "harder"
-  :over_turned(_)                         => "gentler"
-  else                                    => "other"
+// A miss leaves a mark on the meter, which points toward a better flick, unless the arc is at
+// fault.
+table mark(outcome: Outcome, is_amber: Bool) -> Literal {
+  :under_turned(_) or :short_of_a_turn(_) | false => "harder"
+  :over_turned(_)                         | false => "gentler"
+  _                                       | _     => "other"
 }
 
 table button_label(phase: Phase, has_steady_hand: Bool) -> Literal {
@@ -21,6 +22,7 @@ table button_label(phase: Phase, has_steady_hand: Bool) -> Literal {
 
 live flick = session.game.flick
 live misses = session.game.similar_misses()
+live is_amber = session.game.flaw() is not none
 live is_over = session.game.is_won() and session.game.phase is :aiming
 live label = button_label(session.game.phase, session.has_steady_hand)
 
@@ -58,7 +60,7 @@ view Meter() {
     />
     <div class="marks" aria-hidden="true">
       for i, miss in @misses key i {
-        <i class={mark(miss.outcome)} style.left="{miss.flick}%"></i>
+        <i class={mark(miss.outcome, @is_amber)} style.left="{miss.flick}%"></i>
       }
     </div>
   </div>

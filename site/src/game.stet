@@ -3,6 +3,7 @@ import ./arc { Arc }
 import ./bottle { Bottle }
 import ./climb { Climb }
 import ./course { Shelf }
+import ./forecast { Flaw, Forecast }
 import ./geometry { Vector, xy }
 import ./hand { Hand }
 import ./outcome { Outcome }
@@ -36,7 +37,7 @@ pub type Phase =
   | replaying(tick: F64)
   | paused(tick: F64)
 
-pub data Attempt { from: Shelf, film: Film, outcome: Outcome }
+pub data Attempt { from: Shelf, film: Film, outcome: Outcome, was_amber: Bool }
 
 pub data Miss { arc: Arc, flick: Flick, outcome: Outcome }
 
@@ -271,6 +272,9 @@ pub fn Game.pose(self) -> Pose {
   Pose { ..Pose.of(@hand.bottle), has_straw: @is_sipping() }
 }
 
+// What's wrong with the arc, if it's amber.
+pub fn Game.flaw(self) -> Flaw? { Forecast.of(@shelf(), @arc).flaw }
+
 // The misses that tell the player something about the throw that they're lining up.
 pub fn Game.similar_misses(self) -> List<Miss> { @misses.filter(miss => miss.arc == @arc) }
 
@@ -315,10 +319,11 @@ fn Game.let_go(edit self) {
   proved require @phase is :swinging(_)
 
   from = @climb.shelf
+  was_amber = @flaw() is not none
   film = toss.throw(from, @climb.sips, @arc, @flick)
   @climb.record_throw(film.readings)
   @hand = Hand(film.last_bottle)
-  @attempt = Frozen.of(Attempt { from, outcome: Outcome.of(film, from), film })
+  @attempt = Frozen.of(Attempt { from, outcome: Outcome.of(film, from), film, was_amber })
   @phase = :flying(0.0)
 }
 

@@ -7,9 +7,14 @@ pub view Help(on.close) {
     <p>
       <b>"Drag"</b>
       " in the kitchen to move the top of the arc. It turns green when it comes down on a higher "
-      "shelf. Then "
+      "shelf with room to land. Then "
       <b>"hold to flick"</b>
       ", and let go to throw. Steady hand lets you set the flick on a slider instead."
+    </p>
+    <p>
+      <b>"An amber arc"</b>
+      " ends in a warning triangle. It's too flat or too near an edge, so it seldom lands, and the "
+      "message says which way to move it. You can still throw it, and a landing counts."
     </p>
     <p>
       <b>"Watch the water."</b>

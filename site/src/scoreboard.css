@@ -53,6 +53,11 @@
   background: var(--leaf);
 }
 
+.warning {
+  background: var(--amber);
+  color: var(--ink);
+}
+
 .victory {
   position: absolute;
   inset: auto 0.75rem 0.75rem;

@@ -22,18 +22,31 @@ pub view Progress() {
   </div>
 }
 
-data Remark { headline: Text, advice: Text, is_cheer: Bool = false }
+type Tone = plain | cheer | warning
+
+data Remark { headline: Text, advice: Text, tone: Tone = :plain }
 
 fn remark(game: Game, has_steady_hand: Bool) -> Remark? {
   if game.phase is not :aiming { return none }
+
+  // Whatever has just happened, an amber arc is the next thing to put right.
+  latest = try news(game, has_steady_hand)
+  flaw = game.flaw() else return latest
+  Remark { headline: latest.headline, advice: flaw.advice, tone: :warning }
+}
+
+fn news(game: Game, has_steady_hand: Bool) -> Remark? {
   if game.was_hasty and not has_steady_hand {
     advice = "Let go when the flick looks right, or turn on Steady hand."
     return Remark { headline: "Keep holding", advice }
   }
 
-  if game.attempt?.outcome is some(outcome) {
-    is_cheer = outcome is :climbed(_, _)
-    return Remark { headline: outcome.headline(), advice: outcome.advice(), is_cheer }
+  if game.attempt is some(attempt) {
+    told = Remark { headline: attempt.outcome.headline(), advice: attempt.outcome.advice() }
+    if attempt.outcome is :climbed(_, _) { return Remark { ..told, tone: :cheer } }
+
+    // A miss with an amber arc says nothing about the flick for a better one.
+    if not attempt.was_amber or game.flaw() is not none { return told }
   }
 
   next = try game.shelf().next()
@@ -46,7 +59,7 @@ pub view Commentary() {
 
   <div role="status">
     if @latest is some(latest) {
-      <p class="commentary" class.cheer={latest.is_cheer}>
+      <p class="commentary {latest.tone.name}">
         <b>{latest.headline}</b>
         <span>{latest.advice}</span>
       </p>

@@ -109,12 +109,15 @@ fn end_drag(event: PointerEvent) {
 fn describe(from: Shelf, aimed: Arc) -> Text {
   if from == :fridge { return "The bottle stands on top of the refrigerator." }
 
-  ending = match Forecast.of(from, aimed).target {
+  forecast = Forecast.of(from, aimed)
+  ending = match forecast.target {
     some(target) => "comes down on the {target.title}"
     none => "reaches no higher shelf"
   }
 
-  "From the {from.title}, the arc peaks {aimed.across} cm across and {aimed.rise} cm up, and {ending}."
+  peak = "{aimed.across} cm across and {aimed.rise} cm up"
+  warning = if forecast.flaw is some(flaw) { " It's amber. {flaw.advice}" } else { "" }
+  "From the {from.title}, the arc peaks {peak}, and {ending}.{warning}"
 }
 
 pub view Stage() {

@@ -1,0 +1,55 @@
+import test_tabs { css, role, wait }
+import ./helpers { aim, arc_words, commentary, point_at, progress, resume_game, saved_text, throw }
+
+with test_tabs
+
+const too_flat = "The arc is too flat. Move it higher."
+
+test "during a drag, the page says what's wrong with an amber arc, also to a screen reader" {
+  (shelf, across, rise, advice) = each(
+    (Shelf.chair, 60.0, 29.0, too_flat),
+    (Shelf.floor, 48.0, 49.0, "The arc ends too near the far edge. Move it left."),
+    (Shelf.floor, 21.0, 50.0, "The arc barely reaches the shelf. Move it right."),
+  )
+
+  tab = resume_game(saved_text(shelf, 8, 1))
+  point_at(tab, shelf, across, rise)
+  tab.pointer_down()
+  expect commentary(tab)[1] == advice and tab.count(css(".warning")) == 1
+  expect tab.has_text(role(:status), advice) and arc_words(tab).ends_with("It's amber. {advice}")
+
+  point_at(tab, shelf, 38.0, 48.0)
+  expect commentary(tab)[1].starts_with("Drag to shape") and tab.count(css(".warning")) == 0
+  expect not arc_words(tab).contains("amber")
+}
+
+test "after a miss with an amber arc, the advice is about the arc and never the flick" {
+  tab = resume_game(saved_text(:chair, 8, 4))
+  aim(tab, :chair, 60.0, 29.0)
+  throw(tab, 70)
+  expect progress(tab) == ["Shelf 2 of 8", "5 throws"]
+  expect commentary(tab)[0].ends_with("short of upright") and commentary(tab)[1] == too_flat
+  expect tab.count(css(".marks .other")) == 1
+
+  wait(1s)
+  aim(tab, :chair, 40.0, 48.0)
+  expect commentary(tab)[0] == "Flip it onto the table"
+}
+
+test "an amber arc is explained whatever was said before, and its landing counts" {
+  tab = resume_game(saved_text(:floor, 8, 1))
+  throw(tab, 40)
+  wait(1s)
+  aim(tab, :floor, 34.0, 27.0)
+  expect commentary(tab)[1] == too_flat
+
+  throw(tab, 88)
+  expect commentary(tab) == ["Landed on the step stool!", "Now aim for the chair."]
+  expect progress(tab) == ["Shelf 1 of 8", "3 throws"]
+}
+
+test "the help explains amber" {
+  tab = resume_game(saved_text(:floor, 8, 1))
+  tab.click("Help")
+  expect tab.has_text(role(:dialog), "An amber arc ends in a warning triangle.")
+}
