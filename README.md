@@ -24,7 +24,7 @@ The brief doesn't settle these, so they stay as they were built.
 
 - **Drag** in the kitchen, or use the arrow keys, to move the top of the arc. It turns green when it comes down on a higher shelf with room to land. Without that room it's amber and ends in a warning triangle, and the page says which way to move it. You can still throw it, and a landing counts. A dashed line shows the limit of your reach.
 - **Hold** the big button or Space to build the flick, and let go to throw. A miss leaves a mark on the meter. **Steady hand** lets you set the flick on a slider, with no timing.
-- **Take a sip** (S) to lighten the bottle. It then flies further, and needs a different flick. There are no refills.
+- **Take a sip** (S) to lighten the bottle. It then flies further, and needs a different flick. The view widens just enough to show every green or amber arc, clear of the message. There are no refills.
 - **Replay** (R) shows the last throw again, with the water that it had then, and its slider stops at any moment.
 
 Outside a dialog, Space flicks wherever the focus is, so use Enter to press another button. The browser keeps your climb and your best score.

@@ -3,7 +3,7 @@ import ./bottle { gravity }
 import ./climb { Sips }
 import ./geometry { Vector, xy }
 
-const lowest_rise = 10
+pub const lowest_rise = 10
 
 // An arc is named by its peak, in whole centimeters from where the bottle is let go.
 pub type Arc { pub readonly across: Int, pub readonly rise: Int }

@@ -4,14 +4,20 @@ import ./forecast { Forecast }
 import ./geometry { Block }
 import ./toss { release_point }
 
+const message_height = 72.0
+
+fn aiming_view(from: Shelf, sips: Sips, screen_height: F64) -> Camera {
+  Camera.overlooking(from, forecast.furthest(from, sips), message_height / screen_height)
+}
+
 test "on an upright phone, a skip from the stool shows where it comes down" {
-  (camera, screen) = (Camera.overlooking(:stool), xy(390.0, 520.0))
+  (camera, screen) = (aiming_view(:stool, 4, 520.0), xy(390.0, 520.0))
   path = Forecast.of(:stool, Arc.toward(xy(93.0, 65.0), 4)).path
   expect camera.to_screen(path[path.size - 1], screen).x < screen.x
 }
 
 test "on a laptop, the handle of a skip from the counter is below the message" {
-  (camera, screen) = (Camera.overlooking(:counter), xy(1366.0, 468.0))
+  (camera, screen) = (aiming_view(:counter, 3, 468.0), xy(1366.0, 468.0))
   expect camera.to_screen(release_point(:counter) + xy(79.0, 88.0), screen).y > 90.0
 }
 
@@ -19,8 +25,6 @@ test "on a laptop, the handle of a skip from the counter is below the message" {
 const screens = [
   xy(390.0, 490.0), xy(556.0, 345.0), xy(360.0, 273.0), xy(280.0, 275.0), xy(1366.0, 466.0),
 ]
-
-const message_height = 72.0
 
 // Opposite corners of the bottle, and of the handle and the end mark of each green or amber arc.
 fn corners_to_show(from: Shelf, sips: Sips) -> List<Vector> {
@@ -47,7 +51,7 @@ test "every green or amber arc is in view and below the message, in a view that'
   corners = corners_to_show(from, sips)
   (width, height) = (span(corners.map(it => it.x)), span(corners.map(it => it.y)))
   for screen in screens {
-    camera = Camera.overlooking(from)
+    camera = aiming_view(from, sips, screen.y)
     clear = Block { left: 0.0, right: screen.x, bottom: message_height, top: screen.y }
     expect corners.all(corner => clear.has(camera.to_screen(corner, screen)))
 

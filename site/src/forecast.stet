@@ -1,7 +1,8 @@
 // Where an arc comes down. This says nothing of the flick, which the player has to judge.
-import ./arc { Arc }
+import ./arc { Arc, lowest_rise, reach, widest }
+import ./climb { Sips }
 import ./course { Shelf, Solid }
-import ./geometry { Vector }
+import ./geometry { Vector, xy }
 import ./referee { ticks_per_second }
 import ./toss { release_point }
 
@@ -53,4 +54,22 @@ fn flaw(from: Shelf, arc: Arc, to: Shelf, end: Vector) -> Flaw? {
   if peak.y - to.top < least_fall { return :too_flat }
   if to.right - end.x < far_margin_share * F64(arc.across) { return :too_long }
   if end.x - to.left < near_margin { :too_short } else { none }
+}
+
+// The furthest end and the highest peak of any green or amber arc, from where the bottle stands.
+// This tries too many arcs to be called for every frame.
+pub fn furthest(from: Shelf, sips: Sips) -> Vector {
+  var found = from.start()
+  for rise in lowest_rise..=reach(sips).to_int_clamped() {
+    // Of the arcs of one height, the widest goes furthest.
+    for across in reverse 0..=widest(F64(rise), sips).floor().to_int_clamped() {
+      peak = xy(F64(across), F64(rise))
+      Forecast { path, target, .. } = Forecast.of(from, Arc.toward(peak, sips))
+      if target is none { continue }
+      found = found.max(xy(path[path.size - 1].x, release_point(from).y + peak.y))
+      break
+    }
+  }
+
+  found - from.start()
 }

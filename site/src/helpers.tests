@@ -1,7 +1,9 @@
 // Steps and questions that the page tests share.
 import test_tabs { BrowserTab, TestColor, css, open_blank_tab, open_tab, wait }
 import ./camera { Camera }
+import ./climb { Sips }
 import ./course { Shelf }
+import ./forecast
 import ./geometry { Vector, xy }
 import ./toss { release_point }
 
@@ -36,9 +38,12 @@ pub fn resume_game(saved: Str) -> BrowserTab {
 }
 
 // Where a point of the kitchen is on the canvas, while the player aims from this shelf.
-fn pixel(tab: BrowserTab, shelf: Shelf, x: F64, y: F64) -> Vector {
+pub fn pixel(tab: BrowserTab, shelf: Shelf, x: F64, y: F64) -> Vector {
   box = tab.bounding_box(css("canvas"))
-  Camera.overlooking(shelf).to_screen(xy(x, y), xy(box.width, box.height))
+  sips = Sips(tab.count(css(".drops .full")))
+  covered = tab.bounding_box(css(".message")).height / box.height
+  Camera.overlooking(shelf, forecast.furthest(shelf, sips), covered)
+    .to_screen(xy(x, y), xy(box.width, box.height))
 }
 
 pub fn color(tab: BrowserTab, shelf: Shelf, x: F64, y: F64) -> TestColor {

@@ -30,9 +30,16 @@
   background: var(--leaf);
 }
 
-.commentary {
+/* The camera keeps arcs clear of this box, so it holds its height as the words change. */
+.message {
   position: absolute;
-  inset: 0.75rem 0.75rem auto;
+  inset: 0 0.75rem auto;
+  min-height: 4.5rem;
+  padding-top: 0.75rem;
+  pointer-events: none;
+}
+
+.commentary {
   display: grid;
   width: fit-content;
   margin: 0 auto;
@@ -42,7 +49,6 @@
   color: var(--cream);
   line-height: 1.35;
   text-align: center;
-  pointer-events: none;
 }
 
 .commentary b {
@@ -95,8 +101,11 @@
     font-size: 0.75rem;
   }
 
+  .message {
+    padding-top: 0.4rem;
+  }
+
   .commentary {
-    top: 0.4rem;
     padding: 0.3rem 0.8rem;
     font-size: 0.8rem;
   }

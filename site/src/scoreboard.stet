@@ -57,7 +57,7 @@ fn news(game: Game, has_steady_hand: Bool) -> Remark? {
 pub view Commentary() {
   live latest = remark(session.game, session.has_steady_hand)
 
-  <div role="status">
+  <div class="message" role="status">
     if @latest is some(latest) {
       <p class="commentary {latest.tone.name}">
         <b>{latest.headline}</b>

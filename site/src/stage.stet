@@ -1,5 +1,6 @@
 // The canvas, and the loop that paints it.
 import browser
+import page
 import ./arc { Arc }
 import ./art/pen { Pen }
 import ./art/scene
@@ -19,25 +20,45 @@ const opening_seconds = 1.5
 
 live shelf = session.game.shelf()
 live arc = session.game.arc
+live sips = session.game.climb.sips
+
+// A replay looks at the shelf that it was thrown from.
+live is_filming = session.game.film_tick() is not none
+
+live viewed_shelf = if @is_filming and session.game.attempt is some(attempt) {
+  attempt.from
+} else {
+  @shelf
+}
+
+live furthest = forecast.furthest(@viewed_shelf, @sips)
 
 var prefers_stillness = Window.matches_media("(prefers-reduced-motion: reduce)")
 var clock = 0.0
-var camera = wanted_camera()
+var camera = whole_kitchen
 var dragging_pointer: Int? = none
 
+fn overlooking() -> Camera {
+  message = page.rect(".message")?.height else 0.0
+  screen = page.rect("canvas")?.height else 0.0
+
+  // In a very low window, the message has to cover some of the arcs.
+  covered = if screen > 2.0 * message { message / screen } else { 0.5 }
+  Camera.overlooking(@viewed_shelf, @furthest, covered)
+}
+
 fn wanted_camera() -> Camera {
-  if session.game.film_tick() is not none and session.game.attempt is some(attempt) {
-    if @prefers_stillness { return Camera.overlooking(attempt.from) }
-    return Camera.following(session.game.pose().center)
-  }
+  if @prefers_stillness { return overlooking() }
+  if @is_filming { return Camera.following(session.game.pose().center) }
 
   is_opening = @clock < opening_seconds and session.game.climb.throws == 0
-  if is_opening and not @prefers_stillness { whole_kitchen } else { Camera.overlooking(@shelf) }
+  if is_opening { whole_kitchen } else { overlooking() }
 }
 
 fn animate(canvas: HTMLCanvasElement) {
   pen = canvas.get_context("2d") else return
   double_click.watch_outside(canvas)
+  @camera = wanted_camera()
   var last_frame = await Window.next_frame()
   loop {
     fit(canvas, pen)
@@ -86,7 +107,7 @@ fn start_drag(event: PointerEvent) {
   }
 
   // A press during the opening only cuts it short, since the arc is too small to aim.
-  if @camera.is_distant() {
+  if @camera.is_distant {
     @clock = max(@clock, opening_seconds)
     return
   }

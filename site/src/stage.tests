@@ -1,10 +1,15 @@
 import test_tabs { BrowserTab, TestColor, css, wait }
+import ./course { Shelf }
 import ./helpers {
-  aim, arc_words, color, open_game, point_at, progress, resume_game, saved_text, throw,
+  aim, arc_words, color, commentary, open_game, pixel, point_at, progress, resume_game, saved_text,
+  shows_water, throw,
 }
 import ./shell { Shell }
 
 with test_tabs
+
+const green = TestColor { r: 63, g: 148, b: 104, a: 255 }
+const amber = TestColor { r: 217, g: 127, b: 0, a: 255 }
 
 test "the stool is drawn where the bottle will find it" {
   expect color(open_game(), :floor, 112.0, 19.0) == TestColor { r: 226, g: 84, b: 59, a: 255 }
@@ -26,14 +31,11 @@ test "dragging moves the arc's peak, which is green only if the arc reaches a hi
   point_at(tab, :floor, 20.0, 20.0)
   wait(200ms)
   expect arc_words(tab).ends_with("35 cm across and 55 cm up, and comes down on the step stool.")
-  expect color(tab, :floor, origin.x + 35.0, origin.y + 55.0)
-    == TestColor { r: 63, g: 148, b: 104, a: 255 }
+  expect color(tab, :floor, origin.x + 35.0, origin.y + 55.0) == green
 }
 
 test "an arc turns amber during a drag, and its end mark changes shape" {
   tab = open_game()
-  (amber, green) =
-    (TestColor { r: 217, g: 127, b: 0, a: 255 }, TestColor { r: 63, g: 148, b: 104, a: 255 })
   point_at(tab, :floor, 48.0, 49.0)
   tab.pointer_down()
   wait(200ms)
@@ -82,10 +84,10 @@ test "the dial is green only once the bottle has made a full turn" {
   throw(tab, 62)
   box = tab.bounding_box(css("canvas"))
   badge = Camera.following(xy(0.0, 0.0)).to_screen(xy(-5.2, 24.5), xy(box.width, box.height))
-  for (tick, green) in [("100", 54), ("122", 148)] {
+  for (tick, shade) in [("100", 54), ("122", 148)] {
     tab.type("Moment of the throw", tick)
     wait(2s)
-    expect tab.color_at(css("canvas"), badge.x, badge.y).g == green
+    expect tab.color_at(css("canvas"), badge.x, badge.y).g == shade
   }
 }
 
@@ -189,7 +191,10 @@ fn open_with_button(button: Str) -> BrowserTab {
   tab = resume_game(saved_text(if button == "Climb again" { :fridge } else { :stool }, 8, 9))
   match button {
     "Back to the floor" | "Cancel" => tab.click("Start over")
-    "Got it" => tab.click("Help")
+    "Got it" => {
+      tab.resize(900, 1300)
+      tab.click("Help")
+    }
     "Dismiss" => {
       tab.resize(1100, 400)
       tab.set_storage_full(true)
@@ -206,7 +211,6 @@ test "the second click or tap on any button that vanishes doesn't aim, and a lat
   set_time_limit(4m)
   button = each("Climb again", "Back to the floor", "Cancel", "Got it", "Dismiss")
   tab = open_with_button(button)
-  if button == "Got it" { tab.resize(900, 1000) }
   (box, kitchen) = (tab.bounding_box(button), tab.bounding_box(css("canvas")))
   (x, y) = (box.x + box.width / 2.0 - kitchen.x, box.y + box.height / 2.0 - kitchen.y)
 
@@ -235,4 +239,50 @@ test "a quick press aims if it's away from the last button, or follows one in th
     aim(tab, :stool, F64(across), 60.0)
     expect arc_words(tab).contains("{across} cm across and 60 cm up")
   }
+}
+
+fn resume_at_size(shelf: Shelf, sips: Int, width: Int, height: Int) -> BrowserTab {
+  tab = resume_game(saved_text(shelf, sips, 1))
+  tab.resize(width, height)
+  wait(1500ms)
+  tab
+}
+
+test "on a phone, a skip from the stool can be dragged to, seen and landed" {
+  (width, height) = each((390, 844), (844, 390))
+  tab = resume_at_size(:stool, 4, width, height)
+  aim(tab, :stool, 93.0, 65.0)
+  wait(200ms)
+  expect arc_words(tab).ends_with("93 cm across and 65 cm up, and comes down on the table.")
+  expect shows_water(tab, :stool, 3.0) and color(tab, :stool, 195.0, 103.0) == green
+  expect color(tab, :stool, 252.0, 76.0) == green
+
+  throw(tab, 68)
+  expect commentary(tab)[0] == "Landed on the table!"
+}
+
+test "the handle of a high skip is clear of the message, whether it's green or amber" {
+  set_time_limit(2m)
+  (width, height) = each((1366, 680), (844, 390), (360, 640))
+  tab = resume_at_size(:counter, 3, width, height)
+  for (across, rise, shade) in [(79.0, 88.0, green), (41.0, 101.0, amber)] {
+    aim(tab, :counter, across, rise)
+    wait(200ms)
+    peak = release_point(:counter) + xy(across, rise)
+    expect color(tab, :counter, peak.x, peak.y) == shade
+
+    (kitchen, message) = (tab.bounding_box(css("canvas")), tab.bounding_box(css(".commentary")))
+    expect kitchen.y + pixel(tab, :counter, peak.x, peak.y + 5.4).y > message.y + message.height
+  }
+}
+
+test "a press during the opening only cuts it short, and a drag then aims in the widest view" {
+  tab = resume_game(saved_text(:chair, 0, 0))
+  tab.resize(390, 844)
+  tab.click(css("canvas"))
+  expect arc_words(tab).contains("33 cm across and 40 cm up")
+
+  wait(3s)
+  aim(tab, :chair, 90.0, 80.0)
+  expect arc_words(tab).contains("90 cm across and 80 cm up")
 }
