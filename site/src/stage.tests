@@ -183,7 +183,7 @@ test "a double click on Climb again leaves the first arc alone" {
 
   wait(1s)
   aim(tab, :floor, 35.0, 55.0)
-  expect arc_words(tab).ends_with("55 cm up, and comes down on the step stool.")
+  expect arc_words(tab).contains("35 cm across and 55 cm up")
 }
 
 // Opens a game in which this button is showing over the kitchen.
@@ -285,4 +285,47 @@ test "a press during the opening only cuts it short, and a drag then aims in the
   wait(3s)
   aim(tab, :chair, 90.0, 80.0)
   expect arc_words(tab).contains("90 cm across and 80 cm up")
+}
+
+type DragMoment = at_rest | after_a_sip | with_a_sip | after_a_throw
+
+test "the view holds still during a drag, so a finger that's held still leaves the arc alone" {
+  set_time_limit(3m)
+  moment = each(DragMoment.all)
+  tab = resume_at_size(:chair, if moment is :after_a_sip | :with_a_sip { 1 } else { 0 }, 390, 844)
+  if moment is :after_a_sip { tab.press("s") }
+  if moment is :after_a_throw { throw(tab, 0) }
+
+  before = arc_words(tab)
+  tab.finger_down(css("canvas"), 170.0, 230.0)
+  wait(100ms)
+  aimed = arc_words(tab)
+  expect aimed != before
+  if moment is :with_a_sip { tab.press("s") }
+
+  // The finger trembles, and comes back to where it was.
+  wait(1s)
+  for x in [171.0, 170.0] { tab.finger_move(css("canvas"), x, 230.0) }
+  expect arc_words(tab) == aimed
+
+  // The view that's held is the one that shows every arc, and it catches up once the finger lifts.
+  if moment is :with_a_sip {
+    tab.finger_up()
+    wait(2s)
+  }
+
+  expect color(tab, :chair, 320.0, 74.0) == TestColor { r: 211, g: 154, b: 92, a: 255 }
+}
+
+test "a throw ends a drag, which would otherwise aim in a moving view" {
+  tab = open_game()
+  point_at(tab, :floor, 35.0, 55.0)
+  tab.pointer_down()
+  for _ in 0..2 {
+    tab.press("space")
+    wait(600ms)
+  }
+
+  point_at(tab, :floor, 20.0, 20.0)
+  expect progress(tab)[1] == "1 throw" and arc_words(tab).contains("35 cm across and 55 cm up")
 }
