@@ -56,6 +56,7 @@ Where the brief is silent, these were our choices:
 - A landing on any higher shelf counts, so a light bottle can skip some. A landing on the same shelf or a lower one is a miss, and so is a bottle that hasn't settled within four simulated seconds.
 - Each shelf has one spot to throw from, and throws go to the right.
 - The bottle can hit the shelves, the lamp and the far wall. It passes in front of everything else, including the cat.
+- A drag brings the view to rest at once, and holds it there, so after a sip in mid-drag it widens only when the drag ends. A throw, a replay or a change of shelf ends the drag.
 - A press in the kitchen does nothing if it comes within half a second and 40 pixels of a click on something else, so a double click on a button that vanishes doesn't aim.
 - While the arc is amber, its warning takes the place of any other advice. A miss with it leaves a mark that points to no other flick, and its message goes once the arc is no longer amber.
 - A throw counts as soon as it's let go, so reloading doesn't undo it.

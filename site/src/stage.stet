@@ -21,10 +21,9 @@ const opening_seconds = 1.5
 live shelf = session.game.shelf()
 live arc = session.game.arc
 live sips = session.game.climb.sips
-
-// A replay looks at the shelf that it was thrown from.
 live is_filming = session.game.film_tick() is not none
 
+// A replay looks at the shelf that it was thrown from.
 live viewed_shelf = if @is_filming and session.game.attempt is some(attempt) {
   attempt.from
 } else {
@@ -74,11 +73,15 @@ fn animate(canvas: HTMLCanvasElement) {
     last_frame = now
     @clock += seconds
     session.advance(seconds)
-    if @prefers_stillness {
-      @camera = wanted_camera()
-    } else {
-      @camera.glide(wanted_camera(), seconds)
-    }
+    if @dragging_pointer is none { move_camera(seconds) }
+  }
+}
+
+fn move_camera(seconds: F64) {
+  if @prefers_stillness {
+    @camera = wanted_camera()
+  } else {
+    @camera.glide(wanted_camera(), seconds)
   }
 }
 
@@ -112,6 +115,8 @@ fn start_drag(event: PointerEvent) {
     return
   }
 
+  // The view holds still during a drag, so it has to have arrived first.
+  @camera = wanted_camera()
   @dragging_pointer = event.id
   drag(event)
 }
@@ -124,6 +129,13 @@ fn drag(event: PointerEvent) {
 
 fn end_drag(event: PointerEvent) {
   if @dragging_pointer == event.id { @dragging_pointer = none }
+}
+
+// A flight, a replay or another shelf needs the view to move.
+task let_go_of_the_view {
+  restart on @shelf, @is_filming
+
+  @dragging_pointer = none
 }
 
 // Says in words what the dotted arc shows, for someone who can't see it.
