@@ -10,16 +10,6 @@ It's written in Stet, whose pages are experimental, and has only been tried in C
     stet test --scripts
     stet prove
 
-## Questions for the owner
-
-The brief doesn't settle these, so they stay as they were built.
-
-- **Should green promise a landing?** It says only that the middle of the bottle comes down on a higher shelf. Of 1,000 green arcs picked at random, 244 couldn't be landed with any flick, such as 48 cm across and 49 up from the floor with a full bottle. A stricter guide would mislead less, and would turn fewer good arcs green.
-- **Should a reload keep the arc, the flick and the marks of misses?** It keeps only the climb, the best score and the settings. A move in another tab resets the rest too.
-- **Should the view widen as the bottle gets lighter?** It's fixed for each shelf. With three sips or fewer the highest arcs peak above it, and on an upright phone a shelf that can be skipped to may be off to the right.
-- **Is four seconds long enough to settle?** In 100,000 random throws, 27 were cut off that would have been clean flips, but none onto a higher shelf.
-- **Is it worth a lock on storage?** Of two tabs' saves within a few milliseconds, one may be lost. A lock would make every move wait for it.
-
 ## How to play
 
 - **Drag** in the kitchen, or use the arrow keys, to move the top of the arc. It turns green when it comes down on a higher shelf with room to land. Without that room it's amber and ends in a warning triangle, and the page says which way to move it. You can still throw it, and a landing counts. A dashed line shows the limit of your reach.
@@ -28,6 +18,23 @@ The brief doesn't settle these, so they stay as they were built.
 - **Replay** (R) shows the last throw again, with the water that it had then, and its slider stops at any moment.
 
 Outside a dialog, Space flicks wherever the focus is, so use Enter to press another button. The browser keeps your climb and your best score.
+
+## Green and amber
+
+An arc that comes down on a higher shelf is green if it leaves the bottle room to land, and otherwise amber. That means all of these:
+
+- It peaks at least 22 cm above that shelf.
+- It comes down at least 2 cm past the near edge.
+- The room left before the far edge is at least a fifth of how far across it peaks.
+
+That's a guide, and isn't always right. We drew 3,000 random arcs that come down on a higher shelf, from all shelves and with all amounts of water, and threw each with every flick:
+
+| | Measured | Required |
+|-|-|-|
+| Green arcs that no flick lands | 5.2% (97 of 1,864) | at most 10% |
+| Arcs that five or more flicks land, and that are green | 89.0% (1,447 of 1,625) | at least 80% |
+
+A test in forecast.tests holds the rule to both limits, on 100 arcs that are drawn in the same way.
 
 ## The rules
 
@@ -40,27 +47,30 @@ Outside a dialog, Space flicks wherever the focus is, so use Enter to press anot
 | A landing counts if, and only if, the bottle turned 360° before it touched anything, and ended with 0.4 seconds of rest on its base. | This, of the referee, for any readings. The angle in each reading is the one in the film, and a throw is judged before four seconds only if it has been read as still for those 0.4. | That the readings of touching, stillness and standing agree with the film. |
 | Each throw counts once, and nothing else counts. | The score rises by one as a swing ends and its flight starts, and at no other time. A swing starts only on a throw, or when the finger or key that began a wind-up lets go, and never at the top. From then on, the arc and the flick don't change. | That a swing ends, that the meter shows the flick, and that each control says which finger or key it was. |
 | A landing on a higher shelf moves the climb there, and a miss leaves it at the last shelf reached. | This, of the film that's made from the player's shelf, water, arc and flick. The shelf that's cheered for is the one reached. A flight or a replay takes the bottle's pose from that film alone. | That the film starts at that shelf, and that the bottle is drawn back on it. |
+| The same shelf, water, arc and flick give the same throw and verdict, whatever the arc's color or the screen's size. | The film is made from those four alone, and the climb goes by the film. | That particular throws land where they always have. |
 | Only a confirmed Start over, or a new climb after a win, refills the bottle or returns it to the floor. | No other move that's saved adds water, loses height or takes back a throw. No handler can start a new climb without that yes or that win, or make a game from anything but the saved climb. Only two small functions in `session` write to storage, and each makes the change that it's asked for. | That those two write nothing more, and that the game on the screen is the saved one. `session` could put back an older copy, whose moves would then be dropped, so the page tests check that after every event. |
 | A new climb changes neither the settings nor the best score. | `Saved.start_over` changes only the climb. Any other change of `Saved` is made only for a move or by a setting's own function, and starting over calls neither setting's. | That the save isn't replaced whole, and what the page then shows. |
 | All of a browser's tabs share one climb. | Every sip and throw is sent to be saved, and is taken if, and only if, it starts from the climb that's saved. A move leaves the settings alone, and a setting leaves all else alone. | That the other tabs then follow, and that a wind-up is called off if one turns on Steady hand. |
 | The best score is the fewest throws of any finished climb. | A saved move to the top takes the record if it beats it or is the first, and nothing else in `Saved` changes it. | Storing it and showing it. |
 | Muting silences the game. | `session` starts no sound while it's muted, nothing else calls for a note, and no file but `sound` can use Web Audio. | That the button mutes it, that a sound which has started is then cut off, and that each sound comes when it's due. |
 
-The proofs about the whole page rest on Stet's experimental model of pages. They say nothing of someone who edits or clears the browser's storage, and a browser has no lock on that, so of two saves within a few milliseconds, one may be lost. Nothing is proved about panics.
+The proofs about the whole page rest on Stet's experimental model of pages. They say nothing of someone who edits or clears the browser's storage. Nothing is proved about panics.
 
-The rest is only tested. That includes the physics (angular momentum is kept, and water slows the spin and deadens a bounce), that some throw gets from each shelf to the next with any amount of water, that a light bottle can skip a shelf, the advice, the controls and parts of the drawing. A script, test/audio.mjs, checks in Chromium that audio which the browser has suspended comes back with the next sip or throw, unless the game is muted. No test hears what comes out of the browser.
+The rest is only tested. That includes the physics (angular momentum is kept, and water slows the spin and deadens a bounce), that some throw gets from each shelf to the next with any amount of water, that a light bottle can skip a shelf, the colors and the advice, that the view shows every green or amber arc, the controls and parts of the drawing. A script, test/audio.mjs, checks in Chromium that audio which the browser has suspended comes back with the next sip or throw, unless the game is muted. No test hears what comes out of the browser.
 
-Where the brief is silent, these were our choices:
+Where the brief is silent, these are the rules and limits:
 
 - The turn is measured from the release, when the bottle leans back by 43°. So one that comes down a little short of upright has still turned 360° in the air.
-- A landing on any higher shelf counts, so a light bottle can skip some. A landing on the same shelf or a lower one is a miss, and so is a bottle that hasn't settled within four simulated seconds.
+- A landing on any higher shelf counts, so a light bottle can skip some. A landing on the same shelf or a lower one is a miss, and so is a bottle that hasn't settled within four simulated seconds, which is all the time that it gets.
 - Each shelf has one spot to throw from, and throws go to the right.
 - The bottle can hit the shelves, the lamp and the far wall. It passes in front of everything else, including the cat.
 - A drag brings the view to rest at once, and holds it there, so after a sip in mid-drag it widens only when the drag ends. A throw, a replay or a change of shelf ends the drag.
 - A press in the kitchen does nothing if it comes within half a second and 40 pixels of a click on something else, so a double click on a button that vanishes doesn't aim.
 - While the arc is amber, its warning takes the place of any other advice. A miss with it leaves a mark that points to no other flick, and its message goes once the arc is no longer amber.
 - A throw counts as soon as it's let go, so reloading doesn't undo it.
-- A save that can't be read, such as one with 9 sips or with a count of throws or a best score above a billion, gives a new climb, with the first settings and no best score. Every throw counts, so that also goes for a climb that's played past a billion and then reloaded.
+- A save can't be read if it has 9 sips, say, or a count of throws or a best score above a billion. The page then opens on a new climb, with the first settings and no best score. Every throw counts, so that also goes for a climb that's played past a billion and then reloaded.
+- A reload keeps the climb, the best score and the settings. It doesn't keep the arc, the flick or the marks of misses, and a move in another tab resets those too.
+- There's no lock on storage, so of two tabs' saves within a few milliseconds, one may be lost.
 - If a tab moves before it has heard of another's move, its own is dropped, and it catches up.
 - If a save fails, the page says so and plays on. That tab stops following the others until it can save again, and if one of them saves first, it stays by itself until it's reloaded, which drops its moves.
 

@@ -41,6 +41,7 @@ pub fn Camera.following(bottle: Vector) -> Camera {
   Camera { focus: bottle + xy(6.0, -3.0), extent: xy(74.0, 74.0) }
 }
 
+// The camera has nearly come in once it shows no more than this beyond the view for aiming.
 const near_enough = 54.0
 
 pub fn Camera.glide(edit self, wanted: Camera, seconds: F64) {
