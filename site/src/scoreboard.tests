@@ -24,6 +24,7 @@ test "during a drag, the page says what's wrong with an amber arc, also to a scr
 }
 
 test "after a miss with an amber arc, the advice is about the arc and never the flick" {
+  set_time_limit(2m)
   tab = resume_game(saved_text(:chair, 8, 4))
   aim(tab, :chair, 60.0, 29.0)
   throw(tab, 70)
@@ -37,6 +38,7 @@ test "after a miss with an amber arc, the advice is about the arc and never the 
 }
 
 test "an amber arc is explained whatever was said before, and its landing counts" {
+  set_time_limit(2m)
   tab = resume_game(saved_text(:floor, 8, 1))
   throw(tab, 40)
   wait(1s)

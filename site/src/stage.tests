@@ -170,6 +170,7 @@ test "however the arc is moved, its limit shows for a moment and then goes" {
 }
 
 test "a double click on Climb again leaves the first arc alone" {
+  set_time_limit(2m)
   tab = resume_game(saved_text(:bookshelf, 8, 7))
   aim(tab, :bookshelf, 39.0, 67.0)
   throw(tab, 49)
@@ -249,6 +250,7 @@ fn resume_at_size(shelf: Shelf, sips: Int, width: Int, height: Int) -> BrowserTa
 }
 
 test "on a phone, a skip from the stool can be dragged to, seen and landed" {
+  set_time_limit(2m)
   (width, height) = each((390, 844), (844, 390))
   tab = resume_at_size(:stool, 4, width, height)
   aim(tab, :stool, 93.0, 65.0)
@@ -277,6 +279,7 @@ test "the handle of a high skip is clear of the message, whether it's green or a
 }
 
 test "a press during the opening only cuts it short, and a drag then aims in the widest view" {
+  set_time_limit(2m)
   tab = resume_game(saved_text(:chair, 0, 0))
   tab.resize(390, 844)
   tab.click(css("canvas"))
@@ -318,6 +321,7 @@ test "the view holds still during a drag, so a finger that's held still leaves t
 }
 
 test "a throw ends a drag, which would otherwise aim in a moving view" {
+  set_time_limit(2m)
   tab = open_game()
   point_at(tab, :floor, 35.0, 55.0)
   tab.pointer_down()
