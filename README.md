@@ -17,7 +17,30 @@ It's written in Stet, whose pages are experimental, and has only been tried in C
 - **Take a sip** (S) to lighten the bottle. It then flies further, and needs a different flick. The view widens just enough to show every green or amber arc, clear of the message. There are no refills.
 - **Replay** (R) shows the last throw again, with the water that it had then, and its slider stops at any moment.
 
-Outside a dialog, Space flicks wherever the focus is, so use Enter to press another button. The browser keeps your climb and your best score.
+Outside a dialog, Space flicks wherever the focus is, so use Enter to press another button. The browser keeps your climb, your best scores and your landings.
+
+## Practice
+
+**Practice** (P) goes in and out, except from a wind-up's start to the flight's end. It begins with the climb's shelf, water, arc and flick, or after a win, with those of a new climb. It belongs to one tab, and a reload ends it.
+
+- Pick a bottle with 0 to 8 sips, and any shelf below the refrigerator that's no higher than a climb has reached. A new climb locks nothing. An arc that the bottle can't reach is pulled in, as a drag would be. Nothing can be picked during a throw.
+- After every throw the bottle returns to that shelf, with its arc. So a landing doesn't clear the marks of misses, its message says where the bottle is and not what to aim for next, and the refrigerator brings no victory.
+- A tally replaces the score, and counts a throw when its flight ends. It starts again, and the marks go, when the shelf or the water changes. The last throw can still be replayed.
+- Start over is unavailable. The climb stands still, even in the middle of a replay, and leaving brings it back as it was, unless another tab has moved it on. The settings are shared with the climb.
+
+## Remembered landings
+
+For each shelf and amount of water, the browser remembers one landing on a higher shelf, from practice or a climb: the one that got highest, and of those the latest. All tabs share these, and a new climb keeps them.
+
+**My arc** (M) sets that landing's arc, and not its flick. Whenever that arc is set, a star on the meter marks the flick that landed, and the words under the meter give it too.
+
+A landing is saved as the bottle is let go, as the climb is, so a reload in mid-flight keeps it. Until the flight ends, the tab that threw shows the landings and the best scores as they were before.
+
+## The timed best
+
+Beside the best score is the fewest throws of any finished climb in which every throw was timed. One throw with Steady hand rules a climb out. What matters is how that throw began, so turning Steady hand on without throwing doesn't, and nor does using it in practice. The result and Help show both bests.
+
+A save from before practice has no timed best, and its climb counts as timed only if it has no throws yet. If it has a best score, every shelf is open, and otherwise those up to its climb's.
 
 ## Green and amber
 
@@ -64,12 +87,13 @@ Where the brief is silent, these are the rules and limits:
 - A landing on any higher shelf counts, so a light bottle can skip some. A landing on the same shelf or a lower one is a miss, and so is a bottle that hasn't settled within four simulated seconds, which is all the time that it gets.
 - Each shelf has one spot to throw from, and throws go to the right.
 - The bottle can hit the shelves, the lamp and the far wall. It passes in front of everything else, including the cat.
-- A drag brings the view to rest at once, and holds it there, so after a sip in mid-drag it widens only when the drag ends. A throw, a replay or a change of shelf ends the drag.
+- A drag brings the view to rest at once, and holds it there, so after a sip in mid-drag it widens only when the drag ends. A throw, a replay, a change of shelf, or going in or out of practice ends the drag.
 - A press in the kitchen does nothing if it comes within half a second and 40 pixels of a click on something else, so a double click on a button that vanishes doesn't aim.
 - While the arc is amber, its warning takes the place of any other advice. A miss with it leaves a mark that points to no other flick, and its message goes once the arc is no longer amber.
 - A throw counts as soon as it's let go, so reloading doesn't undo it.
-- A save can't be read if it has 9 sips, say, or a count of throws or a best score above a billion. The page then opens on a new climb, with the first settings and no best score. Every throw counts, so that also goes for a climb that's played past a billion and then reloaded.
-- A reload keeps the climb, the best score and the settings. It doesn't keep the arc, the flick or the marks of misses, and a move in another tab resets those too.
+- A save can't be read if it has 9 sips, say, or a count of throws or either best score above a billion. The page then opens on a new climb, with the first settings, no best scores and only the floor open. Every throw counts, so that also goes for a climb that's played past a billion and then reloaded.
+- Landings are saved apart from the climb, so neither is lost if the other can't be read. A landing that can't be read is dropped alone. That includes one that's no higher than its start, or whose arc is out of its bottle's reach.
+- A reload keeps the climb, the best scores, the open shelves, the landings and the settings. It doesn't keep the arc, the flick or the marks of misses, and a move in another tab resets those too.
 - There's no lock on storage, so of two tabs' saves within a few milliseconds, one may be lost.
 - If a tab moves before it has heard of another's move, its own is dropped, and it catches up.
 - If a save fails, the page says so and plays on. That tab stops following the others until it can save again, and if one of them saves first, it stays by itself until it's reloaded, which drops its moves.
