@@ -5,14 +5,14 @@ fn landing_on(shelf: Shelf) -> List<Reading> {
 
 test "a climb may skip shelves, and never goes down" {
   var climb = Climb()
-  climb.record_throw(landing_on(:chair))
-  climb.record_throw(landing_on(:stool))
-  climb.record_throw([])
-  expect climb == Climb { shelf: :chair, sips: 8, throws: 3 }
+  climb.record_throw(landing_on(:chair), true)
+  climb.record_throw(landing_on(:stool), true)
+  climb.record_throw([], false)
+  expect climb == Climb { shelf: :chair, sips: 8, throws: 3, timed_throws: 2 }
   expect not climb.is_finished()
 
-  climb.record_throw(landing_on(:fridge))
-  expect climb.is_finished()
+  climb.record_throw(landing_on(:fridge), true)
+  expect climb.is_finished() and not climb.is_timed()
 }
 
 test "eight sips empty the bottle, and a ninth does nothing" {

@@ -50,6 +50,8 @@ pub type Game {
   pub readonly attempt: Frozen<Attempt>? = none,
   // The last wind-up was let go before the flick had begun to build.
   pub readonly was_hasty: Bool = false,
+  // The latest throw began with a wind-up. Steady hand may have been turned on or off since.
+  pub readonly is_timed: Bool = false,
   // The misses from this shelf, with this much water.
   misses: List<Miss> = [],
   pub readonly seconds_since_film: F64 = grace_seconds,
@@ -61,6 +63,7 @@ pub type Game {
   // No throw is under way at the top, so nothing can add to a finished climb's score.
   claim if @climb.is_finished() { @phase is not :winding(_, _) | :swinging(_) }
   claim if @phase is :flying(_) | :replaying(_) | :paused(_) { @attempt is not none }
+  claim if @phase is :winding(_, _) { @is_timed }
 
   // Between throws, the bottle shows all of the climb's water, and at most one sip that's going.
   claim 0 <= @hand.bottle.drops.size - @climb.sips * drops_per_sip <= drops_per_sip
@@ -120,6 +123,11 @@ pub fn Game.handle(edit self, input: Input) {
 
   claim if old @phase is :swinging(_) { identical(self, old self) }
 
+  // A throw is timed if, and only if, it comes of letting go of a wind-up.
+  claim if @phase is :swinging(_) and old @phase is not :swinging(_) {
+    @is_timed == (input is :release(_))
+  }
+
   // A wind-up belongs to the finger or key that began it, and no other can end it or take it over.
   claim if old @phase is :winding(_, held) and input != :release(held) and input is not :cancel {
     identical(self, old self)
@@ -172,6 +180,10 @@ pub fn Game.advance(edit self, seconds: F64) {
   claim (@phase is :swinging(_)) == (old @phase is :swinging(_) and not lets_go)
   claim if lets_go { @climb.throws == old @climb.throws + 1 }
   claim if not lets_go { @climb == old @climb and identical(@attempt, old @attempt) }
+
+  // One throw that isn't timed rules the climb out.
+  claim @is_timed == old @is_timed
+  claim if lets_go { @climb.is_timed() == (@is_timed and old @climb.is_timed()) }
 
   // Time moves only the flick, and only until the player lets go.
   claim @arc == old @arc
@@ -301,6 +313,7 @@ fn Game.swing_back(edit self, phase: Phase) {
 
   @phase = phase
   @was_hasty = false
+  @is_timed = phase is :winding(_, _)
   @hand.move_to(toss.backswing(@climb.shelf.start()), backswing_ticks)
 }
 
@@ -321,7 +334,7 @@ fn Game.let_go(edit self) {
   from = @climb.shelf
   was_amber = @flaw() is not none
   film = toss.throw(from, @climb.sips, @arc, @flick)
-  @climb.record_throw(film.readings)
+  @climb.record_throw(film.readings, @is_timed)
   @hand = Hand(film.last_bottle)
   @attempt = Frozen.of(Attempt { from, outcome: Outcome.of(film, from), film, was_amber })
   @phase = :flying(0.0)

@@ -1,9 +1,11 @@
 import widgets/dialog
 import ./keys
+import ./scoreboard { Bests }
 
 pub view Help(on.close) {
   <dialog.Dialog aria-label="How to play" on.close={on.close()}>
     <h2 tabindex="-1" autofocus>"From the floor to the fridge"</h2>
+    <Bests/>
     <p>
       <b>"Drag"</b>
       " in the kitchen to move the top of the arc. It turns green when it comes down on a higher "
@@ -29,6 +31,10 @@ pub view Help(on.close) {
       <b>"A sip"</b>
       " lets you throw further, and changes the flick that you need. A bottle with four or five "
       "left is forgiving, and an empty one hardly ever lands. There are no refills."
+    </p>
+    <p>
+      <b>"The timed best"</b>
+      " is for climbs in which you timed every throw. One throw with Steady hand rules a climb out."
     </p>
     <keys.KeyList/>
     <button class="primary" on.click={on.close()}>"Got it"</button>

@@ -82,3 +82,60 @@ pub fn aim(tab: BrowserTab, shelf: Shelf, across: F64, rise: F64) {
   tab.pointer_down()
   tab.pointer_up()
 }
+
+// Holds Space until the meter shows this flick, throws, and leaves the bottle in the air.
+pub fn time_throw(tab: BrowserTab, flick: Int) {
+  tab.key_down("space")
+  wait(20ms * flick)
+
+  // At this rate, the flick rises by one in each frame.
+  tab.set_frame_rate(50)
+  while (tab.value("Flick").to_int() else 0) < flick { wait(10ms) }
+  tab.key_up("space")
+  expect tab.value("Flick") == "{flick}"
+  tab.set_frame_rate(10)
+  wait(200ms)
+}
+
+pub fn skip_ahead(tab: BrowserTab) {
+  tab.press("space")
+  wait(500ms)
+}
+
+// With 8 sips, these throws climb the whole way.
+const route: List<(Shelf, F64, F64, Int)> = [
+  (:floor, 33.0, 40.0, 62),
+  (:stool, 45.0, 43.0, 60),
+  (:chair, 40.0, 48.0, 57),
+  (:dining_table, 46.0, 38.0, 63),
+  (:counter, 30.0, 49.0, 56),
+  (:microwave, 47.0, 37.0, 63),
+  (:spice_rack, 27.0, 39.0, 59),
+  (:bookshelf, 39.0, 67.0, 49),
+]
+
+// Each throw is timed, unless Steady hand is on.
+pub fn follow_route(tab: BrowserTab, from: Shelf) {
+  for (shelf, across, rise, flick) in route[Int(from)..] {
+    aim(tab, shelf, across, rise)
+    if tab.texts(css(".flick .primary")) == ["Throw"] {
+      throw(tab, flick)
+    } else {
+      time_throw(tab, flick)
+      skip_ahead(tab)
+    }
+  }
+}
+
+// Whether the climb was timed, the best and the timed best.
+pub fn result(tab: BrowserTab) -> List<Text> {
+  tab.texts(css(".victory p"))[2..3] + tab.texts(css(".victory dd"))
+}
+
+pub fn bests_in_help(tab: BrowserTab) -> List<Text> {
+  tab.click("Help")
+  bests = tab.texts(css("dialog .bests dd"))
+  tab.press("escape")
+  wait(600ms)
+  bests
+}

@@ -5,6 +5,8 @@ import ./climb { Climb }
 pub type Saved {
   pub readonly climb: Climb = Climb(),
   pub readonly fewest_throws: Size? = none,
+  // This is of the climbs in which every throw was timed.
+  pub readonly fewest_timed_throws: Size? = none,
   // With a steady hand, the flick is set on a slider and needs no timing.
   pub readonly has_steady_hand: Bool = false,
   pub readonly has_sound: Bool = true,
@@ -12,6 +14,11 @@ pub type Saved {
   claim every method except [start_over] { @climb.follows(old @climb) }
   claim every method {
     if old @fewest_throws is some(before) { @fewest_throws is some(after) and after <= before }
+  }
+  // A climb with a Steady hand throw in it never sets the timed best.
+  claim every method {
+    @fewest_timed_throws == old @fewest_timed_throws
+      or (@climb.timed_throws == @climb.throws and @fewest_timed_throws == @climb.throws)
   }
 
 pub Saved is Json
@@ -24,9 +31,11 @@ const largest_count = 1_000_000_000
 pub fn Saved.read(text: Str) -> Saved? {
   claim if result is some(saved) { saved.climb.throws <= largest_count }
   claim if result?.fewest_throws is some(best) { best <= largest_count }
+  claim if result?.fewest_timed_throws is some(best) { best <= largest_count }
 
   saved = try json.try_decode<Saved>(text)
-  if max(saved.climb.throws, saved.fewest_throws else 0) <= largest_count { saved } else { none }
+  larger_best = max(saved.fewest_throws else 0, saved.fewest_timed_throws else 0)
+  if max(saved.climb.throws, larger_best) <= largest_count { saved } else { none }
 }
 
 pub type Change = move(from: Climb, to: Climb) | sound(is_on: Bool) | steady_hand(is_on: Bool)
@@ -46,6 +55,15 @@ pub fn Saved.apply(edit self, change: Change) {
     and not (old @fewest_throws is some(best) and best <= to.throws)
   claim @fewest_throws == if is_best { some(@climb.throws) } else { old @fewest_throws }
 
+  // The same goes for the timed best, among the climbs that were timed.
+  spec is_timed_best = change is :move(from, to)
+    and from == old @climb
+    and to.shelf == :fridge
+    and to.is_timed()
+    and not (old @fewest_timed_throws is some(best) and best <= to.throws)
+  claim @fewest_timed_throws
+    == if is_timed_best { some(@climb.throws) } else { old @fewest_timed_throws }
+
   match change {
     :move(from, to) => @record(from, to)
     :sound(is_on) => @has_sound = is_on
@@ -60,8 +78,10 @@ fn Saved.record(edit self, from: Climb, to: Climb) {
 
   if from != @climb { return }
   @climb = to
-  if to.is_finished() {
-    @fewest_throws = min(to.throws, @fewest_throws else to.throws)
+  if not to.is_finished() { return }
+  @fewest_throws = min(to.throws, @fewest_throws else to.throws)
+  if to.is_timed() {
+    @fewest_timed_throws = min(to.throws, @fewest_timed_throws else to.throws)
   }
 }
 

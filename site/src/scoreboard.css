@@ -92,6 +92,31 @@
   margin-top: 0.5rem;
 }
 
+.bests {
+  display: grid;
+  grid-template-columns: 1fr 1fr;
+  gap: 0.5rem;
+  margin: 0.25rem 0;
+  text-align: center;
+}
+
+.bests div {
+  padding: 0.25rem;
+  border-radius: 0.5rem;
+  background: #f7eedb;
+}
+
+.bests dt {
+  color: var(--soft-ink);
+  font-size: 0.8rem;
+}
+
+.bests dd {
+  margin: 0;
+  color: var(--ink);
+  font-weight: 700;
+}
+
 @media (max-width: 40rem), (max-height: 30rem) {
   .stairs {
     display: none;

@@ -80,8 +80,26 @@ pub view Victory() {
       <p>
         if @best < @climb.throws { "Your best is {@best}." } else { "That's your best yet." }
       </p>
+      <p>
+        if @climb.is_timed() { "This climb was timed." } else { "This climb wasn't timed." }
+      </p>
+      <Bests/>
       <p class="note">"A lighter bottle flies far enough to skip some shelves."</p>
       <button class="primary" on.click={session.start_over()}>"Climb again"</button>
     </section>
   }
+}
+
+pub view Bests() {
+  <dl class="bests">
+    <Best label="Best" throws={session.fewest_throws}/>
+    <Best label="Timed best" throws={session.fewest_timed_throws}/>
+  </dl>
+}
+
+view Best(label: Str, throws: Size?) {
+  <div>
+    <dt>{label}</dt>
+    <dd>{throws?.with_noun("throw", "throws") else "None yet"}</dd>
+  </div>
 }

@@ -22,7 +22,13 @@ tested claim @game.climb == @slot.value.climb
 // A steady hand has no button to let go of, so a wind-up would never end.
 tested claim if @has_steady_hand { @game.phase is not :winding(_, _) }
 
-pub live fewest_throws = @slot.value.fewest_throws
+// A throw is saved as it's let go, so showing what's saved would give away how its flight will end.
+var saved_before_flight = Saved()
+live is_flying = @game.phase is :flying(_)
+live known = if @is_flying { @saved_before_flight } else { @slot.value }
+
+pub live fewest_throws = @known.fewest_throws
+pub live fewest_timed_throws = @known.fewest_timed_throws
 pub live has_steady_hand = @slot.value.has_steady_hand
 pub live has_sound = @slot.value.has_sound
 
@@ -47,6 +53,7 @@ fn react(old_phase: Phase, old_climb: Climb) {
   proved require @game.climb.follows(old_climb)
   claim old @game.climb == old_climb or save(:move(old_climb, old @game.climb)) called
 
+  if old_phase is :swinging(_) { @saved_before_flight = @slot.value }
   if @game.climb != old_climb { save(:move(old_climb, @game.climb)) }
   if @has_sound and cues.cue(old_phase, old_climb.sips, @game) is some(cue) { play(cue) }
 }
