@@ -1,12 +1,15 @@
 // What the browser keeps between visits.
 import json { Json }
 import ./climb { Climb }
+import ./course { Shelf }
 
 pub type Saved {
   pub readonly climb: Climb = Climb(),
   pub readonly fewest_throws: Size? = none,
   // This is of the climbs in which every throw was timed.
   pub readonly fewest_timed_throws: Size? = none,
+  // The highest shelf that any climb has reached.
+  pub readonly highest: Shelf = :floor,
   // With a steady hand, the flick is set on a slider and needs no timing.
   pub readonly has_steady_hand: Bool = false,
   pub readonly has_sound: Bool = true,
@@ -15,6 +18,8 @@ pub type Saved {
   claim every method {
     if old @fewest_throws is some(before) { @fewest_throws is some(after) and after <= before }
   }
+  // No shelf that has been opened is ever locked again.
+  claim every method { not (old @highest).is_above(@highest) }
   // A climb with a Steady hand throw in it never sets the timed best.
   claim every method {
     @fewest_timed_throws == old @fewest_timed_throws
@@ -33,7 +38,13 @@ pub fn Saved.read(text: Str) -> Saved? {
   claim if result?.fewest_throws is some(best) { best <= largest_count }
   claim if result?.fewest_timed_throws is some(best) { best <= largest_count }
 
-  saved = try json.try_decode<Saved>(text)
+  claim if result is some(saved) { not saved.climb.shelf.is_above(saved.highest) }
+  claim if result?.fewest_throws is not none { result?.highest == :fridge }
+
+  var saved = try json.try_decode<Saved>(text)
+
+  // An older save doesn't say how high its climbs have been, but a best score means the top.
+  saved.reach(if saved.fewest_throws is none { saved.climb.shelf } else { :fridge })
   larger_best = max(saved.fewest_throws else 0, saved.fewest_timed_throws else 0)
   if max(saved.climb.throws, larger_best) <= largest_count { saved } else { none }
 }
@@ -47,6 +58,12 @@ pub fn Saved.apply(edit self, change: Change) {
   claim @has_sound == if change is :sound(is_on) { is_on } else { old @has_sound }
   claim @has_steady_hand == if change is :steady_hand(is_on) { is_on } else { old @has_steady_hand }
   claim @climb == if change is :move(from, to) and from == old @climb { to } else { old @climb }
+
+  // A shelf is opened by a climb that reaches it, and by nothing else.
+  claim @highest == match change {
+    :move(from, to) if from == old @climb and to.shelf.is_above(old @highest) => to.shelf
+    else => old @highest
+  }
 
   // A climb becomes the best if it's at the top, and no earlier one got there in so few throws.
   spec is_best = change is :move(from, to)
@@ -78,11 +95,16 @@ fn Saved.record(edit self, from: Climb, to: Climb) {
 
   if from != @climb { return }
   @climb = to
+  @reach(to.shelf)
   if not to.is_finished() { return }
   @fewest_throws = min(to.throws, @fewest_throws else to.throws)
   if to.is_timed() {
     @fewest_timed_throws = min(to.throws, @fewest_timed_throws else to.throws)
   }
+}
+
+fn Saved.reach(edit self, shelf: Shelf) {
+  if shelf.is_above(@highest) { @highest = shelf }
 }
 
 pub fn Saved.start_over(edit self) {

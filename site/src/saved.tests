@@ -86,3 +86,15 @@ test "a save can't be read if it has more timed throws than throws, or a timed b
   expect Saved.read(`{"fewest_timed_throws":1000000000}`) is not none
   expect Saved.read(`{"fewest_timed_throws":1000000001}`) is none
 }
+
+test "an old save has reached its climb's shelf, or the top if it has a best score" {
+  expect Saved.read(saved_text(:dining_table, 8, 6))?.highest == :dining_table
+  expect Saved.read(saved_text(:floor, 8, 0, best: 9))?.highest == :fridge
+  expect Saved.read("\{}")?.highest == :floor
+}
+
+test "a new climb locks nothing, even if it's the first thing done with an old save" {
+  var saved = Saved.read(saved_text(:chair, 8, 3)) else panic("an old save can be read")
+  saved.start_over()
+  expect saved.climb.shelf == :floor and Saved.read(json.encode(saved))?.highest == :chair
+}
