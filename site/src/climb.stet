@@ -35,6 +35,9 @@ pub fn Climb.new() -> Climb {
   Climb { shelf: :floor, sips: starting_sips, throws: 0 }
 }
 
+// What stands in for the climb in practice. No throw is recorded in it, and it's never saved.
+pub fn Climb.for_practice(shelf: Shelf, sips: Sips) -> Climb { Climb { shelf, sips, throws: 0 } }
+
 pub fn Climb.is_finished(self) -> Bool {
   claim result == (every shelf: Shelf { shelf.top <= @shelf.top })
 

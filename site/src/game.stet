@@ -1,7 +1,7 @@
-// One climb as it's played: what each input does, and what happens as time passes.
+// One climb or practice as it's played: what each input does, and what happens as time passes.
 import ./arc { Arc }
 import ./bottle { Bottle }
-import ./climb { Climb }
+import ./climb { Climb, Sips }
 import ./course { Shelf }
 import ./forecast { Flaw, Forecast }
 import ./geometry { Vector, xy }
@@ -41,9 +41,15 @@ pub data Attempt { from: Shelf, film: Film, outcome: Outcome, was_amber: Bool }
 
 pub data Miss { arc: Arc, flick: Flick, outcome: Outcome }
 
+// The practice throws from one shelf with one amount of water, whose flights have ended.
+pub data Tally { landed: Size = 0, thrown: Size = 0 }
+
 pub type Game {
   // This includes the throw that's being shown, so that leaving early can't undo a miss.
+  // In practice, it's only the chosen shelf and the water.
   pub readonly climb: Climb,
+  // There's a tally in practice, and none in a climb.
+  pub readonly tally: Tally? = none,
   pub readonly arc: Arc,
   pub readonly flick: Flick = 0,
   pub readonly phase: Phase = :aiming,
@@ -65,11 +71,14 @@ pub type Game {
   claim if @phase is :flying(_) | :replaying(_) | :paused(_) { @attempt is not none }
   claim if @phase is :winding(_, _) { @is_timed }
 
+  // Even in practice, the shelf that the player knows about during a flight is the one it left.
+  claim if @tally is not none and @phase is :flying(_) { @attempt?.from == @climb.shelf }
+
   // Between throws, the bottle shows all of the climb's water, and at most one sip that's going.
   claim 0 <= @hand.bottle.drops.size - @climb.sips * drops_per_sip <= drops_per_sip
 
   // The player stands on the shelf that was cheered for, or after a miss, where they threw from.
-  claim if @attempt is some(attempt) {
+  claim if @tally is none and @attempt is some(attempt) {
     attempt.from != :fridge
       and @climb.shelf == match attempt.outcome {
         :climbed(shelf, _) => shelf
@@ -77,9 +86,14 @@ pub type Game {
       }
   }
 
-  // Only an input drinks and only a frame throws, whatever methods are added later.
-  claim every pub method except [handle] { @climb.sips == old @climb.sips }
-  claim every pub method except [advance] {
+  // Practice is never won, and never turns into a climb.
+  claim if @tally is not none { @climb.shelf != :fridge }
+  claim every pub method { @is_practice() == old @is_practice() }
+
+  // Only an input drinks and only a frame throws, whatever methods are added later. `pick` does
+  // nothing in a climb.
+  claim every pub method except [handle, pick] { @climb.sips == old @climb.sips }
+  claim every pub method except [advance, pick] {
     @climb.shelf == old @climb.shelf and @climb.throws == old @climb.throws
   }
 
@@ -102,10 +116,53 @@ fn wound_flick(ticks: F64) -> Flick {
 
 pub fn Game.new(climb: Climb) -> Game {
   claim result.climb == climb and result.phase is :aiming and result.attempt is none
-  claim not result.is_sipping()
+  claim not result.is_sipping() and not result.is_practice()
 
   hand = Hand(Bottle(climb.shelf.start(), climb.sips))
   Game { climb, arc: Arc.toward(first_peak, climb.sips), hand }
+}
+
+// The practice that begins from this climb.
+pub fn Game.practice(self) -> Game {
+  claim result.tally == Tally {} and result.phase is :aiming
+  claim (result.climb.shelf, result.climb.sips, result.arc)
+    == if @climb.shelf == :fridge {
+      (Shelf.floor, 8, Arc.toward(first_peak, 8))
+    } else {
+      (@climb.shelf, @climb.sips, @arc)
+    }
+
+  if @climb.is_finished() { return Game { ..Game(Climb()), tally: Tally {} } }
+  Game {
+    ..Game(Climb.for_practice(@climb.shelf, @climb.sips)),
+    tally: Tally {},
+    arc: @arc,
+    flick: @flick,
+  }
+}
+
+// Chooses the shelf and the water to practice with.
+pub fn Game.pick(edit self, shelf: Shelf, sips: Sips) {
+  spec is_taken = old @is_practice()
+    and not old @is_throwing()
+    and shelf != :fridge
+    and (shelf != old @climb.shelf or sips != old @climb.sips)
+  claim if not is_taken { identical(self, old self) }
+  claim if is_taken {
+    @climb.shelf == shelf
+      and @climb.sips == sips
+      and @arc == Arc.toward((old @arc).peak(), sips)
+      and @tally == Tally {}
+  }
+
+  is_change = shelf != @climb.shelf or sips != @climb.sips
+  if not @is_practice() or @is_throwing() or shelf == :fridge or not is_change { return }
+
+  @phase = :aiming
+  @climb = Climb.for_practice(shelf, sips)
+  @hand = Hand(Bottle(shelf.start(), sips))
+  @aim(@arc.peak())
+  @forget_throws()
 }
 
 pub fn Game.handle(edit self, input: Input) {
@@ -173,23 +230,25 @@ pub fn Game.advance(edit self, seconds: F64) {
   claim if @is_sipping() { old @is_sipping() }
   claim @climb.shelf.top >= (old @climb.shelf).top
 
-  // The end of a swing lets the bottle go. That starts one flight and counts one throw, and nothing
-  // else does either.
+  // The end of a swing lets the bottle go. That starts one flight and in a climb counts one throw,
+  // and nothing else does either.
   spec lets_go = old @phase is :swinging(done) and not (done < F64(backswing_ticks))
+  spec counts = lets_go and not old @is_practice()
   claim lets_go == (@phase is :flying(_) and old @phase is not :flying(_))
   claim (@phase is :swinging(_)) == (old @phase is :swinging(_) and not lets_go)
-  claim if lets_go { @climb.throws == old @climb.throws + 1 }
-  claim if not lets_go { @climb == old @climb and identical(@attempt, old @attempt) }
+  claim if counts { @climb.throws == old @climb.throws + 1 } else { @climb == old @climb }
+  claim if not lets_go { identical(@attempt, old @attempt) }
 
   // One throw that isn't timed rules the climb out.
   claim @is_timed == old @is_timed
-  claim if lets_go { @climb.is_timed() == (@is_timed and old @climb.is_timed()) }
+  claim if counts { @climb.is_timed() == (@is_timed and old @climb.is_timed()) }
 
   // Time moves only the flick, and only until the player lets go.
   claim @arc == old @arc
   claim @flick == old @flick or old @phase is :winding(_, _)
 
   // The film is of the player's own throw: their shelf, their water, their arc and their flick.
+  // In practice as in a climb, it's cheered if, and only if, it lands on a higher shelf.
   claim if lets_go {
     @attempt is some(attempt)
       and attempt.from == old @climb.shelf
@@ -199,10 +258,17 @@ pub fn Game.advance(edit self, seconds: F64) {
       )
   }
 
+  claim every shelf: Shelf {
+    if lets_go {
+      (@attempt?.outcome is some(:climbed(cheered, _)) and cheered == shelf)
+        == (shelf.is_above(old @climb.shelf) and @has_filmed_landing(shelf))
+    }
+  }
+
   // The climb moves if, and only if, that film ends in a landing on a higher shelf.
   claim @climb.shelf == old @climb.shelf or @has_filmed_landing(@climb.shelf)
   claim every shelf: Shelf {
-    if lets_go and shelf.is_above(old @climb.shelf) and @has_filmed_landing(shelf) {
+    if counts and shelf.is_above(old @climb.shelf) and @has_filmed_landing(shelf) {
       @climb.shelf == shelf
     }
   }
@@ -233,6 +299,11 @@ pub fn Game.advance(edit self, seconds: F64) {
 spec fn Game.has_filmed_landing(self, shelf: Shelf) -> Bool {
   @attempt is some(attempt) and climb.is_landing(attempt.film.readings, shelf)
 }
+
+pub fn Game.is_practice(self) -> Bool { @tally is not none }
+
+// From a wind-up's start to the flight's end.
+pub fn Game.is_throwing(self) -> Bool { @phase is :winding(_, _) | :swinging(_) | :flying(_) }
 
 pub fn Game.is_sipping(self) -> Bool { @hand.is_draining(@climb.sips) }
 
@@ -299,8 +370,14 @@ fn Game.sip(edit self) {
   proved require @can_sip()
 
   @climb.sip()
-  @misses.clear()
+  @forget_throws()
   @put_down()
+}
+
+// The marks and the tally are of one shelf and one amount of water.
+fn Game.forget_throws(edit self) {
+  @misses.clear()
+  if @is_practice() { @tally = Tally {} }
 }
 
 fn Game.put_down(edit self) {
@@ -334,7 +411,7 @@ fn Game.let_go(edit self) {
   from = @climb.shelf
   was_amber = @flaw() is not none
   film = toss.throw(from, @climb.sips, @arc, @flick)
-  @climb.record_throw(film.readings, @is_timed)
+  if not @is_practice() { @climb.record_throw(film.readings, @is_timed) }
   @hand = Hand(film.last_bottle)
   @attempt = Frozen.of(Attempt { from, outcome: Outcome.of(film, from), film, was_amber })
   @phase = :flying(0.0)
@@ -342,9 +419,15 @@ fn Game.let_go(edit self) {
 
 fn Game.finish_flight(edit self) {
   match @attempt?.outcome {
-    some(:climbed(_, _)) | none => @misses.clear()
+    some(:climbed(_, _)) | none => if edit @tally is some(tally) {
+      tally.landed += 1
+    } else {
+      @misses.clear()
+    }
     some(outcome) => @misses.push(Miss { arc: @arc, flick: @flick, outcome })
   }
+
+  if edit @tally is some(tally) { tally.thrown += 1 }
 
   @leave_film()
   @put_down()

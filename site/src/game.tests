@@ -153,3 +153,68 @@ test "after any play, the bottle is back on the last shelf reached, with all its
   expect game.phase is :aiming and game.stands_at(shelf.spot, shelf.top)
   expect game.pose().water.size == 10 * game.climb.sips
 }
+
+fn practicing(shelf: Shelf, sips: Sips, peak: Vector) -> Game {
+  var game = Game(Climb()).practice()
+  game.pick(shelf, sips)
+  game.handle(:aim(peak))
+  game
+}
+
+test "practice begins with the climb's shelf, water and arc, or after a win, with a new climb's" {
+  (shelf, expected) = each((Shelf.chair, (Shelf.chair, 3, 79.0)), (:fridge, (:floor, 8, 33.0)))
+  var game = resumed(shelf, 3)
+  game.handle(:aim(xy(79.0, 88.0)))
+  practice = game.practice()
+  expect (practice.shelf(), practice.climb.sips, practice.arc.peak().x) == expected
+}
+
+test "a practice throw is the climb's throw, but the bottle comes back with its arc" {
+  (from, sips, peak, flick, landed) = each(
+    (Shelf.chair, 8, xy(40.0, 48.0), 57, 1),
+    (Shelf.chair, 8, xy(40.0, 48.0), 30, 0),
+    (Shelf.counter, 3, xy(79.0, 88.0), 35, 1),
+    (Shelf.bookshelf, 8, xy(39.0, 67.0), 49, 1),
+  )
+
+  var practice = practicing(from, sips, peak), game = resumed(from, sips)
+  game.handle(:aim(peak))
+  game.play(flick)
+  practice.play(flick)
+  expect practice.attempt == game.attempt and practice.tally == Tally { landed, thrown: 1 }
+  expect practice.stands_at(from.spot, from.top) and practice.arc.peak() == peak
+  expect practice.shelf() == from and not practice.is_won()
+}
+
+test "the tally and the marks last until the shelf or the water changes, and the replay longer" {
+  var game = practicing(:floor, 8, first_peak)
+  for flick in [20, 62] { game.play(flick) }
+  game.pick(:floor, 8)
+  expect game.tally == Tally { landed: 1, thrown: 2 } and game.similar_misses().size == 1
+
+  match each("sip", "water", "shelf") {
+    "sip" => game.handle(:sip)
+    "water" => game.pick(:floor, 2)
+    else => game.pick(:chair, 8)
+  }
+
+  expect game.tally == Tally {} and game.similar_misses().is_empty()
+  game.handle(:pause_at(0))
+  expect game.pose().water.size == 80
+}
+
+test "a heavier bottle pulls the arc in, and shows all its water at once" {
+  var game = practicing(:stool, 4, xy(93.0, 65.0))
+  game.pick(:stool, 8)
+  expect game.arc.peak() == xy(72.0, 50.0) and game.pose().water.size == 80
+}
+
+test "an arc that's within reach is never moved by setting it again" {
+  sips = each(0..=8)
+  for across in 0..130 {
+    for rise in 0..130 {
+      arc = Arc.toward(xy(F64(across), F64(rise)), sips)
+      for lighter in 0..=sips { expect Arc.toward(arc.peak(), lighter) == arc }
+    }
+  }
+}
