@@ -14,6 +14,7 @@
   --leaf: #2b7a52;
   --amber: #f5b03e;
   --water: #1787c7;
+  --deep-water: #11699b;
 }
 
 main {
@@ -32,6 +33,11 @@ main > header {
   gap: 1.25rem;
   padding: 0.5rem 1.25rem;
   border-bottom: 2px solid var(--sand);
+}
+
+.practicing > header {
+  border-color: var(--water);
+  background: #cfeafa;
 }
 
 h1 {
@@ -78,6 +84,12 @@ h1 em {
   display: flex;
   flex-direction: column;
   gap: 0.25rem;
+}
+
+.dock .practice {
+  flex-flow: row wrap;
+  grid-column: 1 / -1;
+  gap: 0.2rem 1.5rem;
 }
 
 .dock h2 {
@@ -133,8 +145,22 @@ h1 em {
 
 /* On an upright phone, the flick gets a row of its own, under the thumb. */
 @media (max-width: 40rem) {
+  main {
+    grid-template-rows: auto minmax(9rem, 1fr) auto;
+  }
+
   h1 {
-    font-size: 0.85rem;
+    font-size: 0.8rem;
+  }
+
+  /* The tally needs the title's room. */
+  .practicing h1 {
+    position: absolute;
+    clip-path: inset(50%);
+  }
+
+  .practicing > header {
+    justify-content: space-between;
   }
 
   .dock {
@@ -143,7 +169,8 @@ h1 em {
   }
 
   .dock .flick {
-    grid-area: 2 / span 2;
+    grid-column: span 2;
+    order: 1;
   }
 
   /* These keep their height as their words change, so that the canvas doesn't jump. */
@@ -155,6 +182,14 @@ h1 em {
     flex-direction: column;
     height: 2.4rem;
     line-height: 1.2rem;
+  }
+}
+
+/* On a short one, practice's own row of sips has to do for the drops. */
+@media (max-width: 40rem) and (max-height: 44rem) {
+  .practicing .dock .drops,
+  .practicing .dock .chart .note {
+    display: none;
   }
 }
 

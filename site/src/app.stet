@@ -4,6 +4,7 @@ import ./climb { Climb }
 import ./flick_panel { FlickPanel }
 import ./game { Game }
 import ./keys
+import ./practice_panel { PracticePanel }
 import ./saved { Saved }
 import ./session
 import ./scoreboard { Commentary, Progress, Victory }
@@ -37,6 +38,10 @@ claim never uses session.save except [
   session.toggle_steady_hand,
 ]
 
+// Practice has a stand-in for the climb, which nothing else can make.
+claim never uses Climb.for_practice except [Game.practice, Game.pick]
+claim never uses Game.pick except [session.pick_shelf, session.pick_sips]
+
 // No handler drinks or counts a throw outside the game, or plays without saving.
 claim never uses Climb.sip except [Game.handle]
 claim never uses Climb.record_throw except [Game.advance]
@@ -48,7 +53,12 @@ claim never uses Speaker except [session.play, Speaker.stop]
 claim never uses sound.play_note except [session.play]
 
 view Page() {
-  <main class="light" on.keydown={keys.press(event)} on.keyup={keys.release(event)}>
+  <main
+    class="light"
+    class.practicing={session.is_practicing}
+    on.keydown={keys.press(event)}
+    on.keyup={keys.release(event)}
+  >
     <header>
       <h1>"Flip the Bottle " <em>"Upstairs"</em></h1>
       <Progress/>
@@ -61,6 +71,7 @@ view Page() {
     </div>
     // While the game is busy, its controls are only aria-disabled, so that they keep the focus.
     <div class="dock">
+      if session.is_practicing { <PracticePanel/> }
       <WaterPanel/>
       <FlickPanel/>
       <SpinPanel/>

@@ -12,19 +12,20 @@ table mark(outcome: Outcome, is_amber: Bool) -> Literal {
   _                                       | _     => "other"
 }
 
-table button_label(phase: Phase, has_steady_hand: Bool) -> Literal {
-  :flying(_)                  | _     => "Skip ahead"
-  :replaying(_) or :paused(_) | _     => "Back to the climb"
-  _                           | true  => "Throw"
-  :aiming                     | false => "Hold to flick"
-  _                           | false => "Let go to throw"
+table button_label(phase: Phase, has_steady_hand: Bool, is_practicing: Bool) -> Literal {
+  :flying(_)                  | _     | _     => "Skip ahead"
+  :replaying(_) or :paused(_) | _     | false => "Back to the climb"
+  :replaying(_) or :paused(_) | _     | true  => "Back to practice"
+  _                           | true  | _     => "Throw"
+  :aiming                     | false | _     => "Hold to flick"
+  _                           | false | _     => "Let go to throw"
 }
 
 live flick = session.game.flick
 live misses = session.game.similar_misses()
 live is_amber = session.game.flaw() is not none
 live is_over = session.game.is_won() and session.game.phase is :aiming
-live label = button_label(session.game.phase, session.has_steady_hand)
+live label = button_label(session.game.phase, session.has_steady_hand, session.is_practicing)
 
 pub view FlickPanel() {
   <section class="flick" aria-label="The throw">

@@ -1,7 +1,7 @@
 // One climb or practice as it's played: what each input does, and what happens as time passes.
 import ./arc { Arc }
 import ./bottle { Bottle }
-import ./climb { Climb, Sips }
+import ./climb { Climb, Sips, starting_sips }
 import ./course { Shelf }
 import ./forecast { Flaw, Forecast }
 import ./geometry { Vector, xy }
@@ -132,13 +132,13 @@ pub fn Game.practice(self) -> Game {
       (@climb.shelf, @climb.sips, @arc)
     }
 
-  if @climb.is_finished() { return Game { ..Game(Climb()), tally: Tally {} } }
-  Game {
-    ..Game(Climb.for_practice(@climb.shelf, @climb.sips)),
-    tally: Tally {},
-    arc: @arc,
-    flick: @flick,
+  (climb, arc, flick) = if @climb.is_finished() {
+    (Climb(), Arc.toward(first_peak, starting_sips), Flick(0))
+  } else {
+    (Climb.for_practice(@climb.shelf, @climb.sips), @arc, @flick)
   }
+
+  Game { climb, tally: Tally {}, arc, flick, hand: Hand(Bottle(climb.shelf.start(), climb.sips)) }
 }
 
 // Chooses the shelf and the water to practice with.

@@ -139,3 +139,13 @@ pub fn bests_in_help(tab: BrowserTab) -> List<Text> {
   wait(600ms)
   bests
 }
+
+pub fn tally(tab: BrowserTab) -> Text { progress(tab)[1] }
+
+pub fn water(tab: BrowserTab) -> Text { tab.texts(css(".water b"))[0] }
+
+// Whether the player is aiming this arc from this shelf.
+pub fn aims(tab: BrowserTab, from: Shelf, across: Int, rise: Int) -> Bool {
+  arc_words(tab)
+    .starts_with("From the {from.title}, the arc peaks {across} cm across and {rise} cm up")
+}

@@ -1,5 +1,4 @@
 import test_tabs { BrowserTab, wait }
-import ./course { Shelf }
 import ./helpers {
   aim, bests_in_help, follow_route, open_game, progress, result, resume_game, saved_text,
   skip_ahead, throw, time_throw,

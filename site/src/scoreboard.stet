@@ -4,6 +4,17 @@ import ./game { Game }
 import ./session
 
 pub view Progress() {
+  match session.game.tally {
+    some(tally) => {
+      <div class="progress">
+        <p><b>"Practicing"</b><span>"{tally.landed} of {tally.thrown} landed"</span></p>
+      </div>
+    }
+    none => <Score/>
+  }
+}
+
+view Score() {
   live reached = session.game.shelf()
 
   <div class="progress">
@@ -41,9 +52,17 @@ fn news(game: Game, has_steady_hand: Bool) -> Remark? {
     return Remark { headline: "Keep holding", advice }
   }
 
-  if game.attempt is some(attempt) {
+  // In practice, what came of a throw isn't news once another shelf has been picked.
+  if game.attempt is some(attempt) and (not game.is_practice() or attempt.from == game.shelf()) {
     told = Remark { headline: attempt.outcome.headline(), advice: attempt.outcome.advice() }
-    if attempt.outcome is :climbed(_, _) { return Remark { ..told, tone: :cheer } }
+    if attempt.outcome is :climbed(_, _) {
+      again = "Back to the {attempt.from.title} for another go."
+      return Remark {
+        ..told,
+        advice: if game.is_practice() { again } else { told.advice },
+        tone: :cheer,
+      }
+    }
 
     // A miss with an amber arc says nothing about the flick for a better one.
     if not attempt.was_amber or game.flaw() is not none { return told }
@@ -58,6 +77,7 @@ pub view Commentary() {
   live latest = remark(session.game, session.has_steady_hand)
 
   <div class="message" role="status">
+    if session.is_practicing { <span class="sr-only">"This is practice. "</span> }
     if @latest is some(latest) {
       <p class="commentary {latest.tone.name}">
         <b>{latest.headline}</b>

@@ -1,7 +1,8 @@
 // The page's state. The views read it, and change it only through these functions.
 import storage
 import widgets/dialog
-import ./climb { Climb }
+import ./climb { Climb, Sips }
+import ./course { Shelf }
 import ./cues { Cue }
 import ./game { Game, Grip, Input, Phase }
 import ./saved { Change, Saved }
@@ -14,10 +15,17 @@ live slot = storage.slot(
   on.outside_change: follow_other_tab(),
 )
 
+// This is the game on the screen. During practice, the climb's game is set aside.
 pub var game = saved_game()
+var set_aside: Game? = none
 
-// The bottle on the screen is always the saved one, so no older copy of the game can be put back.
-tested claim @game.climb == @slot.value.climb
+pub live is_practicing = @game.is_practice()
+live current_climb = @set_aside?.climb else @game.climb
+
+tested claim @is_practicing == (@set_aside is not none)
+
+// The climb is always the saved one, so no older copy of the game can be put back.
+tested claim @current_climb == @slot.value.climb
 
 // A steady hand has no button to let go of, so a wind-up would never end.
 tested claim if @has_steady_hand { @game.phase is not :winding(_, _) }
@@ -29,6 +37,7 @@ live known = if @is_flying { @saved_before_flight } else { @slot.value }
 
 pub live fewest_throws = @known.fewest_throws
 pub live fewest_timed_throws = @known.fewest_timed_throws
+pub live highest = @known.highest
 pub live has_steady_hand = @slot.value.has_steady_hand
 pub live has_sound = @slot.value.has_sound
 
@@ -51,10 +60,14 @@ pub fn advance(seconds: F64) {
 // Saves and plays whatever has changed.
 fn react(old_phase: Phase, old_climb: Climb) {
   proved require @game.climb.follows(old_climb)
-  claim old @game.climb == old_climb or save(:move(old_climb, old @game.climb)) called
+  claim if old @game.is_practice() {
+    save never called
+  } else {
+    old @game.climb == old_climb or save(:move(old_climb, old @game.climb)) called
+  }
 
   if old_phase is :swinging(_) { @saved_before_flight = @slot.value }
-  if @game.climb != old_climb { save(:move(old_climb, @game.climb)) }
+  if not @game.is_practice() and @game.climb != old_climb { save(:move(old_climb, @game.climb)) }
   if @has_sound and cues.cue(old_phase, old_climb.sips, @game) is some(cue) { play(cue) }
 }
 
@@ -72,8 +85,11 @@ task fall_silent {
 }
 
 fn save(change: Change) {
-  // The only move that can be saved is the one that the game has made.
-  proved require if change is :move(from, to) { to == @game.climb and to.follows(from) }
+  // The only move that can be saved is the one that the game has made, and never in practice.
+  proved require if change is :move(from, to) {
+    to == @game.climb and to.follows(from) and not @game.is_practice()
+  }
+
   claim Saved.apply(change: change) called
 
   @slot.change(it => it.apply(change))
@@ -87,8 +103,33 @@ fn saved_game() -> Game {
 
 // Every tab plays the same climb, so an old one can't bring back water or undo a landing.
 fn follow_other_tab() {
-  if @slot.value.climb != @game.climb { @game = saved_game() }
+  if @slot.value.climb != @current_climb {
+    if @game.is_practice() { @set_aside = saved_game() } else { @game = saved_game() }
+  }
+
   if @has_steady_hand and @game.phase is :winding(_, _) { send(:cancel) }
+}
+
+pub fn toggle_practice() {
+  claim if old @game.is_throwing() { identical(@game, old @game) }
+
+  if @game.is_throwing() { return }
+  match @set_aside.take() {
+    some(climbing) => @game = climbing
+    none => @set_aside = replace(edit @game, @game.practice())
+  }
+}
+
+pub fn pick_shelf(shelf: Shelf) {
+  claim if shelf.is_above(old @highest) { identical(@game, old @game) }
+
+  if not shelf.is_above(@highest) { @game.pick(shelf, @game.climb.sips) }
+}
+
+pub fn pick_sips(sips: Sips) {
+  claim @game.climb.shelf == old @game.climb.shelf
+
+  @game.pick(@game.climb.shelf, sips)
 }
 
 pub action start_over() {
@@ -98,11 +139,12 @@ pub action start_over() {
   claim never uses toggle_sound
   claim never uses toggle_steady_hand
 
+  if @game.is_practice() { return }
   send(:cancel)
   detail = "You'll be back on the floor, with a new bottle."
   if is_climb_over()
       or await dialog.confirm("Start over?", detail: detail, accept: "Back to the floor") {
-    begin_new_climb()
+    if not @game.is_practice() { begin_new_climb() }
   }
 }
 
@@ -116,6 +158,7 @@ fn is_climb_over() -> Bool {
 }
 
 fn begin_new_climb() {
+  proved require not @game.is_practice()
   claim Saved.start_over called
 
   @slot.change(it => it.start_over())

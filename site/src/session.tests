@@ -1,6 +1,9 @@
 import test_tabs { css, open_blank_tab, open_tab, wait }
 import ./course { Shelf }
-import ./helpers { open_game, progress, resume_game, saved_text, storage_key, throw }
+import ./helpers {
+  aim, aims, commentary, open_game, progress, resume_game, saved_text, skip_ahead, storage_key,
+  tally, throw, water,
+}
 
 with test_tabs
 
@@ -178,4 +181,85 @@ test "a new climb leaves the settings and the best score alone" {
     expect Saved.read(tab.stored(:local, storage_key) else "")?.fewest_throws == 9
     tab.reload()
   }
+}
+
+test "practice leaves the save alone, and leaving brings back the climb's arc, marks and replay" {
+  set_time_limit(2m)
+  tab = resume_game(saved_text(:floor, 8, 1))
+  aim(tab, :floor, 35.0, 55.0)
+  throw(tab, 20)
+  (screen, saved) = (tab.screen(), tab.stored(:local, storage_key))
+
+  tab.click("Practice")
+  expect progress(tab) == ["Practicing", "0 of 0 landed"] and aims(tab, :floor, 35, 55)
+  expect tab.count(css(".marks i")) == 0 and tab.is_disabled("Replay")
+  wait(1s)
+  aim(tab, :floor, 33.0, 40.0)
+  throw(tab, 62)
+  expect commentary(tab) == ["Landed on the step stool!", "Back to the floor for another go."]
+  throw(tab, 85)
+  expect tally(tab) == "1 of 2 landed" and tab.count(css(".marks .gentler")) == 1
+  tab.click("Replay")
+  tab.click("Back to practice")
+  tab.click("Take a sip")
+  expect tally(tab) == "0 of 0 landed" and water(tab) == "7 sips"
+
+  tab.press("p")
+  expect tab.screen() == screen and tab.stored(:local, storage_key) == saved
+  expect tab.attribute(css(".marks i"), "style") == "left: 20%;" and tab.is_enabled("Replay")
+}
+
+test "Practice and P do nothing from a wind-up's start to the flight's end" {
+  set_time_limit(2m)
+  tab = open_game(has_steady_hand: false)
+  is_in_practice = each(false, true)
+  if is_in_practice { tab.press("p") }
+  tab.key_down("space")
+  for label in ["Let go to throw", "Throw", "Skip ahead"] {
+    // Only with Steady hand does the swing last for more than a frame.
+    if label == "Throw" {
+      tab.key_up("space")
+      tab.click("Steady hand")
+      wait(500ms)
+      tab.click("Throw")
+    }
+
+    if label == "Skip ahead" { wait(600ms) }
+    tab.press("p")
+    tab.press_in("Practice", "enter")
+    expect tab.texts(css(".flick .primary")) == [label] and tab.is_disabled("Practice")
+    expect tab.attribute("Practice", "aria-pressed") == "{is_in_practice}"
+  }
+
+  skip_ahead(tab)
+  tab.key_down("p")
+  tab.key_repeat("p")
+  expect tab.attribute("Practice", "aria-pressed") == "{not is_in_practice}"
+}
+
+test "after a win, practice is of a new climb, can't start over, and ends with a reload" {
+  tab = resume_game(saved_text(:fridge, 3, 9, best: 9))
+  tab.press("p")
+  expect aims(tab, :floor, 33, 40) and water(tab) == "8 sips" and tab.count(css(".victory")) == 0
+  tab.press_in("Start over", "enter")
+  expect tab.is_disabled("Start over") and not tab.is_visible("Start over?")
+
+  if each(true, false) { tab.reload() } else { tab.press("p") }
+  expect tab.texts(css(".victory p"))[0] == "9 throws, with 3 sips left."
+}
+
+test "another tab's move or new climb doesn't disturb a practice flight, and shows on leaving" {
+  set_time_limit(2m)
+  tab = resume_game(saved_text(:floor, 8, 1))
+  tab.press("p")
+  tab.type("Flick", "62")
+  tab.click("Throw")
+  wait(1s)
+  (shelf, throws) = each((Shelf.chair, 4), (:floor, 0))
+  tab.store(:local, storage_key, saved_text(shelf, 7, throws))
+  tab.click("Skip ahead")
+  expect tally(tab) == "1 of 1 landed" and aims(tab, :floor, 33, 40) and water(tab) == "8 sips"
+
+  tab.press("p")
+  expect progress(tab) == ["Shelf {Int(shelf)} of 8", "{throws} throws"] and water(tab) == "7 sips"
 }

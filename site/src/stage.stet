@@ -50,7 +50,8 @@ fn wanted_camera() -> Camera {
   if @prefers_stillness { return overlooking() }
   if @is_filming { return Camera.following(session.game.pose().center) }
 
-  is_opening = @clock < opening_seconds and session.game.climb.throws == 0
+  is_opening =
+    @clock < opening_seconds and session.game.climb.throws == 0 and not session.is_practicing
   if is_opening { whole_kitchen } else { overlooking() }
 }
 
@@ -131,9 +132,9 @@ fn end_drag(event: PointerEvent) {
   if @dragging_pointer == event.id { @dragging_pointer = none }
 }
 
-// A flight, a replay or another shelf needs the view to move.
+// A flight, a replay, another shelf or another game needs the view to move.
 task let_go_of_the_view {
-  restart on @shelf, @is_filming
+  restart on @shelf, @is_filming, session.is_practicing
 
   @dragging_pointer = none
 }

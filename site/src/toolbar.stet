@@ -15,6 +15,17 @@ pub view Toolbar() {
   <div class="toolbar">
     <button
       class="ghost"
+      data-tip="Try any throw, without it counting"
+      aria-label="Practice"
+      aria-pressed={session.is_practicing}
+      aria-disabled={session.game.is_throwing()}
+      on.click={session.toggle_practice()}
+    >
+      <Icon name={icons.target}/>
+      <span>"Practice"</span>
+    </button>
+    <button
+      class="ghost"
       data-tip="Set the flick on a slider, with no timing"
       aria-label="Steady hand"
       aria-pressed={session.has_steady_hand}
@@ -29,7 +40,12 @@ pub view Toolbar() {
       aria-pressed={session.has_sound}
       on.click={session.toggle_sound()}
     />
-    <Tool label="Start over" icon={icons.rotate_ccw} on.click={session.start_over()}/>
+    <Tool
+      label="Start over"
+      icon={icons.rotate_ccw}
+      aria-disabled={session.is_practicing}
+      on.click={session.start_over()}
+    />
     <Tool label="Help" icon={icons.circle_question_mark} on.click={open_help()}/>
     <tooltips.Tooltips/>
     if @shows_help { <Help on.close={@shows_help = false}/> }
