@@ -115,6 +115,22 @@ h1 em {
   font-weight: 700;
 }
 
+/* This lies over the middle of the flick's heading, so nothing moves as it comes and goes. */
+.dock .flick {
+  position: relative;
+}
+
+.dock .flick > .my-arc {
+  position: absolute;
+  inset: -0.25rem 2.5rem auto;
+  min-height: 1.9rem;
+  margin: 0;
+  padding: 0 0.25rem;
+  font-size: 0.75rem;
+  line-height: 1.1;
+  white-space: normal;
+}
+
 .note {
   margin: 0;
   color: var(--soft-ink);

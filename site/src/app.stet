@@ -27,7 +27,11 @@ claim never uses Saved.start_over except [session.begin_new_climb]
 // No handler goes round that, by making a game of its own or by writing to storage itself.
 claim never uses Game.new except [session.saved_game]
 
-claim never uses Storage.set except [session.save, session.begin_new_climb]
+claim never uses Storage.set except [
+  session.save,
+  session.begin_new_climb,
+  session.remember_landing,
+]
 
 // Any other change is saved only for a move, or by a setting's own button.
 claim never uses Saved.apply except [session.save]

@@ -1,4 +1,5 @@
 // The path that the player chooses for the bottle's center of mass.
+import json { Json }
 import ./bottle { gravity }
 import ./climb { Sips }
 import ./geometry { Vector, xy }
@@ -8,6 +9,8 @@ pub const lowest_rise = 10
 // An arc is named by its peak, in whole centimeters from where the bottle is let go.
 pub type Arc { pub readonly across: Int, pub readonly rise: Int }
   where across >= 0 and rise >= lowest_rise
+
+pub Arc is Json
 
 // How high the hardest throw goes, if it's straight up. A lighter bottle goes higher.
 pub fn reach(sips: Sips) -> F64 { 124.0 - 6.0 * F64(sips) }

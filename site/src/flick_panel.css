@@ -75,9 +75,34 @@
   clip-path: circle(35%);
 }
 
+.star,
+.marks .star {
+  background: var(--leaf);
+  clip-path: polygon(
+    50% 0, 64% 32%, 100% 37%, 73% 61%, 81% 100%, 50% 80%, 19% 100%, 27% 61%, 0 37%, 36% 32%
+  );
+}
+
+.marks .star {
+  width: 1.25rem;
+  height: 1.2rem;
+}
+
 .ends {
   display: flex;
   justify-content: space-between;
+}
+
+.ends .star {
+  display: inline-block;
+  width: 0.7rem;
+  height: 0.7rem;
+  margin-right: 0.25rem;
+}
+
+#landed-flick {
+  color: var(--leaf);
+  font-weight: 700;
 }
 
 .primary {

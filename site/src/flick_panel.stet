@@ -23,6 +23,7 @@ table button_label(phase: Phase, has_steady_hand: Bool, is_practicing: Bool) -> 
 
 live flick = session.game.flick
 live misses = session.game.similar_misses()
+live marked = if session.landing?.arc == session.game.arc { session.landing } else { none }
 live is_amber = session.game.flaw() is not none
 live is_over = session.game.is_won() and session.game.phase is :aiming
 live label = button_label(session.game.phase, session.has_steady_hand, session.is_practicing)
@@ -30,8 +31,23 @@ live label = button_label(session.game.phase, session.has_steady_hand, session.i
 pub view FlickPanel() {
   <section class="flick" aria-label="The throw">
     <h2>"Flick " <b>"{@flick}"</b></h2>
+    if session.landing is some(landing) {
+      <button
+        class="my-arc"
+        aria-disabled={session.game.phase is not :aiming}
+        on.click={session.take_remembered_arc()}
+      >
+        "My arc to the {landing.to.title}"
+      </button>
+    }
     <Meter/>
-    <p class="note ends"><span>"gentle"</span><span>"hard"</span></p>
+    <p class="note ends">
+      <span>"gentle"</span>
+      <span id="landed-flick" aria-live="polite">
+        if @marked is some(landing) { <i class="star"></i> "Landed with flick {landing.flick}" }
+      </span>
+      <span>"hard"</span>
+    </p>
     if session.has_steady_hand {
       <button
         class="primary"
@@ -51,6 +67,7 @@ view Meter() {
     <input
       type="range"
       aria-label="Flick"
+      aria-describedby="landed-flick"
       min="0"
       max="100"
       disabled={not session.has_steady_hand}
@@ -63,6 +80,7 @@ view Meter() {
       for i, miss in @misses key i {
         <i class={mark(miss.outcome, @is_amber)} style.left="{miss.flick}%"></i>
       }
+      if @marked is some(landing) { <i class="star" style.left="{landing.flick}%"></i> }
     </div>
   </div>
 }

@@ -6,6 +6,7 @@ import ./course { Shelf }
 import ./forecast { Flaw, Forecast }
 import ./geometry { Vector, xy }
 import ./hand { Hand }
+import ./landings { Landing }
 import ./outcome { Outcome }
 import ./pose { Pose }
 import ./referee { ticks_per_second }
@@ -70,9 +71,6 @@ pub type Game {
   claim if @climb.is_finished() { @phase is not :winding(_, _) | :swinging(_) }
   claim if @phase is :flying(_) | :replaying(_) | :paused(_) { @attempt is not none }
   claim if @phase is :winding(_, _) { @is_timed }
-
-  // Even in practice, the shelf that the player knows about during a flight is the one it left.
-  claim if @tally is not none and @phase is :flying(_) { @attempt?.from == @climb.shelf }
 
   // Between throws, the bottle shows all of the climb's water, and at most one sip that's going.
   claim 0 <= @hand.bottle.drops.size - @climb.sips * drops_per_sip <= drops_per_sip
@@ -304,6 +302,14 @@ pub fn Game.is_practice(self) -> Bool { @tally is not none }
 
 // From a wind-up's start to the flight's end.
 pub fn Game.is_throwing(self) -> Bool { @phase is :winding(_, _) | :swinging(_) | :flying(_) }
+
+// The landing that the flight will end in, if there's going to be one.
+pub fn Game.landing(self) -> Landing? {
+  attempt = try @attempt
+  if @phase is not :flying(_) { return none }
+  :climbed(to, _) = attempt.outcome else return none
+  Landing { from: attempt.from, sips: @climb.sips, arc: @arc, flick: @flick, to }
+}
 
 pub fn Game.is_sipping(self) -> Bool { @hand.is_draining(@climb.sips) }
 

@@ -149,3 +149,19 @@ pub fn aims(tab: BrowserTab, from: Shelf, across: Int, rise: Int) -> Bool {
   arc_words(tab)
     .starts_with("From the {from.title}, the arc peaks {across} cm across and {rise} cm up")
 }
+
+pub const landings_key = "flip-the-bottle-landings"
+
+pub fn arcs_on_offer(tab: BrowserTab) -> List<Text> { tab.texts(css(".my-arc")) }
+
+// The flick that the meter marks as having landed. Its words have to agree with its star.
+pub fn marked_flick(tab: BrowserTab) -> Int? {
+  words = tab.texts(css("#{tab.attribute("Flick", "aria-describedby") else ""}")).join("")
+  flick = words.strip_prefix("Landed with flick ")?.to_int()
+  expect tab.count(css(".marks .star")) == if flick is none { 0 } else { 1 }
+  if flick is some(at) {
+    expect tab.attribute(css(".marks .star"), "style") == "left: {at}%;"
+  }
+
+  flick
+}

@@ -4,7 +4,14 @@ import ./game { Grip }
 import ./geometry { xy }
 import ./session
 
-type Action = flick | nudge_arc(across: F64, up: F64) | sip | replay | practice | cancel
+type Action =
+  | flick
+  | nudge_arc(across: F64, up: F64)
+  | sip
+  | replay
+  | practice
+  | remembered_arc
+  | cancel
 
 const commands: List<Command<Action>> = [
   Command { id: Action.flick, label: "Flick", keys: "space" },
@@ -14,6 +21,7 @@ const commands: List<Command<Action>> = [
   Command { id: Action.nudge_arc(2.0, 0.0), label: "Lengthen the arc", keys: "right" },
   Command { id: Action.sip, label: "Take a sip", keys: "s" },
   Command { id: Action.replay, label: "Replay the last throw", keys: "r" },
+  Command { id: Action.remembered_arc, label: "Take my remembered arc", keys: "m" },
   Command { id: Action.practice, label: "Go in or out of practice", keys: "p" },
   Command { id: Action.cancel, label: "Call off a wind-up or a replay", keys: "escape" },
 ]
@@ -31,6 +39,7 @@ pub fn press(event: KeyEvent) {
     // A key that's held down mustn't empty the bottle.
     :sip => if not event.repeat { session.send(:sip) }
     :replay => session.send(:replay)
+    :remembered_arc => session.take_remembered_arc()
     :practice => if not event.repeat { session.toggle_practice() }
     :cancel => session.send(:cancel)
   }

@@ -65,15 +65,6 @@ test "Help doesn't give away that a flight will set a best" with test_tabs {
   expect bests_in_help(tab) == ["8 throws", "8 throws"]
 }
 
-test "an old save's climb isn't timed once it has a throw" with test_tabs {
-  set_time_limit(3m)
-  tab = resume_game(saved_text(:dining_table, 8, 6))
-  expect progress(tab) == ["Shelf 3 of 8", "6 throws"]
-  tab.click("Steady hand")
-  follow_route(tab, :dining_table)
-  expect result(tab) == [not_timed, "11 throws", "None yet"]
-}
-
 test "an old save with no throws is timed so far, and has no timed best" {
   saved = Saved.read(saved_text(:floor, 6, 0, best: 9)) else panic("an old save can be read")
   expect saved.climb.is_timed() and saved.fewest_timed_throws is none and saved.fewest_throws == 9

@@ -5,6 +5,7 @@ import ./climb { Climb, Sips }
 import ./course { Shelf }
 import ./cues { Cue }
 import ./game { Game, Grip, Input, Phase }
+import ./landings { Landing, Landings }
 import ./saved { Change, Saved }
 import ./sound { Speaker }
 
@@ -14,6 +15,9 @@ live slot = storage.slot(
   from_text: Saved.read,
   on.outside_change: follow_other_tab(),
 )
+
+// These have a slot of their own, so that no practice throw writes over the climb.
+live landings_slot = storage.slot("flip-the-bottle-landings", Landings(), from_text: Landings.read)
 
 // This is the game on the screen. During practice, the climb's game is set aside.
 pub var game = saved_game()
@@ -32,9 +36,13 @@ tested claim if @has_steady_hand { @game.phase is not :winding(_, _) }
 
 // A throw is saved as it's let go, so showing what's saved would give away how its flight will end.
 var saved_before_flight = Saved()
+var landings_before_flight = Landings()
 live is_flying = @game.phase is :flying(_)
 live known = if @is_flying { @saved_before_flight } else { @slot.value }
+live known_landings = if @is_flying { @landings_before_flight } else { @landings_slot.value }
 
+// The one that's remembered from where the player stands, with the water that they have.
+pub live landing = @known_landings.find(@game.shelf(), @game.climb.sips)
 pub live fewest_throws = @known.fewest_throws
 pub live fewest_timed_throws = @known.fewest_timed_throws
 pub live highest = @known.highest
@@ -66,8 +74,13 @@ fn react(old_phase: Phase, old_climb: Climb) {
     old @game.climb == old_climb or save(:move(old_climb, old @game.climb)) called
   }
 
-  if old_phase is :swinging(_) { @saved_before_flight = @slot.value }
+  lets_go = old_phase is :swinging(_) and @game.phase is :flying(_)
+  if lets_go {
+    (@saved_before_flight, @landings_before_flight) = (@slot.value, @landings_slot.value)
+  }
+
   if not @game.is_practice() and @game.climb != old_climb { save(:move(old_climb, @game.climb)) }
+  if lets_go { remember_landing() }
   if @has_sound and cues.cue(old_phase, old_climb.sips, @game) is some(cue) { play(cue) }
 }
 
@@ -93,6 +106,11 @@ fn save(change: Change) {
   claim Saved.apply(change: change) called
 
   @slot.change(it => it.apply(change))
+}
+
+fn remember_landing() {
+  thrown = @game.landing() else return
+  @landings_slot.change(it => it.remember(thrown))
 }
 
 fn saved_game() -> Game {
@@ -172,6 +190,10 @@ pub fn toggle_steady_hand() {
 }
 
 pub fn toggle_sound() { save(:sound(not @has_sound)) }
+
+pub fn take_remembered_arc() {
+  if @landing is some(remembered) { send(:aim(remembered.arc.peak())) }
+}
 
 // What the big button does as it goes down, and the space bar too.
 pub fn press_flick(grip: Grip) {
