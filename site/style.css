@@ -187,6 +187,9 @@ h1 em {
   .dock .flick {
     grid-column: span 2;
     order: 1;
+
+    /* A finger that's meant for My arc mustn't take a sip. */
+    margin-top: 0.6rem;
   }
 
   /* These keep their height as their words change, so that the canvas doesn't jump. */
@@ -205,6 +208,14 @@ h1 em {
 @media (max-width: 40rem) and (max-height: 44rem) {
   .practicing .dock .drops,
   .practicing .dock .chart .note {
+    display: none;
+  }
+}
+
+/* On the shortest, the throw's button comes before the chart. */
+@media (max-width: 40rem) and (max-height: 38rem) {
+  .practicing .dock .water .note,
+  .practicing .dock .chart {
     display: none;
   }
 }

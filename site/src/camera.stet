@@ -26,7 +26,7 @@ const marker_room = xy(8.0, 7.0)
 // of the screen, of which the message covers this share.
 pub fn Camera.overlooking(shelf: Shelf, furthest: Vector, covered: F64) -> Camera {
   if shelf == :fridge {
-    return Camera { focus: shelf.start() + xy(16.0, -4.0), extent: xy(110.0, 125.0) }
+    return Camera { focus: shelf.start() + xy(16.0, -9.0), extent: xy(110.0, 125.0) }
   }
 
   ahead = furthest + marker_room

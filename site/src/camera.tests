@@ -21,9 +21,11 @@ test "on a laptop, the handle of a skip from the counter is below the message" {
   expect camera.to_screen(release_point(:counter) + xy(79.0, 88.0), screen).y > 90.0
 }
 
-// The canvas on a phone either way up, on small ones, and on a laptop.
+// The canvas on a phone either way up, on small ones, and on a laptop. The last two are
+// what practice leaves of it on an upright phone.
 const screens = [
   xy(390.0, 490.0), xy(556.0, 345.0), xy(360.0, 273.0), xy(280.0, 275.0), xy(1366.0, 466.0),
+  xy(390.0, 360.0), xy(360.0, 200.0),
 ]
 
 // Opposite corners of the bottle, and of the handle and the end mark of each green or amber arc.

@@ -94,15 +94,17 @@
 }
 
 .ends .star {
-  display: inline-block;
   width: 0.7rem;
   height: 0.7rem;
   margin-right: 0.25rem;
 }
 
 #landed-flick {
+  display: flex;
+  align-items: center;
   color: var(--leaf);
   font-weight: 700;
+  white-space: nowrap;
 }
 
 .primary {

@@ -44,7 +44,11 @@ pub view FlickPanel() {
     <p class="note ends">
       <span>"gentle"</span>
       <span id="landed-flick" aria-live="polite">
-        if @marked is some(landing) { <i class="star"></i> "Landed with flick {landing.flick}" }
+        if @marked is some(landing) {
+          <i class="star"></i>
+          <span class="sr-only">"Flick "</span>
+          "{landing.flick} landed"
+        }
       </span>
       <span>"hard"</span>
     </p>

@@ -33,6 +33,16 @@ pub view Help(on.close) {
       "left is forgiving, and an empty one hardly ever lands. There are no refills."
     </p>
     <p>
+      <b>"Practice"</b>
+      " lets you throw with any amount of water, from any shelf that a climb has reached. Nothing "
+      "that you do there counts, and your climb waits for you."
+    </p>
+    <p>
+      <b>"My arc"</b>
+      " brings back the arc of your highest landing from this shelf with this much water, whether "
+      "it was in practice or a climb. A star on the meter marks the flick that landed."
+    </p>
+    <p>
       <b>"The timed best"</b>
       " is for climbs in which you timed every throw. One throw with Steady hand rules a climb out."
     </p>

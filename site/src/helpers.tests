@@ -40,7 +40,7 @@ pub fn resume_game(saved: Str) -> BrowserTab {
 // Where a point of the kitchen is on the canvas, while the player aims from this shelf.
 pub fn pixel(tab: BrowserTab, shelf: Shelf, x: F64, y: F64) -> Vector {
   box = tab.bounding_box(css("canvas"))
-  sips = Sips(tab.count(css(".drops .full")))
+  sips = Sips(water(tab).cut(' ').0.to_int() else panic("the water is shown as a number"))
   covered = tab.bounding_box(css(".message")).height / box.height
   Camera.overlooking(shelf, forecast.furthest(shelf, sips), covered)
     .to_screen(xy(x, y), xy(box.width, box.height))
@@ -157,7 +157,7 @@ pub fn arcs_on_offer(tab: BrowserTab) -> List<Text> { tab.texts(css(".my-arc")) 
 // The flick that the meter marks as having landed. Its words have to agree with its star.
 pub fn marked_flick(tab: BrowserTab) -> Int? {
   words = tab.texts(css("#{tab.attribute("Flick", "aria-describedby") else ""}")).join("")
-  flick = words.strip_prefix("Landed with flick ")?.to_int()
+  flick = words.strip_prefix("Flick")?.strip_suffix(" landed")?.trim().to_int()
   expect tab.count(css(".marks .star")) == if flick is none { 0 } else { 1 }
   if flick is some(at) {
     expect tab.attribute(css(".marks .star"), "style") == "left: {at}%;"

@@ -1,7 +1,11 @@
-import test_tabs { BrowserTab, css, wait }
+import test_tabs { BrowserTab, TestColor, css, open_blank_tab, wait }
+import ./forecast { Forecast }
+import ./arc { Arc }
+import ./geometry { xy }
+import ./toss { release_point }
 import ./helpers {
-  aim, aims, bests_in_help, commentary, open_game, progress, resume_game, saved_text, shows_water,
-  storage_key, tally, throw, water,
+  aim, aims, color, marked_flick, pixel, bests_in_help, commentary, open_game, progress,
+  resume_game, saved_text, shows_water, storage_key, tally, throw, water,
 }
 
 with test_tabs
@@ -108,4 +112,69 @@ test "the keys can pick, but not during a throw, and no pick is saved" {
   tab.press("space")
   expect aims(tab, :stool, 33, 42) and water(tab) == "0 sips" and tally(tab) == "0 of 1 landed"
   expect tab.stored(:local, storage_key) == saved_text(:chair, 8, 3)
+}
+
+fn drag_finger_to(tab: BrowserTab, across: F64, rise: F64) {
+  peak = release_point(:counter) + xy(across, rise)
+  point = pixel(tab, :counter, peak.x, peak.y)
+  tab.finger_down(css("canvas"), point.x - 20.0, point.y + 20.0)
+  tab.finger_move(css("canvas"), point.x, point.y)
+  tab.finger_up()
+  wait(200ms)
+}
+
+// Every control is outside the kitchen, and those that a practice throw needs are on the screen.
+fn expect_room(tab: BrowserTab, width: Int, height: Int) {
+  kitchen = tab.bounding_box(css("canvas"))
+  expect not tab.bounding_boxes(css("button")).any(box => box.overlaps(kitchen))
+  expect tab.bounding_boxes(css("header button, .flick button, .practice button")).all(box => {
+    box.y >= 0.0 and box.y + box.height <= F64(height) and box.x + box.width <= F64(width)
+  })
+
+  expect not tab.overflows_horizontally(css("html, .dock section"))
+}
+
+test "on a phone either way up, a skip can be practiced by touch alone, with nothing in its way" {
+  set_time_limit(4m)
+  (width, height) = each((390, 844), (844, 390), (360, 640), (375, 553))
+  tab = open_blank_tab()
+  tab.add_touch_screen()
+  tab.store(:local, storage_key, saved_text(:floor, 8, 1, best: 9))
+  tab.resize(width, height, pixel_ratio: 2.0)
+  tab.visit("/")
+  tab.set_frame_rate(10)
+  for label in ["Practice", "counter", "3 sips"] { tab.tap(label) }
+  wait(2s)
+  drag_finger_to(tab, 79.0, 88.0)
+  expect aims(tab, :counter, 79, 88)
+  expect_room(tab, width, height)
+
+  green = TestColor { r: 63, g: 148, b: 104, a: 255 }
+  (handle, path) = (
+    release_point(:counter) + xy(79.0, 88.0),
+    Forecast.of(:counter, Arc.toward(xy(79.0, 88.0), 3)).path,
+  )
+  expect shows_water(tab, :counter, 2.0) and color(tab, :counter, handle.x, handle.y) == green
+  expect color(tab, :counter, path[path.size - 1].x, 142.9) == green
+  (kitchen, message) = (tab.bounding_box(css("canvas")), tab.bounding_box(css(".commentary")))
+  expect kitchen.y + pixel(tab, :counter, handle.x, handle.y + 5.4).y > message.y + message.height
+
+  meter = tab.bounding_box("Flick")
+  tab.finger_down("Flick", 4.8 + 0.35 * (meter.width - 9.6), meter.height / 2.0)
+  tab.finger_up()
+  tab.tap("Throw")
+  wait(600ms)
+  tab.tap("Skip ahead")
+  wait(1s)
+  expect commentary(tab)[0] == "Landed on the spice rack!" and tally(tab) == "1 of 1 landed"
+
+  drag_finger_to(tab, 30.0, 49.0)
+  expect marked_flick(tab) is none
+  tab.tap("My arc to the spice rack")
+  expect aims(tab, :counter, 79, 88) and marked_flick(tab) == 35
+  expect tab.bounding_box(css("canvas")) == kitchen
+  expect_room(tab, width, height)
+
+  tab.tap("Practice")
+  expect progress(tab) == ["Shelf 0 of 8", "1 throw"]
 }

@@ -88,3 +88,33 @@ test "a new climb locks nothing, even if it's the first thing done with an old s
   saved.start_over()
   expect saved.climb.shelf == :floor and Saved.read(json.encode(saved))?.highest == :chair
 }
+
+test "Steady hand rules out a climb despite a reload, but not if it's only used in practice"
+    with test_tabs {
+  set_time_limit(10m)
+  tab = open_game()
+  throw(tab, 30)
+  tab.click("Steady hand")
+  tab.reload()
+  wait(1s)
+  follow_route(tab, :floor)
+  expect result(tab) == [not_timed, "9 throws", "None yet"]
+
+  tab.click("Climb again")
+  for _ in 0..2 {
+    time_throw(tab, 30)
+    skip_ahead(tab)
+  }
+
+  for label in ["Practice", "Steady hand"] { tab.click(label) }
+  throw(tab, 62)
+  for label in ["Practice", "Steady hand"] { tab.click(label) }
+  wait(1s)
+  follow_route(tab, :floor)
+  expect result(tab) == [timed, "9 throws", "10 throws"]
+
+  for label in ["Climb again", "Steady hand"] { tab.click(label) }
+  wait(1s)
+  follow_route(tab, :floor)
+  expect result(tab) == [not_timed, "8 throws", "10 throws"]
+}

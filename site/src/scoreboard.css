@@ -70,6 +70,8 @@
   display: grid;
   gap: 0.15rem;
   max-width: 24rem;
+  max-height: calc(100% - 1rem);
+  overflow-y: auto;
   margin-inline: auto;
   padding: 1rem 1.25rem;
   border-radius: 1rem;
@@ -115,6 +117,26 @@
   margin: 0;
   color: var(--ink);
   font-weight: 700;
+}
+
+/* The result stays low, so that the bottle shows above it. */
+.victory .bests {
+  grid-template-columns: auto auto;
+  margin: 0;
+}
+
+.victory .bests div,
+.verdicts {
+  display: flex;
+  flex-wrap: wrap;
+  align-items: baseline;
+  justify-content: center;
+  gap: 0 0.3rem;
+  padding: 0.1rem;
+}
+
+.verdicts p {
+  margin: 0;
 }
 
 @media (max-width: 40rem), (max-height: 30rem) {

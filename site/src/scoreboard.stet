@@ -97,12 +97,14 @@ pub view Victory() {
       <p>
         "{@climb.throws.with_noun("throw", "throws")}, with {@climb.sips.with_noun("sip", "sips")} left."
       </p>
-      <p>
-        if @best < @climb.throws { "Your best is {@best}." } else { "That's your best yet." }
-      </p>
-      <p>
-        if @climb.is_timed() { "This climb was timed." } else { "This climb wasn't timed." }
-      </p>
+      <div class="verdicts">
+        <p>
+          if @best < @climb.throws { "Your best is {@best}." } else { "That's your best yet." }
+        </p>
+        <p>
+          if @climb.is_timed() { "This climb was timed." } else { "This climb wasn't timed." }
+        </p>
+      </div>
       <Bests/>
       <p class="note">"A lighter bottle flies far enough to skip some shelves."</p>
       <button class="primary" on.click={session.start_over()}>"Climb again"</button>

@@ -50,8 +50,9 @@ test "an amber arc is explained whatever was said before, and its landing counts
   expect progress(tab) == ["Shelf 1 of 8", "3 throws"]
 }
 
-test "the help explains amber" {
+test "the help explains amber and practice" {
   tab = resume_game(saved_text(:floor, 8, 1))
   tab.click("Help")
   expect tab.has_text(role(:dialog), "An amber arc ends in a warning triangle.")
+  expect tab.has_text(role(:dialog), "Practice lets you throw with any amount of water")
 }
