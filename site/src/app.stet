@@ -4,6 +4,7 @@ import ./climb { Climb }
 import ./flick_panel { FlickPanel }
 import ./game { Game }
 import ./keys
+import ./landings { Landings }
 import ./practice_panel { PracticePanel }
 import ./saved { Saved }
 import ./session
@@ -32,6 +33,9 @@ claim never uses Storage.set except [
   session.begin_new_climb,
   session.remember_landing,
 ]
+
+// A landing is remembered only for a throw.
+claim never uses Landings.remember except [session.remember_landing, Landings.read]
 
 // Any other change is saved only for a move, or by a setting's own button.
 claim never uses Saved.apply except [session.save]

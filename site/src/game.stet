@@ -71,17 +71,17 @@ pub type Game {
   claim if @climb.is_finished() { @phase is not :winding(_, _) | :swinging(_) }
   claim if @phase is :flying(_) | :replaying(_) | :paused(_) { @attempt is not none }
   claim if @phase is :winding(_, _) { @is_timed }
+  claim if @attempt is some(attempt) { attempt.from != :fridge }
 
   // Between throws, the bottle shows all of the climb's water, and at most one sip that's going.
   claim 0 <= @hand.bottle.drops.size - @climb.sips * drops_per_sip <= drops_per_sip
 
   // The player stands on the shelf that was cheered for, or after a miss, where they threw from.
   claim if @tally is none and @attempt is some(attempt) {
-    attempt.from != :fridge
-      and @climb.shelf == match attempt.outcome {
-        :climbed(shelf, _) => shelf
-        else => attempt.from
-      }
+    @climb.shelf == match attempt.outcome {
+      :climbed(shelf, _) => shelf
+      else => attempt.from
+    }
   }
 
   // Practice is never won, and never turns into a climb.
@@ -305,6 +305,15 @@ pub fn Game.is_throwing(self) -> Bool { @phase is :winding(_, _) | :swinging(_) 
 
 // The landing that the flight will end in, if there's going to be one.
 pub fn Game.landing(self) -> Landing? {
+  claim (result is not none) == (@phase is :flying(_) and @attempt?.outcome is some(:climbed(_, _)))
+  claim if result is some(landing) {
+    (landing.sips, landing.arc, landing.flick) == (@climb.sips, @arc, @flick)
+      and @attempt is some(attempt)
+      and landing.from == attempt.from
+      and attempt.outcome is :climbed(to, _)
+      and landing.to == to
+  }
+
   attempt = try @attempt
   if @phase is not :flying(_) { return none }
   :climbed(to, _) = attempt.outcome else return none

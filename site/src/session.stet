@@ -5,7 +5,7 @@ import ./climb { Climb, Sips }
 import ./course { Shelf }
 import ./cues { Cue }
 import ./game { Game, Grip, Input, Phase }
-import ./landings { Landing, Landings }
+import ./landings { Landings }
 import ./saved { Change, Saved }
 import ./sound { Speaker }
 
@@ -68,9 +68,7 @@ pub fn advance(seconds: F64) {
 // Saves and plays whatever has changed.
 fn react(old_phase: Phase, old_climb: Climb) {
   proved require @game.climb.follows(old_climb)
-  claim if old @game.is_practice() {
-    save never called
-  } else {
+  claim if not old @game.is_practice() {
     old @game.climb == old_climb or save(:move(old_climb, old @game.climb)) called
   }
 
