@@ -164,3 +164,23 @@ test "an old climb isn't timed, and one of its landings that's spoiled costs not
     expect marked_flick(tab) == flick and arcs_on_offer(tab).is_empty() == (flick is none)
   }
 }
+
+test "a landing that can't be saved is told of after its flight, and saved once there's room"
+    with test_tabs {
+  set_time_limit(2m)
+  tab = resume_game(saved_text(:floor, 8, 1))
+  tab.click("Practice")
+  tab.set_storage_full(true)
+  tab.type("Flick", "62")
+  tab.click("Throw")
+  wait(2s)
+  expect tab.is_visible("Skip ahead") and not tab.screen().contains("save")
+  skip_ahead(tab)
+  expect commentary(tab)[1] == "This landing couldn't be saved." and marked_flick(tab) == 62
+
+  tab.set_storage_full(false)
+  throw(tab, 62)
+  expect commentary(tab)[1] == "Back to the floor for another go."
+  tab.reload()
+  expect marked_flick(tab) == 62
+}

@@ -37,16 +37,16 @@ type Tone = plain | cheer | warning
 
 data Remark { headline: Text, advice: Text, tone: Tone = :plain }
 
-fn remark(game: Game, has_steady_hand: Bool) -> Remark? {
+fn remark(game: Game, has_steady_hand: Bool, is_unsaved: Bool) -> Remark? {
   if game.phase is not :aiming { return none }
 
   // Whatever has just happened, an amber arc is the next thing to put right.
-  latest = try news(game, has_steady_hand)
+  latest = try news(game, has_steady_hand, is_unsaved)
   flaw = game.flaw() else return latest
   Remark { headline: latest.headline, advice: flaw.advice, tone: :warning }
 }
 
-fn news(game: Game, has_steady_hand: Bool) -> Remark? {
+fn news(game: Game, has_steady_hand: Bool, is_unsaved: Bool) -> Remark? {
   if game.was_hasty and not has_steady_hand {
     advice = "Let go when the flick looks right, or turn on Steady hand."
     return Remark { headline: "Keep holding", advice }
@@ -56,12 +56,13 @@ fn news(game: Game, has_steady_hand: Bool) -> Remark? {
   if game.attempt is some(attempt) and (not game.is_practice() or attempt.from == game.shelf()) {
     told = Remark { headline: attempt.outcome.headline(), advice: attempt.outcome.advice() }
     if attempt.outcome is :climbed(_, _) {
-      again = "Back to the {attempt.from.title} for another go."
-      return Remark {
-        ..told,
-        advice: if game.is_practice() { again } else { told.advice },
-        tone: :cheer,
+      cheer = Remark { ..told, tone: :cheer }
+      if is_unsaved {
+        return Remark { ..cheer, advice: "This landing couldn't be saved." }
       }
+
+      if not game.is_practice() { return cheer }
+      return Remark { ..cheer, advice: "Back to the {attempt.from.title} for another go." }
     }
 
     // A miss with an amber arc says nothing about the flick for a better one.
@@ -74,7 +75,7 @@ fn news(game: Game, has_steady_hand: Bool) -> Remark? {
 }
 
 pub view Commentary() {
-  live latest = remark(session.game, session.has_steady_hand)
+  live latest = remark(session.game, session.has_steady_hand, session.has_unsaved_landing)
 
   <div class="message" role="status">
     if session.is_practicing { <span class="sr-only">"This is practice. "</span> }

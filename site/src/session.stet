@@ -16,8 +16,14 @@ live slot = storage.slot(
   on.outside_change: follow_other_tab(),
 )
 
-// These have a slot of their own, so that no practice throw writes over the climb.
-live landings_slot = storage.slot("flip-the-bottle-landings", Landings(), from_text: Landings.read)
+// These have a slot of their own, so that no practice throw writes over the climb. The slot's
+// notice that a save has failed would give a landing away, so the commentary tells of that instead.
+live landings_slot = storage.slot(
+  "flip-the-bottle-landings",
+  Landings(),
+  from_text: Landings.read,
+  shows_notice: false,
+)
 
 // This is the game on the screen. During practice, the climb's game is set aside.
 pub var game = saved_game()
@@ -43,6 +49,7 @@ live known_landings = if @is_flying { @landings_before_flight } else { @landings
 
 // The one that's remembered from where the player stands, with the water that they have.
 pub live landing = @known_landings.find(@game.shelf(), @game.climb.sips)
+pub live has_unsaved_landing = @landings_slot.has_failed
 pub live fewest_throws = @known.fewest_throws
 pub live fewest_timed_throws = @known.fewest_timed_throws
 pub live highest = @known.highest
