@@ -26,6 +26,7 @@ Outside a dialog, Space flicks wherever the focus is, so use Enter to press anot
 - Pick a bottle with 0 to 8 sips, and any shelf below the refrigerator that's no higher than a climb has reached. A new climb locks nothing. An arc that the bottle can't reach is pulled in, as a drag would be. Nothing can be picked during a throw.
 - After every throw the bottle returns to that shelf, with its arc. So a landing doesn't clear the marks of misses, its message says where the bottle is and not what to aim for next, and the refrigerator brings no victory.
 - A tally replaces the score, and counts a throw when its flight ends. It starts again, and the marks go, when the shelf or the water changes. The last throw can still be replayed.
+- On a short upright phone, the pickers take the room of the row of drops, and on the shortest, of the water's note and the chart too.
 - Start over is unavailable. The climb stands still, even in the middle of a replay, and leaving brings it back as it was, unless another tab has moved it on. The settings are shared with the climb.
 
 ## Remembered landings
@@ -34,7 +35,7 @@ For each shelf and amount of water, the browser remembers one landing on a highe
 
 **My arc** (M) sets that landing's arc, and not its flick. Whenever that arc is set, a star on the meter marks the flick that landed, and the words under the meter give it too.
 
-A landing is saved as the bottle is let go, as the climb is, so a reload in mid-flight keeps it. Until the flight ends, the tab that threw shows the landings and the best scores as they were before.
+A landing is saved as the bottle is let go, as the climb is, so a reload in mid-flight keeps it. Until the flight ends, the tab that threw shows the landings and the best scores as they were before. Other tabs show them at once, as they do the climb. If a landing can't be saved, its message says so.
 
 ## The timed best
 
@@ -68,18 +69,22 @@ A test in forecast.tests holds the rule to both limits, on 100 arcs that are dra
 | The player may drink while aiming, below the top, once the last sip has gone down. | A sip is taken then, if there's water, and at no other time. | That a sip goes down within a second. |
 | The bottle holds ten drops for each sip. | It does at every tick of a throw. Between throws it has at most one sip more, which is being drunk. | That they stay inside the plastic, and how they're drawn. |
 | A landing counts if, and only if, the bottle turned 360° before it touched anything, and ended with 0.4 seconds of rest on its base. | This, of the referee, for any readings. The angle in each reading is the one in the film, and a throw is judged before four seconds only if it has been read as still for those 0.4. | That the readings of touching, stillness and standing agree with the film. |
-| Each throw counts once, and nothing else counts. | The score rises by one as a swing ends and its flight starts, and at no other time. A swing starts only on a throw, or when the finger or key that began a wind-up lets go, and never at the top. From then on, the arc and the flick don't change. | That a swing ends, that the meter shows the flick, and that each control says which finger or key it was. |
+| In a climb, each throw counts once, and nothing else counts. | The score rises by one as a swing ends and its flight starts, and at no other time. A swing starts only on a throw, or when the finger or key that began a wind-up lets go, and never at the top. From then on, the arc and the flick don't change. | That a swing ends, that the meter shows the flick, and that each control says which finger or key it was. |
 | A landing on a higher shelf moves the climb there, and a miss leaves it at the last shelf reached. | This, of the film that's made from the player's shelf, water, arc and flick. The shelf that's cheered for is the one reached. A flight or a replay takes the bottle's pose from that film alone. | That the film starts at that shelf, and that the bottle is drawn back on it. |
-| The same shelf, water, arc and flick give the same throw and verdict, whatever the arc's color or the screen's size. | The film is made from those four alone, and the climb goes by the film. | That particular throws land where they always have. |
-| Only a confirmed Start over, or a new climb after a win, refills the bottle or returns it to the floor. | No other move that's saved adds water, loses height or takes back a throw. No handler can start a new climb without that yes or that win, or make a game from anything but the saved climb. Only two small functions in `session` write to storage, and each makes the change that it's asked for. | That those two write nothing more, and that the game on the screen is the saved one. `session` could put back an older copy, whose moves would then be dropped, so the page tests check that after every event. |
-| A new climb changes neither the settings nor the best score. | `Saved.start_over` changes only the climb. Any other change of `Saved` is made only for a move or by a setting's own function, and starting over calls neither setting's. | That the save isn't replaced whole, and what the page then shows. |
-| All of a browser's tabs share one climb. | Every sip and throw is sent to be saved, and is taken if, and only if, it starts from the climb that's saved. A move leaves the settings alone, and a setting leaves all else alone. | That the other tabs then follow, and that a wind-up is called off if one turns on Steady hand. |
+| The same shelf, water, arc and flick give the same throw and verdict, in practice as in a climb, and whatever the arc's color or the screen's size. | The film is made from those four alone. In both, a throw is cheered if, and only if, that film lands on a higher shelf, and the climb goes by the film. | That particular throws land where they always have. |
+| Only a confirmed Start over, or a new climb after a win, refills the bottle or returns it to the floor. | No other move that's saved adds water, loses height or takes back a throw. No handler can start a new climb without that yes or that win, or make a game from anything but the saved climb. Only three small functions in `session` write to storage, and the two for the climb each make the change that they're asked for. | That those write nothing more, that the third writes only landings, and that the climb being played is the saved one. `session` could put back an older copy, whose moves would then be dropped, so the page tests check that after every event. |
+| A new climb changes neither the settings, the best scores nor the open shelves. | `Saved.start_over` changes only the climb. Any other change of `Saved` is made only for a move or by a setting's own function, and starting over calls neither setting's. | That the save isn't replaced whole, and what the page then shows. |
+| All of a browser's tabs share one climb. | Every sip and throw of a climb is sent to be saved, and is taken if, and only if, it starts from the climb that's saved. A move leaves the settings alone, and a setting leaves all else alone. | That the other tabs then follow, and that a wind-up is called off if one turns on Steady hand. |
 | The best score is the fewest throws of any finished climb. | A saved move to the top takes the record if it beats it or is the first, and nothing else in `Saved` changes it. | Storing it and showing it. |
+| A climb with a Steady hand throw in it never sets the timed best. | A throw is timed if, and only if, it comes of letting go of a wind-up. One that isn't rules its climb out, and no saved move forgets that. A saved move to the top takes the timed best if its climb is timed and beats it or is the first, and nothing else in `Saved` changes it. | That Steady hand never winds up, that a reload keeps the count of timed throws, old saves, and showing it. |
+| No throw, sip or choice in practice changes the climb, either best score, or which shelves are open. | In practice, no move is saved and no new climb begins, and only those change any of these in `Saved`. A pick does nothing in a climb, and no input, frame or pick turns a practice into one. | That leaving brings back the climb's game, with its arc, marks and replay, and another tab's moves. |
+| Practice is from a shelf below the refrigerator that a climb has reached. | A pick of a higher one changes nothing, and practice is never on the refrigerator. A shelf opens when a saved move reaches it, and no change of `Saved` locks one. A save that's read has its climb's shelf open, and all of them if it has a best score. | That reading a save opens no more than that, and that the rest show as locked. |
+| The landing that's remembered got highest, and of those is the latest. | This, each time that one is added, which leaves those for other shelves and water alone. | That each landing is added, shared and offered, that a spoiled one is dropped alone, and that nothing shows before the flight ends. |
 | Muting silences the game. | `session` starts no sound while it's muted, nothing else calls for a note, and no file but `sound` can use Web Audio. | That the button mutes it, that a sound which has started is then cut off, and that each sound comes when it's due. |
 
 The proofs about the whole page rest on Stet's experimental model of pages. They say nothing of someone who edits or clears the browser's storage. Nothing is proved about panics.
 
-The rest is only tested. That includes the physics (angular momentum is kept, and water slows the spin and deadens a bounce), that some throw gets from each shelf to the next with any amount of water, that a light bottle can skip a shelf, the colors and the advice, that the view shows every green or amber arc, the controls and parts of the drawing. A script, test/audio.mjs, checks in Chromium that audio which the browser has suspended comes back with the next sip or throw, unless the game is muted. No test hears what comes out of the browser.
+The rest is only tested. That includes the physics (angular momentum is kept, and water slows the spin and deadens a bounce), that some throw gets from each shelf to the next with any amount of water, that a light bottle can skip a shelf, the colors and the advice, the tally, that the view shows every green or amber arc and no control covers it, the controls and parts of the drawing. A script, test/audio.mjs, checks in Chromium that audio which the browser has suspended comes back with the next sip or throw, unless the game is muted. No test hears what comes out of the browser.
 
 Where the brief is silent, these are the rules and limits:
 
@@ -104,10 +109,10 @@ It's all in site/src.
 
 | | |
 |-|-|
-| Rules | `course`, `referee`, `climb`, `game`, `saved` |
+| Rules | `course`, `referee`, `climb`, `game`, `saved`, `landings` |
 | Physics | `shell`, `water`, `contacts`, `bottle`, `arc`, `toss`, `hand`, `geometry` |
 | What to show and play | `outcome`, `forecast`, `pose`, `waterline`, `camera`, `cues` |
 | The page | `app`, `session`, `stage`, `keys`, `double_click`, `sound`, and the panels and other views |
 | Drawing | `art/` |
 
-The page uses Stet's look, icons, dialog, tooltips and shortcuts. It leaves out toasts, since advice has to stay up until the next throw, and extra/gestures, which pans and zooms where the arc needs only one pointer's position. Space is handled by hand, because a shortcut doesn't report when its key is let go.
+The page uses Stet's look, icons, dialog, tooltips and shortcuts. It leaves out toasts, since advice has to stay up until the next throw, and extra/gestures, which pans and zooms where the arc needs only one pointer's position. Practice's shelves and sips are plain buttons, and not a select from widgets/menus, whose list would open over the kitchen and hide the locks until then. Space is handled by hand, because a shortcut doesn't report when its key is let go.
