@@ -131,6 +131,11 @@ h1 em {
   white-space: normal;
 }
 
+dialog.help {
+  width: min(48rem, 100vw - 2rem);
+  max-width: none;
+}
+
 .note {
   margin: 0;
   color: var(--soft-ink);

@@ -3,7 +3,7 @@ import ./keys
 import ./scoreboard { Bests }
 
 pub view Help(on.close) {
-  <dialog.Dialog aria-label="How to play" on.close={on.close()}>
+  <dialog.Dialog class="help" aria-label="How to play" on.close={on.close()}>
     <h2 tabindex="-1" autofocus>"From the floor to the fridge"</h2>
     <Bests/>
     <p>

@@ -98,7 +98,7 @@
   display: grid;
   grid-template-columns: 1fr 1fr;
   gap: 0.5rem;
-  margin: 0.25rem 0;
+  margin: 0.25rem 0 0.75rem;
   text-align: center;
 }
 

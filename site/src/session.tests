@@ -205,7 +205,8 @@ test "practice leaves the save alone, and leaving brings back the climb's arc, m
   expect tally(tab) == "0 of 0 landed" and water(tab) == "7 sips"
 
   tab.press("p")
-  expect tab.screen() == screen and tab.stored(:local, storage_key) == saved
+  expect tab.screen() == screen.replace("Flick 20\n", "Flick 20\n[My arc to the step stool]\n")
+  expect tab.stored(:local, storage_key) == saved
   expect tab.attribute(css(".marks i"), "style") == "left: 20%;" and tab.is_enabled("Replay")
 }
 
