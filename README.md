@@ -15,9 +15,21 @@ It's written in Stet, whose pages are experimental, and has only been tried in C
 - **Drag** in the kitchen, or use the arrow keys, to move the top of the arc. It turns green when it comes down on a higher shelf with room to land. Without that room it's amber and ends in a warning triangle, and the page says which way to move it. You can still throw it, and a landing counts. A dashed line shows the limit of your reach.
 - **Hold** the big button or Space to build the flick, and let go to throw. A miss leaves a mark on the meter. **Steady hand** lets you set the flick on a slider, with no timing.
 - **Take a sip** (S) to lighten the bottle. It then flies further, and needs a different flick. The view widens just enough to show every green or amber arc, clear of the message. There are no refills.
+- **Press a drop** (1 to 8) to bring the bottle to that many sips.
 - **Replay** (R) shows the last throw again, with the water that it had then, and its slider stops at any moment.
 
 Outside a dialog, Space flicks wherever the focus is, so use Enter to press another button. The browser keeps your climb, your best scores and your landings.
+
+## The drops
+
+A drop below the level shown, or its key, takes the sips down to it, one after another. Each is the same as Take a sip. The first begins at once, or as soon as a sip that's going down has gone. The drop is ringed until its level shows, and you can aim meanwhile, or choose another.
+
+- **A climb has no refills,** so there the drops above the level are unavailable, and don't stop the sips either. In practice, one of those picks that bottle at once.
+- These stop the sips at the level shown: that level's drop, Escape, a wind-up, a throw, a replay, a dialog, going in or out of practice, another tab's move that this one follows, a reload, and a pick in practice, even of what's already picked. Once stopped, the water doesn't go on changing by itself, though the sip that's been counted still goes down.
+- Nothing else stops them, such as changing a setting or leaving the window. In a hidden tab they wait, as the rest of the game does.
+- With nothing under way, the drop for the level shown changes nothing.
+- Every drop is unavailable from a wind-up's start to the flight's end, in a replay and after a win. It and its key then do nothing, and aren't kept for later.
+- A level that's reached by its drop gives the same throws as one that's reached by Take a sip.
 
 ## Practice
 
@@ -94,6 +106,7 @@ Where the brief is silent, these are the rules and limits:
 - The bottle can hit the shelves, the lamp and the far wall. It passes in front of everything else, including the cat.
 - A drag brings the view to rest at once, and holds it there, so after a sip in mid-drag it widens only when the drag ends. A throw, a replay, a change of shelf, or going in or out of practice ends the drag.
 - A press in the kitchen does nothing if it comes within half a second and 40 pixels of a click on something else, so a double click on a button that vanishes doesn't aim.
+- "Flip it onto" names the shelf on which a green or amber arc comes down, and the next shelf for any other arc.
 - While the arc is amber, its warning takes the place of any other advice. A miss with it leaves a mark that points to no other flick, and its message goes once the arc is no longer amber.
 - A throw counts as soon as it's let go, so reloading doesn't undo it.
 - A save can't be read if it has 9 sips, say, or a count of throws or either best score above a billion. The page then opens on a new climb, with the first settings, no best scores and only the floor open. Every throw counts, so that also goes for a climb that's played past a billion and then reloaded.
