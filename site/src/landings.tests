@@ -100,6 +100,15 @@ test "a lower landing isn't offered, and a later one is marked only once its fli
   expect marked_flick(tab) == 37 and tally(tab) == "3 of 3 landed"
 }
 
+test "after My arc, the message names the same shelf" with test_tabs {
+  tab = resume_game(saved_text(:counter, 3, 5))
+  landing = Landing { ..from_counter(3, 35, :spice_rack), arc: Arc.toward(xy(79.0, 88.0), 3) }
+  tab.store(:local, landings_key, "\{\"landings\":[{json.encode(landing)}]}")
+  expect commentary(tab)[0] == "Flip it onto the microwave"
+  tab.click("My arc to the spice rack")
+  expect commentary(tab)[0] == "Flip it onto the spice rack"
+}
+
 test "a first landing doesn't show during its flight, and a reload then doesn't lose it"
     with test_tabs {
   set_time_limit(2m)

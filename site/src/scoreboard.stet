@@ -1,5 +1,6 @@
 // What the page says about the climb so far.
 import ./course { Shelf }
+import ./forecast { Forecast }
 import ./game { Game }
 import ./session
 
@@ -69,9 +70,12 @@ fn news(game: Game, has_steady_hand: Bool, is_unsaved: Bool) -> Remark? {
     if not attempt.was_amber or game.flaw() is not none { return told }
   }
 
-  next = try game.shelf().next()
+  target = Forecast.of(game.shelf(), game.arc).target else try game.shelf().next()
   how = if has_steady_hand { "set the flick, and throw" } else { "hold to flick, and let go" }
-  Remark { headline: "Flip it onto the {next.title}", advice: "Drag to shape the arc. Then {how}." }
+  Remark {
+    headline: "Flip it onto the {target.title}",
+    advice: "Drag to shape the arc. Then {how}.",
+  }
 }
 
 pub view Commentary() {

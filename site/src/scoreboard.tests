@@ -50,6 +50,20 @@ test "an amber arc is explained whatever was said before, and its landing counts
   expect progress(tab) == ["Shelf 1 of 8", "3 throws"]
 }
 
+test "the message names the shelf that a green or amber arc comes down on, or else the next" {
+  set_time_limit(2m)
+  tab = resume_game(saved_text(:counter, 3, 5))
+  for (across, rise, ending, shelf) in [
+    (79.0, 88.0, "comes down on the spice rack.", "spice rack"),
+    (10.0, 30.0, "reaches no higher shelf.", "microwave"),
+    (90.0, 50.0, "comes down on the spice rack. It's amber. {too_flat}", "spice rack"),
+    (30.0, 49.0, "comes down on the microwave.", "microwave"),
+  ] {
+    aim(tab, :counter, across, rise)
+    expect arc_words(tab).ends_with(ending) and commentary(tab)[0] == "Flip it onto the {shelf}"
+  }
+}
+
 test "the help explains amber and practice" {
   tab = resume_game(saved_text(:floor, 8, 1))
   tab.click("Help")
