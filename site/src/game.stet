@@ -28,6 +28,8 @@ pub type Input =
   | replay
   | pause_at(tick: Int)
   | sip
+  | head_for(level: Sips)
+  | stop_sipping
 
 // Winding goes on until the player lets go, and swinging ends by itself with the backswing.
 pub type Phase =
@@ -59,6 +61,8 @@ pub type Game {
   pub readonly was_hasty: Bool = false,
   // The latest throw began with a wind-up. Steady hand may have been turned on or off since.
   pub readonly is_timed: Bool = false,
+  // The level of the drop that was chosen, until the water gets there or the sips are stopped.
+  pub readonly goal: Sips? = none,
   // The misses from this shelf, with this much water.
   misses: List<Miss> = [],
   pub readonly seconds_since_film: F64 = grace_seconds,
@@ -75,6 +79,10 @@ pub type Game {
 
   // Between throws, the bottle shows all of the climb's water, and at most one sip that's going.
   claim 0 <= @hand.bottle.drops.size - @climb.sips * drops_per_sip <= drops_per_sip
+
+  // No goal outlasts the start of a wind-up, a throw or a replay, and none calls for a refill.
+  claim if @goal is some(level) { @phase is :aiming and level < @climb.sips }
+  claim every pub method except [handle, pick] { @goal == old @goal }
 
   // The player stands on the shelf that was cheered for, or after a miss, where they threw from.
   claim if @tally is none and @attempt is some(attempt) {
@@ -114,7 +122,7 @@ fn wound_flick(ticks: F64) -> Flick {
 
 pub fn Game.new(climb: Climb) -> Game {
   claim result.climb == climb and result.phase is :aiming and result.attempt is none
-  claim not result.is_sipping() and not result.is_practice()
+  claim not result.is_sipping() and not result.is_practice() and result.goal is none
 
   hand = Hand(Bottle(climb.shelf.start(), climb.sips))
   Game { climb, arc: Arc.toward(first_peak, climb.sips), hand }
@@ -122,7 +130,7 @@ pub fn Game.new(climb: Climb) -> Game {
 
 // The practice that begins from this climb.
 pub fn Game.practice(self) -> Game {
-  claim result.tally == Tally {} and result.phase is :aiming
+  claim result.tally == Tally {} and result.phase is :aiming and result.goal is none
   claim (result.climb.shelf, result.climb.sips, result.arc)
     == if @climb.shelf == :fridge {
       (Shelf.floor, 8, Arc.toward(first_peak, 8))
@@ -141,11 +149,10 @@ pub fn Game.practice(self) -> Game {
 
 // Chooses the shelf and the water to practice with.
 pub fn Game.pick(edit self, shelf: Shelf, sips: Sips) {
-  spec is_taken = old @is_practice()
-    and not old @is_throwing()
-    and shelf != :fridge
-    and (shelf != old @climb.shelf or sips != old @climb.sips)
-  claim if not is_taken { identical(self, old self) }
+  spec is_allowed = old @is_practice() and not old @is_throwing() and shelf != :fridge
+  spec is_taken = is_allowed and (shelf != old @climb.shelf or sips != old @climb.sips)
+  claim if not is_taken { identical(self, Game { ..old self, goal: @goal }) }
+  claim @goal == if is_allowed { none } else { old @goal }
   claim if is_taken {
     @climb.shelf == shelf
       and @climb.sips == sips
@@ -153,8 +160,9 @@ pub fn Game.pick(edit self, shelf: Shelf, sips: Sips) {
       and @tally == Tally {}
   }
 
-  is_change = shelf != @climb.shelf or sips != @climb.sips
-  if not @is_practice() or @is_throwing() or shelf == :fridge or not is_change { return }
+  if not @is_practice() or @is_throwing() or shelf == :fridge { return }
+  @goal = none
+  if shelf == @climb.shelf and sips == @climb.sips { return }
 
   @phase = :aiming
   @climb = Climb.for_practice(shelf, sips)
@@ -168,6 +176,18 @@ pub fn Game.handle(edit self, input: Input) {
   spec drinks = input is :sip and old @can_sip()
   claim @climb.sips == old @climb.sips - (if drinks { 1 } else { 0 })
   claim @is_sipping() == (drinks or old @is_sipping())
+
+  // Only a drop sets a goal. It lasts while the player aims, until it's reached or they stop it.
+  claim @goal == match input {
+    :head_for(level) if old @can_choose(level) => if level < @climb.sips { level } else { none }
+    :stop_sipping => none
+    else => if @phase is :aiming and old @goal != @climb.sips { old @goal } else { none }
+  }
+
+  // A goal leaves no other trace, so it can't change a throw.
+  claim if input is :head_for(_) | :stop_sipping {
+    identical(self, Game { ..old self, goal: @goal })
+  }
 
   // A swing starts when the player asks for one, and only then. Nothing calls it off.
   claim (@phase is :swinging(_)) == match (old @phase, input) {
@@ -217,9 +237,11 @@ pub fn Game.handle(edit self, input: Input) {
     (:aiming, :throw) if @seconds_since_film >= grace_seconds => @swing_back(:swinging(0.0))
     (:flying(_), :skip) => @finish_flight()
     (:replaying(_) | :paused(_), :skip | :cancel) => @leave_film()
-    (_, :replay) if @can_replay() => @phase = :replaying(0.0)
-    (_, :pause_at(tick)) if @can_replay() => @phase = :paused(F64(tick))
+    (_, :replay) if @can_replay() => @show_film(:replaying(0.0))
+    (_, :pause_at(tick)) if @can_replay() => @show_film(:paused(F64(tick)))
     (_, :sip) if @can_sip() => @sip()
+    (_, :head_for(level)) if @can_choose(level) => @head_for(level)
+    (_, :stop_sipping) => @goal = none
     else => {}
   }
 }
@@ -335,6 +357,18 @@ pub fn Game.can_sip(self) -> Bool {
   @phase is :aiming and @climb.sips > 0 and not @is_sipping() and not @is_won()
 }
 
+// Whether the drop for this level can be used.
+pub fn Game.can_choose(self, level: Sips) -> Bool {
+  // A climb has no refills.
+  claim result
+    == (@phase is :aiming and @climb.shelf != :fridge and (level <= @climb.sips or @is_practice()))
+
+  @phase is :aiming and not @is_won() and (level <= @climb.sips or @is_practice())
+}
+
+// Whether it's time for the next sip on the way to the goal.
+pub fn Game.is_sip_due(self) -> Bool { @goal is not none and @can_sip() }
+
 // The moment of the last throw that's on the screen, if one is.
 pub fn Game.film_tick(self) -> F64? {
   match @phase {
@@ -381,10 +415,17 @@ fn Game.aim(edit self, peak: Vector) {
   @seconds_since_aim = 0.0
 }
 
+fn Game.head_for(edit self, level: Sips) {
+  proved require @can_choose(level)
+
+  @goal = if level < @climb.sips { level } else { none }
+}
+
 fn Game.sip(edit self) {
   proved require @can_sip()
 
   @climb.sip()
+  if @goal == @climb.sips { @goal = none }
   @forget_throws()
   @put_down()
 }
@@ -404,6 +445,7 @@ fn Game.swing_back(edit self, phase: Phase) {
   proved require not @climb.is_finished() and phase is :winding(_, _) | :swinging(_)
 
   @phase = phase
+  @goal = none
   @was_hasty = false
   @is_timed = phase is :winding(_, _)
   @hand.move_to(toss.backswing(@climb.shelf.start()), backswing_ticks)
@@ -446,6 +488,13 @@ fn Game.finish_flight(edit self) {
 
   @leave_film()
   @put_down()
+}
+
+fn Game.show_film(edit self, phase: Phase) {
+  proved require @can_replay() and phase is :replaying(_) | :paused(_)
+
+  @phase = phase
+  @goal = none
 }
 
 fn Game.leave_film(edit self) {

@@ -8,6 +8,14 @@ fn Game.wait(edit self, seconds: F64) {
   for _ in 0..(seconds * 20.0).round().to_int_clamped() { @advance(0.05) }
 }
 
+// Waits, and takes each sip when it's due, as the page does.
+fn Game.sip_for(edit self, seconds: F64) {
+  for _ in 0..(seconds * 20.0).round().to_int_clamped() {
+    if @is_sip_due() { @handle(:sip) }
+    @advance(0.05)
+  }
+}
+
 fn Game.play(edit self, flick: Flick) {
   @handle(:set_flick(flick))
   @handle(:throw)
@@ -217,4 +225,61 @@ test "an arc that's within reach is never moved by setting it again" {
       for lighter in 0..=sips { expect Arc.toward(arc.peak(), lighter) == arc }
     }
   }
+}
+
+test "a level reached by its drop gives the same throw as one reached by Take a sip" {
+  set_time_limit(2m)
+  level = each(1..=7)
+  var chosen = Game(Climb()), sipped = Game(Climb())
+  chosen.handle(:head_for(level))
+  chosen.sip_for(6.0)
+  for _ in level..8 {
+    sipped.handle(:sip)
+    sipped.wait(1.0)
+  }
+
+  chosen.play(55)
+  sipped.play(55)
+  expect chosen.climb.sips == level and chosen.climb == sipped.climb
+  expect chosen.attempt is not none and chosen.attempt == sipped.attempt
+}
+
+test "a goal ends with its level's drop, a wind-up, a throw or a replay, and nothing else" {
+  set_time_limit(2m)
+  (input, level) = each(
+    (Input.stop_sipping, 7),
+    (Input.head_for(7), 7),
+    (Input.wind_up(:space), 7),
+    (Input.throw, 7),
+    (Input.replay, 7),
+    (Input.pause_at(3), 7),
+    (Input.head_for(6), 6),
+    (Input.head_for(4), 4),
+    (Input.head_for(8), 5),
+    (Input.aim(xy(30.0, 50.0)), 5),
+    (Input.set_flick(9), 5),
+    (Input.sip, 5),
+    (Input.cancel, 5),
+  )
+
+  var game = Game(Climb())
+  game.play(20)
+  game.handle(:head_for(5))
+  game.sip_for(0.2)
+  game.handle(input)
+  game.handle(:cancel)
+  game.wait(0.5)
+  game.handle(:skip)
+  game.sip_for(4.0)
+  expect game.phase is :aiming and game.climb.sips == level and game.goal is none
+}
+
+test "any pick in practice ends a goal, even of what's already picked" {
+  (shelf, sips) = each((Shelf.floor, 7), (Shelf.floor, 8), (Shelf.floor, 6), (Shelf.chair, 7))
+  var game = practicing(:floor, 8, first_peak)
+  game.handle(:head_for(2))
+  game.sip_for(0.2)
+  game.pick(shelf, sips)
+  game.sip_for(2.0)
+  expect game.climb.sips == sips
 }
