@@ -64,6 +64,7 @@ view Page() {
   <main
     class="light"
     class.practicing={session.is_practicing}
+    on.mount={keys.watch_escape()}
     on.keydown={keys.press(event)}
     on.keyup={keys.release(event)}
   >

@@ -144,6 +144,16 @@ pub fn tally(tab: BrowserTab) -> Text { progress(tab)[1] }
 
 pub fn water(tab: BrowserTab) -> Text { tab.texts(css(".water b"))[0] }
 
+// Waits no longer than it takes for this level to show.
+pub fn wait_for_water(tab: BrowserTab, level: Str) {
+  for _ in 0..100 {
+    if water(tab) == level { return }
+    wait(50ms)
+  }
+
+  expect water(tab) == level
+}
+
 // Whether the player is aiming this arc from this shelf.
 pub fn aims(tab: BrowserTab, from: Shelf, across: Int, rise: Int) -> Bool {
   arc_words(tab)

@@ -1,5 +1,7 @@
 // The keyboard.
+import browser
 import widgets/shortcuts { Command }
+import ./climb { Sips, starting_sips }
 import ./game { Grip }
 import ./geometry { xy }
 import ./session
@@ -8,6 +10,7 @@ type Action =
   | flick
   | nudge_arc(across: F64, up: F64)
   | sip
+  | drop(level: Sips)
   | replay
   | practice
   | remembered_arc
@@ -23,8 +26,14 @@ const commands: List<Command<Action>> = [
   Command { id: Action.replay, label: "Replay the last throw", keys: "r" },
   Command { id: Action.remembered_arc, label: "Take my remembered arc", keys: "m" },
   Command { id: Action.practice, label: "Go in or out of practice", keys: "p" },
-  Command { id: Action.cancel, label: "Call off a wind-up or a replay", keys: "escape" },
-]
+  Command { id: Action.cancel, label: "Stop the sips, a wind-up or a replay", keys: "escape" },
+] + List.filled_by(starting_sips, i => drop_command(i + 1))
+
+fn drop_command(level: Sips) -> Command<Action> {
+  Command { id: Action.drop(level), label: drop_label(level), keys: "{level}" }
+}
+
+pub fn drop_label(level: Sips) -> Text { "Set the water to {level.with_noun("sip", "sips")}" }
 
 var listener = shortcuts.Listener()
 var is_space_held = false
@@ -38,10 +47,11 @@ pub fn press(event: KeyEvent) {
     :nudge_arc(across, up) => session.send(:aim(session.game.arc.peak() + xy(across, up)))
     // A key that's held down mustn't empty the bottle.
     :sip => if not event.repeat { session.send(:sip) }
+    :drop(level) => if not event.repeat { session.choose_drop(level) }
     :replay => session.send(:replay)
     :remembered_arc => session.take_remembered_arc()
     :practice => if not event.repeat { session.toggle_practice() }
-    :cancel => session.send(:cancel)
+    :cancel => session.call_off()
   }
 }
 
@@ -63,6 +73,15 @@ pub fn release(event: KeyEvent) {
     @is_space_held = false
     session.send(:release(:space))
   }
+}
+
+// A tooltip that's showing keeps Escape from the page's handler. A sip can't be taken back, so that
+// Escape has to stop the sips too.
+pub fn watch_escape() {
+  window.on_keydown(down => {
+    is_chord = down.ctrl_key or down.alt_key or down.meta_key
+    if down.key == "Escape" and not is_chord { session.send(:stop_sipping) }
+  }, capture: true)
 }
 
 // A slider that has the focus keeps the arrow keys for itself.

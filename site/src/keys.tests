@@ -1,6 +1,6 @@
-import test_tabs { css, open_tab, wait }
+import test_tabs { css, open_tab, role, wait }
 import ./arc { Arc }
-import ./helpers { arc_words, open_game, progress, throw }
+import ./helpers { arc_words, open_game, progress, throw, wait_for_water, water }
 
 with test_tabs
 
@@ -21,6 +21,47 @@ test "holding S, or Enter on the sip button, takes just one sip" {
   expect tab.texts(css(".water b")) == ["7 sips"]
 }
 
+test "a number key heads for its level, until Escape or another number" {
+  set_time_limit(3m)
+  tab = open_game()
+  tab.press("2")
+  wait_for_water(tab, "6 sips")
+  tab.press("escape")
+  wait(5s)
+  expect water(tab) == "6 sips"
+  tab.reload()
+  expect water(tab) == "6 sips"
+
+  tab.press("1")
+  wait_for_water(tab, "5 sips")
+  tab.press("4")
+  wait(5s)
+  expect water(tab) == "4 sips"
+}
+
+test "an Escape that hides a tooltip also stops the sips" {
+  set_time_limit(2m)
+  tab = open_game(has_steady_hand: false)
+  tab.press("2")
+  tab.hover("Sound")
+  wait(400ms)
+  expect tab.is_visible(role(:tooltip))
+  tab.press("escape")
+  wait(2s)
+  expect water(tab) == "7 sips" and not tab.is_visible(role(:tooltip))
+}
+
+test "a number key that's held down doesn't start the sips again once they're stopped" {
+  set_time_limit(2m)
+  tab = open_game()
+  tab.key_down("2")
+  tab.press("escape")
+  wait(1s)
+  tab.key_repeat("2")
+  wait(1s)
+  expect water(tab) == "7 sips"
+}
+
 test "Space flicks, and doesn't press the sip button that has the focus" {
   tab = open_game(has_steady_hand: false)
   tab.focus("Take a sip")
@@ -37,7 +78,7 @@ test "Space flicks, and doesn't press the sip button that has the focus" {
 test "keys do nothing to the game while the help is open" {
   tab = open_tab("/")
   tab.click("Help")
-  tab.press("s")
+  for key in ["s", "3"] { tab.press(key) }
   tab.click("Got it")
   expect tab.texts(css(".water b")) == ["8 sips"]
   tab.press("s")

@@ -70,6 +70,29 @@ pub fn advance(seconds: F64) {
   (phase, climb) = (@game.phase, @game.climb)
   @game.advance(seconds)
   react(phase, climb)
+  take_due_sip()
+}
+
+// What a drop does, and its key too.
+pub fn choose_drop(level: Sips) {
+  claim if not old @game.can_choose(level) { identical(@game, old @game) }
+
+  if not @game.can_choose(level) { return }
+  if level > @game.climb.sips { return pick_sips(level) }
+  send(:head_for(level))
+  take_due_sip()
+}
+
+// A sip on the way to a drop is the input that Take a sip sends, so it's shown, heard and saved
+// in the same way.
+fn take_due_sip() {
+  if @game.is_sip_due() { send(:sip) }
+}
+
+// What Escape does, and a dialog as it opens.
+pub fn call_off() {
+  send(:cancel)
+  send(:stop_sipping)
 }
 
 // Saves and plays whatever has changed.
@@ -141,6 +164,9 @@ pub fn toggle_practice() {
     some(climbing) => @game = climbing
     none => @set_aside = replace(edit @game, @game.practice())
   }
+
+  // The climb may have been on its way to a drop when it was set aside.
+  send(:stop_sipping)
 }
 
 pub fn pick_shelf(shelf: Shelf) {
@@ -163,7 +189,7 @@ pub action start_over() {
   claim never uses toggle_steady_hand
 
   if @game.is_practice() { return }
-  send(:cancel)
+  call_off()
   detail = "You'll be back on the floor, with a new bottle."
   if is_climb_over()
       or await dialog.confirm("Start over?", detail: detail, accept: "Back to the floor") {

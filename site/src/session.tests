@@ -2,7 +2,7 @@ import test_tabs { css, open_blank_tab, open_tab, wait }
 import ./course { Shelf }
 import ./helpers {
   aim, aims, commentary, open_game, progress, resume_game, saved_text, skip_ahead, storage_key,
-  tally, throw, water,
+  tally, throw, wait_for_water, water,
 }
 
 with test_tabs
@@ -263,4 +263,109 @@ test "another tab's move or new climb doesn't disturb a practice flight, and sho
 
   tab.press("p")
   expect progress(tab) == ["Shelf {Int(shelf)} of 8", "{throws} throws"] and water(tab) == "7 sips"
+}
+
+// Each of these is a key or a button, and they leave the player aiming in the climb.
+const interruptions: List<List<Text>> = [
+  ["7"],
+  ["escape"],
+  ["space"],
+  ["r", "Back to the climb"],
+  ["Help", "Got it"],
+  ["Start over", "Cancel"],
+  ["p", "p"],
+]
+
+test "once the sips are stopped, the water stays at the level that was shown" {
+  set_time_limit(4m)
+  steps = each(interruptions)
+  tab = resume_game(saved_text(:floor, 8, 1))
+  throw(tab, 20)
+  tab.click("Steady hand")
+  tab.press("2")
+  for step in steps {
+    if step[0] is 'A'..='Z' { tab.click(step) } else { tab.press(step) }
+    wait(1s)
+  }
+
+  wait(1s)
+  expect water(tab) == "7 sips" and tab.is_enabled("Take a sip")
+}
+
+test "a throw, a replay's slider, a reload or another tab's move stops the sips too" {
+  set_time_limit(3m)
+  tab = resume_game(saved_text(:floor, 8, 1))
+  throw(tab, 20)
+  tab.press("2")
+  match each("throw", "slider", "reload", "other tab") {
+    "throw" => throw(tab, 20)
+    "slider" => {
+      tab.type("Moment of the throw", "5")
+      tab.click("Back to the climb")
+    }
+    "reload" => tab.reload()
+    else => tab.store(:local, storage_key, saved_text(:stool, 7, 3))
+  }
+
+  wait(2s)
+  expect water(tab) == "7 sips" and tab.is_enabled("Take a sip")
+}
+
+test "in practice, a pick stops the sips, and another tab's move doesn't" {
+  set_time_limit(2m)
+  (pick, level) =
+    each(("floor", "6 sips"), ("6 sips", "6 sips"), ("chair", "6 sips"), ("8 sips", "8 sips"))
+  tab = resume_game(saved_text(:chair, 8, 3))
+  for key in ["p", "2"] { tab.press(key) }
+  tab.store(:local, storage_key, saved_text(:chair, 8, 4))
+  wait_for_water(tab, "6 sips")
+  tab.click(pick)
+  wait(2s)
+  expect water(tab) == level
+}
+
+test "the sips go on after aiming, a setting, time in another tab, or a key that can't be used" {
+  set_time_limit(2m)
+  tab = resume_game(saved_text(:floor, 8, 1))
+  for key in ["4", "up", "s", "8", "r"] { tab.press(key) }
+  for setting in ["Sound", "Steady hand"] { tab.click(setting) }
+  tab.hide()
+  wait(2s)
+  tab.show()
+  expect water(tab) == "7 sips"
+  wait(4s)
+  expect water(tab) == "4 sips" and aims(tab, :floor, 33, 42)
+}
+
+test "another tab follows each sip, and can then throw with that water" {
+  set_time_limit(2m)
+  first = resume_game(saved_text(:stool, 8, 2))
+  second = open_game(has_steady_hand: false)
+  first.press("4")
+  wait(5s)
+  for tab in [first, second] { expect water(tab) == "4 sips" }
+
+  aim(second, :stool, 93.0, 65.0)
+  throw(second, 68)
+  for tab in [first, second] {
+    expect progress(tab) == ["Shelf 3 of 8", "3 throws"] and water(tab) == "4 sips"
+  }
+}
+
+test "of two tabs that head for different levels, the later one gets there" {
+  set_time_limit(2m)
+  first = resume_game(saved_text(:stool, 8, 2))
+  second = open_game(has_steady_hand: false)
+  first.press("1")
+  second.press("5")
+  wait(5s)
+  for tab in [first, second] { expect water(tab) == "5 sips" }
+}
+
+test "a tab that hasn't heard of another's move stops its sips as it catches up" {
+  tab = resume_game(saved_text(:stool, 8, 1))
+  tab.press("1")
+  tab.store(:local, storage_key, saved_text(:chair, 5, 4), is_heard: false)
+  wait(3s)
+  expect progress(tab) == ["Shelf 2 of 8", "4 throws"] and water(tab) == "5 sips"
 }

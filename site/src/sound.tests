@@ -23,6 +23,17 @@ test "a throw and a sip are heard" {
   expect Speaker.play.calls.map(call => call.args.cue) == [:whoosh, :thud, :fanfare, :glug]
 }
 
+test "each sip on the way to a drop is heard and saved, after the last has gone down" {
+  tab = resume_game(saved_text(:floor, 8, 1))
+  tab.press("5")
+  for (sips, heard) in [(7, 1), (6, 2), (5, 3), (5, 3)] {
+    wait(400ms)
+    expect Speaker.play.calls.map(call => call.args.cue) == List.filled(heard, Cue.glug)
+    expect (tab.stored(:local, storage_key) else "").contains("\"sips\":{sips},")
+    wait(300ms)
+  }
+}
+
 test "muting silences the game, even after a reload, until the sound is turned back on" {
   set_time_limit(2m)
   tab = open_game()

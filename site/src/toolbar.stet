@@ -8,7 +8,7 @@ pub view Toolbar() {
   var shows_help = false
 
   fn open_help() {
-    session.send(:cancel)
+    session.call_off()
     @shows_help = true
   }
 
