@@ -38,7 +38,7 @@ A drop below the level shown, or its key, takes the sips down to it, one after a
 - Pick a bottle with 0 to 8 sips, and any shelf below the refrigerator that's no higher than a climb has reached. A new climb locks nothing. An arc that the bottle can't reach is pulled in, as a drag would be. Nothing can be picked during a throw.
 - After every throw the bottle returns to that shelf, with its arc. So a landing doesn't clear the marks of misses, its message says where the bottle is and not what to aim for next, and the refrigerator brings no victory.
 - A tally replaces the score, and counts a throw when its flight ends. It starts again, and the marks go, when the shelf or the water changes. The last throw can still be replayed.
-- On a short upright phone, the pickers take the room of the row of drops, and on the shortest, of the water's note and the chart too.
+- On the shortest upright phones, the pickers take the room of the row of drops, the water's note and the chart.
 - Start over is unavailable. The climb stands still, even in the middle of a replay, and leaving brings it back as it was, unless another tab has moved it on. The settings are shared with the climb.
 
 ## Remembered landings

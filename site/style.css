@@ -197,6 +197,16 @@ dialog.help {
     margin-top: 0.6rem;
   }
 
+  /* The drops reach into the margins, so that each is wide enough for a finger. */
+  .dock .water {
+    margin-inline: -0.6rem;
+    padding-inline: 0.6rem;
+  }
+
+  .dock .drops {
+    margin-inline: -0.6rem;
+  }
+
   /* These keep their height as their words change, so that the canvas doesn't jump. */
   .dock .water .note {
     min-height: 2.6em;
@@ -209,16 +219,20 @@ dialog.help {
   }
 }
 
-/* On a short one, practice's own row of sips has to do for the drops. */
+/* On a short one, practice's pickers need some of the panels' room. */
 @media (max-width: 40rem) and (max-height: 44rem) {
-  .practicing .dock .drops,
+  .practicing .dock .drops {
+    height: 1.6rem;
+  }
+
   .practicing .dock .chart .note {
     display: none;
   }
 }
 
-/* On the shortest, the throw's button comes before the chart. */
+/* On the shortest, the throw's button comes first, and practice's row of sips does for the drops. */
 @media (max-width: 40rem) and (max-height: 38rem) {
+  .practicing .dock .drops,
   .practicing .dock .water .note,
   .practicing .dock .chart {
     display: none;

@@ -1,6 +1,7 @@
-// How much water is left, and the button that drinks it.
+// How much water is left, and the buttons that drink it.
 import icons { Icon }
 import ./climb { starting_sips, Sips }
+import ./keys
 import ./session
 
 table balance(sips: Sips) -> Str {
@@ -17,8 +18,19 @@ pub view WaterPanel() {
 
   <section class="water" aria-label="Water">
     <h2>"Water " <b>{@sips.with_noun("sip", "sips")}</b></h2>
-    <div class="drops" aria-hidden="true">
-      for sip in 0..starting_sips { <Icon name={icons.droplet} class.full={sip < @sips}/> }
+    <div class="drops">
+      for level in 1..=starting_sips {
+        <button
+          class="plain"
+          class.full={level <= @sips}
+          aria-label={keys.drop_label(level)}
+          aria-pressed={session.game.goal == level}
+          aria-disabled={not session.game.can_choose(level)}
+          on.click={session.choose_drop(level)}
+        >
+          <Icon name={icons.droplet}/>
+        </button>
+      }
     </div>
     <p class="note">{balance(@sips)}</p>
     <button aria-disabled={not session.game.can_sip()} on.click={session.send(:sip)}>
