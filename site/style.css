@@ -136,6 +136,11 @@ dialog.help {
   max-width: none;
 }
 
+dialog.help .shortcuts {
+  columns: 2;
+  column-gap: 2rem;
+}
+
 .note {
   margin: 0;
   color: var(--soft-ink);

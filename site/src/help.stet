@@ -33,6 +33,11 @@ pub view Help(on.close) {
       "left is forgiving, and an empty one hardly ever lands. There are no refills."
     </p>
     <p>
+      <b>"Press a drop,"</b>
+      " or a key from 1 to 8, to sip down to that level while you aim. Escape stops it, and so does "
+      "the drop for the level shown. Only in practice can a drop add water."
+    </p>
+    <p>
       <b>"Practice"</b>
       " lets you throw with any amount of water, from any shelf that a climb has reached. Nothing "
       "that you do there counts, and your climb waits for you."
