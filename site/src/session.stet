@@ -67,6 +67,12 @@ pub fn send(input: Input) {
 pub fn advance(seconds: F64) {
   claim react(old_climb: old @game.climb) called
 
+  // Once the sips are stopped, time alone neither takes one nor starts them again. `Game` allows
+  // a sip or a goal only while the player aims.
+  claim if old @game.goal is none and old @game.phase is :aiming {
+    @game.goal is none and @game.climb.sips == old @game.climb.sips
+  }
+
   (phase, climb) = (@game.phase, @game.climb)
   @game.advance(seconds)
   react(phase, climb)
@@ -86,11 +92,15 @@ pub fn choose_drop(level: Sips) {
 // A sip on the way to a drop is the input that Take a sip sends, so it's shown, heard and saved
 // in the same way.
 fn take_due_sip() {
+  claim if old @game.goal is none { identical(@game, old @game) }
+
   if @game.is_sip_due() { send(:sip) }
 }
 
 // What Escape does, and a dialog as it opens.
 pub fn call_off() {
+  claim @game.goal is none
+
   send(:cancel)
   send(:stop_sipping)
 }
@@ -142,7 +152,7 @@ fn remember_landing() {
 }
 
 fn saved_game() -> Game {
-  claim result.climb == @slot.value.climb
+  claim result.climb == @slot.value.climb and result.goal is none
 
   Game(@slot.value.climb)
 }
@@ -158,6 +168,7 @@ fn follow_other_tab() {
 
 pub fn toggle_practice() {
   claim if old @game.is_throwing() { identical(@game, old @game) }
+  claim @game.goal is none
 
   if @game.is_throwing() { return }
   match @set_aside.take() {
