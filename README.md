@@ -79,6 +79,9 @@ A test in forecast.tests holds the rule to both limits, on 100 arcs that are dra
 | Water is a whole number of sips, from 0 to 8. | Its type allows nothing else. A saved climb is checked as it's read. | |
 | During a climb, water changes only when the player drinks, and then falls by one sip. | This, for every input to the game and every frame. | Which key or button sends which input. |
 | The player may drink while aiming, below the top, once the last sip has gone down. | A sip is taken then, if there's water, and at no other time. | That a sip goes down within a second. |
+| A drop can be used while aiming, below the top, and in a climb only at or below the level. | This, and that choosing any other leaves the game as it was. A drop that's being headed for is always below the level, so the sips can't pass it. | That the sips are then taken, heard and saved, that a higher drop refills in practice, and how the drops show. |
+| A level reached by its drop gives the same throws as one reached by Take a sip. | Heading for a drop, or stopping, changes nothing else in the game, and a film is made only from the shelf, water, arc and flick. | That each sip on the way is the one that Take a sip sends, and that the two throws match. |
+| Once stopped, the water doesn't go on changing by itself. | The game heads for a drop only when one is chosen. It gives that up on a stop, the level's own drop, a wind-up, a throw, a replay, a pick, or going in or out of practice, and a game made from the save has none. With none, a frame in which the player is aiming neither changes the water nor starts the sips again. | That Escape and each dialog send that stop, that a reload or another tab's move makes a new game, and that the page sends no sip of its own in any other frame. |
 | The bottle holds ten drops for each sip. | It does at every tick of a throw. Between throws it has at most one sip more, which is being drunk. | That they stay inside the plastic, and how they're drawn. |
 | A landing counts if, and only if, the bottle turned 360° before it touched anything, and ended with 0.4 seconds of rest on its base. | This, of the referee, for any readings. The angle in each reading is the one in the film, and a throw is judged before four seconds only if it has been read as still for those 0.4. | That the readings of touching, stillness and standing agree with the film. |
 | In a climb, each throw counts once, and nothing else counts. | The score rises by one as a swing ends and its flight starts, and at no other time. A swing starts only on a throw, or when the finger or key that began a wind-up lets go, and never at the top. From then on, the arc and the flick don't change. | That a swing ends, that the meter shows the flick, and that each control says which finger or key it was. |
@@ -128,4 +131,4 @@ It's all in site/src.
 | The page | `app`, `session`, `stage`, `keys`, `double_click`, `sound`, and the panels and other views |
 | Drawing | `art/` |
 
-The page uses Stet's look, icons, dialog, tooltips and shortcuts. It leaves out toasts, since advice has to stay up until the next throw, and extra/gestures, which pans and zooms where the arc needs only one pointer's position. Practice's shelves and sips are plain buttons, and not a select from widgets/menus, whose list would open over the kitchen and hide the locks until then. Space is handled by hand, because a shortcut doesn't report when its key is let go.
+The page uses Stet's look, icons, dialog, tooltips and shortcuts. It leaves out toasts, since advice has to stay up until the next throw, and extra/gestures, which pans and zooms where the arc needs only one pointer's position. Practice's shelves and sips are plain buttons, and not a select from widgets/menus, whose list would open over the kitchen and hide the locks until then. Space is handled by hand, because a shortcut doesn't report when its key is let go. Escape is also heard on the window, because a tooltip keeps the one that hides it.
