@@ -74,32 +74,42 @@ A test in forecast.tests holds the rule to both limits, on 100 arcs that are dra
 
 ## The rules
 
-| Rule | What's proved | What's only tested |
+The proofs cover what the game does with each command and as time passes, and how a move changes the save. For every rule below, these three jobs are only tested:
+
+- **The controls:** that each key, button and drop gives the right command, and that the page gives none by itself, such as an extra sip.
+- **Saving:** that a change reaches the browser's storage, that nothing else overwrites it, and that a reload or another tab reads it back whole and plays on from it.
+- **The screen:** that it shows what the game holds.
+
+| Rule | What's proved | What else is only tested |
 |-|-|-|
-| Water is a whole number of sips, from 0 to 8. | Its type allows nothing else. A saved climb is checked as it's read. | |
-| During a climb, water changes only when the player drinks, and then falls by one sip. | This, for every input to the game and every frame. | Which key or button sends which input. |
-| The player may drink while aiming, below the top, once the last sip has gone down. | A sip is taken then, if there's water, and at no other time. | That a sip goes down within a second. |
-| A drop can be used while aiming, below the top, and in a climb only at or below the level. | This, and that choosing any other leaves the game as it was. A drop that's being headed for is always below the level, so the sips can't pass it. | That the sips are then taken, heard and saved, that a higher drop refills in practice, and how the drops show. |
-| A level reached by its drop gives the same throws as one reached by Take a sip. | Heading for a drop, or stopping, changes nothing else in the game, and a film is made only from the shelf, water, arc and flick. | That each sip on the way is the one that Take a sip sends, and that the two throws match. |
-| Once stopped, the water doesn't go on changing by itself. | The game heads for a drop only when one is chosen. It gives that up on a stop, the level's own drop, a wind-up, a throw, a replay, a pick, or going in or out of practice, and a game made from the save has none. With none, a frame in which the player is aiming neither changes the water nor starts the sips again. | That Escape and each dialog send that stop, that a reload or another tab's move makes a new game, and that the page sends no sip of its own in any other frame. |
-| The bottle holds ten drops for each sip. | It does at every tick of a throw. Between throws it has at most one sip more, which is being drunk. | That they stay inside the plastic, and how they're drawn. |
-| A landing counts if, and only if, the bottle turned 360° before it touched anything, and ended with 0.4 seconds of rest on its base. | This, of the referee, for any readings. The angle in each reading is the one in the film, and a throw is judged before four seconds only if it has been read as still for those 0.4. | That the readings of touching, stillness and standing agree with the film. |
-| In a climb, each throw counts once, and nothing else counts. | The score rises by one as a swing ends and its flight starts, and at no other time. A swing starts only on a throw, or when the finger or key that began a wind-up lets go, and never at the top. From then on, the arc and the flick don't change. | That a swing ends, that the meter shows the flick, and that each control says which finger or key it was. |
-| A landing on a higher shelf moves the climb there, and a miss leaves it at the last shelf reached. | This, of the film that's made from the player's shelf, water, arc and flick. The shelf that's cheered for is the one reached. A flight or a replay takes the bottle's pose from that film alone. | That the film starts at that shelf, and that the bottle is drawn back on it. |
-| The same shelf, water, arc and flick give the same throw and verdict, in practice as in a climb, and whatever the arc's color or the screen's size. | The film is made from those four alone. In both, a throw is cheered if, and only if, that film lands on a higher shelf, and the climb goes by the film. | That particular throws land where they always have. |
-| Only a confirmed Start over, or a new climb after a win, refills the bottle or returns it to the floor. | No other move that's saved adds water, loses height or takes back a throw. No handler can start a new climb without that yes or that win, or make a game from anything but the saved climb. Only three small functions in `session` write to storage, and the two for the climb each make the change that they're asked for. | That those write nothing more, that the third writes only landings, and that the climb being played is the saved one. `session` could put back an older copy, whose moves would then be dropped, so the page tests check that after every event. |
-| A new climb changes neither the settings, the best scores nor the open shelves. | `Saved.start_over` changes only the climb. Any other change of `Saved` is made only for a move or by a setting's own function, and starting over calls neither setting's. | That the save isn't replaced whole, and what the page then shows. |
-| All of a browser's tabs share one climb. | Every sip and throw of a climb is sent to be saved, and is taken if, and only if, it starts from the climb that's saved. A move leaves the settings alone, and a setting leaves all else alone. | That the other tabs then follow, and that a wind-up is called off if one turns on Steady hand. |
-| The best score is the fewest throws of any finished climb. | A saved move to the top takes the record if it beats it or is the first, and nothing else in `Saved` changes it. | Storing it and showing it. |
-| A climb with a Steady hand throw in it never sets the timed best. | A throw is timed if, and only if, it comes of letting go of a wind-up. One that isn't rules its climb out, and no saved move forgets that. A saved move to the top takes the timed best if its climb is timed and beats it or is the first, and nothing else in `Saved` changes it. | That Steady hand never winds up, that a reload keeps the count of timed throws, old saves, and showing it. |
-| No throw, sip or choice in practice changes the climb, either best score, or which shelves are open. | In practice, no move is saved and no new climb begins, and only those change any of these in `Saved`. A pick does nothing in a climb, and no input, frame or pick turns a practice into one. | That leaving brings back the climb's game, with its arc, marks and replay, and another tab's moves. |
-| Practice is from a shelf below the refrigerator that a climb has reached. | A pick of a higher one changes nothing, and practice is never on the refrigerator. A shelf opens when a saved move reaches it, and no change of `Saved` locks one. A save that's read has its climb's shelf open, and all of them if it has a best score. | That reading a save opens no more than that, and that the rest show as locked. |
-| The landing that's remembered got highest, and of those is the latest. | This, each time that one is added, which leaves those for other shelves and water alone. | That each landing is added, shared and offered, that a spoiled one is dropped alone, and that nothing shows before the flight ends. |
-| Muting silences the game. | `session` starts no sound while it's muted, nothing else calls for a note, and no file but `sound` can use Web Audio. | That the button mutes it, that a sound which has started is then cut off, and that each sound comes when it's due. |
+| Water is a whole number of sips, from 0 to 8. | All of it, even for a save that's been edited. | |
+| During a climb, water changes only when the player drinks, and then falls by one sip. | All of it. A sip on the way to a drop counts as drinking. | |
+| The player may drink while aiming, below the top, once the last sip has gone down. | A sip that's asked for is taken then, if there's water, and at no other time. | That a sip goes down within a second. |
+| A drop can be used while aiming, below the top, and in a climb only at or below the level. | Any other drop changes nothing. The game stops heading for a level once the water gets there. | That a drop does bring the water to its level, which in practice may be a refill. |
+| A level reached by its drop gives the same throws as one reached by Take a sip. | Heading for a level, or stopping, changes nothing that a throw depends on. | That each sip on the way is the same as Take a sip. |
+| Once stopped, the water doesn't go on changing by itself. | The level's own drop, a wind-up, a throw, a replay, a pick in practice, and going in or out of practice each stop the sips. After that, time spent aiming neither takes a sip nor starts them again. | That Escape, a dialog, a reload and another tab's move stop them too. |
+| The bottle holds ten drops of simulated water for each sip. | It holds them all at every moment of a throw. Between throws it has at most one sip more, which is being drunk. | That the water stays inside the plastic. |
+| A landing counts if, and only if, the bottle turned 360° before it touched anything, and ended with 0.4 seconds of rest on its base. | The verdict follows this rule, given the bottle's angle at each moment and whether it's touching, still and on its base. That angle is the one that's replayed. A throw gets four seconds, unless it has been still for those 0.4. | Telling whether the bottle is touching, still and on its base. |
+| In a climb, each throw counts once, and nothing else counts. | The score rises by one as the bottle leaves the hand, and at no other time. A throw begins only on Throw, or when the finger or key that began a wind-up lets go, and never at the top. Its arc and flick are then fixed. | That a throw which has begun does leave the hand. |
+| A landing on a higher shelf moves the climb there, and a miss leaves it at the last shelf reached. | All of it. The shelf that's cheered for is the one reached, and a flight or a replay plays the throw that was judged. | That the bottle starts from the player's shelf, and is put back there after a miss. |
+| The same shelf, water, arc and flick give the same throw and verdict, in practice as in a climb, and whatever the arc's color or the screen's size. | All of it, since a throw is worked out from those four alone. | That particular throws land where they always have. |
+| Only a confirmed Start over, or a new climb after a win, refills a climb's bottle or returns it to the floor. | No move adds water, loses height or takes back a throw, and no new climb begins without that yes or that win. | That the page never goes back to an earlier moment of the climb. |
+| A new climb changes neither the settings, the best scores nor the open shelves. | Starting over resets the climb, and leaves the rest of the save alone. | |
+| All of a browser's tabs share one climb. | A sip or a throw changes the save if, and only if, it starts from the climb that's saved. A move leaves the settings alone, and a setting leaves all else alone. | That the other tabs follow, and that a wind-up is called off if one turns on Steady hand. |
+| The best score is the fewest throws of any finished climb. | A climb that reaches the top takes the best score if it's the first or beats it. No other move, setting or new climb changes it. | |
+| A climb with a Steady hand throw in it never sets the timed best. | Only a throw that's let go from a wind-up is timed, and any other rules its climb out for good. A timed climb that reaches the top takes the timed best if it's the first or beats it. No other move, setting or new climb changes it. | That Steady hand never winds up, and how old saves count. |
+| No throw, sip or choice in practice changes the climb, either best score, or which shelves are open. | In practice, no move is saved and no new climb begins, and a practice never turns into a climb. | That leaving brings back the climb, with its arc, marks and replay, and another tab's moves. |
+| Practice is from a shelf below the refrigerator that a climb has reached. | Practice is never on the refrigerator. The save records the highest shelf that a climb has reached, and never lowers it. | That the shelves which can be picked are just those up to that one. |
+| The landing that's remembered got highest, and of those is the latest. | This holds each time that a landing is added, and those for other shelves and water are left alone. | That each landing is added and offered, that a spoiled one is dropped alone, and that none shows before its flight ends. |
+| Muting silences the game. | No sound starts while the game is muted. | That a sound which has started is cut off, and that each sound comes when it's due. |
 
-The proofs about the whole page rest on Stet's experimental model of pages. They say nothing of someone who edits or clears the browser's storage. Nothing is proved about panics.
+The proofs about the whole page rest on Stet's experimental model of pages. Apart from the first rule, they say nothing of someone who edits or clears the browser's storage. Nothing is proved about crashes.
 
-The rest is only tested. That includes the physics (angular momentum is kept, and water slows the spin and deadens a bounce), that some throw gets from each shelf to the next with any amount of water, that a light bottle can skip a shelf, the colors and the advice, the tally, that the view shows every green or amber arc and no control covers it, the controls and parts of the drawing. A script, test/audio.mjs, checks in Chromium that audio which the browser has suspended comes back with the next sip or throw, unless the game is muted. No test hears what comes out of the browser.
+Everything else is only tested:
+
+- **The physics:** angular momentum is kept, and water slows the spin and deadens a bounce. Some throw gets from each shelf to the next with any amount of water, and a light bottle can skip a shelf.
+- **The guidance:** the arc's colors, the advice and the tally. The view shows every green or amber arc, and no control covers it.
+- **Suspended audio:** test/audio.mjs checks in Chromium that it comes back with the next sip or throw, unless the game is muted. No test hears what comes out of the browser.
 
 Where the brief is silent, these are the rules and limits:
 
