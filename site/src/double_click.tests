@@ -1,6 +1,6 @@
 import test_tabs { BrowserTab, css, open_blank_tab, wait }
 import ./geometry { Vector, xy }
-import ./helpers { aim, progress, saved_text, storage_key, throw }
+import ./helpers { aim, aims, progress, resume_game, saved_text, storage_key, throw }
 
 with test_tabs
 
@@ -69,4 +69,93 @@ test "a double click on the winning replay brings back the result, which outlast
   expect progress(tab) == won and tab.is_visible("Climb again")
   tab.reload()
   expect progress(tab) == won and tab.is_visible("Climb again")
+}
+
+type Gesture = click | double_click | slow_double_click | tap | double_tap | slow_double_tap
+
+// `meanwhile` happens while the gesture's first press is down.
+fn press(tab: BrowserTab, gesture: Gesture, place: Vector, meanwhile: fn()) {
+  is_finger = gesture is :tap | :double_tap | :slow_double_tap
+  held = if gesture is :slow_double_click | :slow_double_tap { 700ms } else { 50ms }
+  if not is_finger { tab.point_at(css("main"), place.x, place.y) }
+  for count in 0..(if gesture is :click | :tap { 1 } else { 2 }) {
+    if is_finger { tab.finger_down(css("main"), place.x, place.y) } else { tab.pointer_down() }
+    if count == 0 { meanwhile() }
+    wait(held)
+    if is_finger { tab.finger_up() } else { tab.pointer_up() }
+    wait(200ms)
+  }
+
+  wait(600ms)
+}
+
+fn middle(tab: BrowserTab, target: Str) -> Vector {
+  box = tab.bounding_box(target)
+  xy(box.x + box.width / 2.0, box.y + box.height / 2.0)
+}
+
+// What there is in the result's place as a press begins.
+type Cover = replay | paused_replay | flight | practice | other_tabs_climb | help
+
+test "however the result appears under a press, only a press that began on its button climbs again" {
+  set_time_limit(5m)
+  cover = each(Cover.all)
+  tab = aim_at_the_fridge(390, 844, true)
+  throw(tab, 49)
+  (place, saved) = (middle(tab, "Climb again"), tab.stored(:local, storage_key))
+  for gesture in Gesture.all {
+    match cover {
+      :replay => tab.press("r")
+      :paused_replay => tab.type("Moment of the throw", "50")
+      :flight => {
+        tab.store(:local, storage_key, saved_text(:bookshelf, 8, 7))
+        wait(1500ms)
+        aim(tab, :bookshelf, 39.0, 67.0)
+        tab.type("Flick", "49")
+        tab.click("Throw")
+      }
+      :practice => tab.press("p")
+      :other_tabs_climb => tab.store(:local, storage_key, saved_text(:bookshelf, 8, 7))
+      :help => tab.click("Help")
+    }
+
+    wait(600ms)
+    press(tab, gesture, place, () => match cover {
+      :replay | :paused_replay => {}
+      :flight => tab.press("space")
+      :practice => tab.press("p")
+      :other_tabs_climb => tab.store(:local, storage_key, saved)
+      :help => tab.press("escape")
+    })
+
+    expect (gesture, progress(tab)) == (gesture, won) and tab.is_visible("Climb again")
+  }
+}
+
+test "any press that begins on Climb again, or Enter on it, climbs again and does no more" {
+  set_time_limit(3m)
+  tab = resume_game(saved_text(:fridge, 8, 8))
+  for gesture in Gesture.all {
+    press(tab, gesture, middle(tab, "Climb again"), () => {})
+    expect progress(tab) == begun and aims(tab, :floor, 33, 40)
+    tab.store(:local, storage_key, saved_text(:fridge, 8, 8))
+  }
+
+  tab.press_in("Climb again", "enter")
+  expect progress(tab) == begun
+}
+
+test "any press on the replay of a miss only ends it, and a later one aims" {
+  set_time_limit(3m)
+  tab = resume_game(saved_text(:floor, 8, 1))
+  throw(tab, 40)
+  place = middle(tab, css("canvas"))
+  for gesture in Gesture.all {
+    tab.press("r")
+    press(tab, gesture, place, () => {})
+    expect (gesture, aims(tab, :floor, 33, 40)) == (gesture, true) and tab.is_visible("Throw")
+  }
+
+  press(tab, :click, place, () => {})
+  expect not aims(tab, :floor, 33, 40)
 }
