@@ -93,7 +93,7 @@ The proofs cover what the game does with each command and as time passes, and ho
 | In a climb, each throw counts once, and nothing else counts. | The score rises by one as the bottle leaves the hand, and at no other time. A throw begins only on Throw, or when the finger or key that began a wind-up lets go, and never at the top. Its arc and flick are then fixed. | That a throw which has begun does leave the hand. |
 | A landing on a higher shelf moves the climb there, and a miss leaves it at the last shelf reached. | All of it. The shelf that's cheered for is the one reached, and a flight or a replay plays the throw that was judged. | That the bottle starts from the player's shelf, and is put back there after a miss. |
 | The same shelf, water, arc and flick give the same throw and verdict, in practice as in a climb, and whatever the arc's color or the screen's size. | All of it, since a throw is worked out from those four alone. | That particular throws land where they always have. |
-| Only a confirmed Start over, or a new climb after a win, refills a climb's bottle or returns it to the floor. | No move adds water, loses height or takes back a throw, and no new climb begins without that yes or that win. | That the page never goes back to an earlier moment of the climb. |
+| Only a confirmed Start over, or a new climb after a win, refills a climb's bottle or returns it to the floor. | No move adds water, loses height or takes back a throw, and no new climb begins without that yes or that win. | That the page never goes back to an earlier moment of the climb, and that Climb again takes only a press that began on it. |
 | A new climb changes neither the settings, the best scores nor the open shelves. | Starting over resets the climb, and leaves the rest of the save alone. | |
 | All of a browser's tabs share one climb. | A sip or a throw changes the save if, and only if, it starts from the climb that's saved. A move leaves the settings alone, and a setting leaves all else alone. | That the other tabs follow, and that a wind-up is called off if one turns on Steady hand. |
 | The best score is the fewest throws of any finished climb. | A climb that reaches the top takes the best score if it's the first or beats it. No other move, setting or new climb changes it. | |
@@ -118,7 +118,8 @@ Where the brief is silent, these are the rules and limits:
 - Each shelf has one spot to throw from, and throws go to the right.
 - The bottle can hit the shelves, the lamp and the far wall. It passes in front of everything else, including the cat.
 - A drag brings the view to rest at once, and holds it there, so after a sip in mid-drag it widens only when the drag ends. A throw, a replay, a change of shelf, or going in or out of practice ends the drag.
-- A press in the kitchen does nothing if it comes within half a second and 40 pixels of a click on something else, so a double click on a button that vanishes doesn't aim.
+- A tap or a click on a replay only ends it. Climb again takes only a press that began on it.
+- A press in the kitchen or on Climb again does nothing if it comes within half a second and 40 pixels of a click on a replay or on something else. So a double click on a replay, or on a button that vanishes, neither aims nor starts a new climb.
 - "Flip it onto" names the shelf on which a green or amber arc comes down, and the next shelf for any other arc.
 - While the arc is amber, its warning takes the place of any other advice. A miss with it leaves a mark that points to no other flick, and its message goes once the arc is no longer amber.
 - A throw counts as soon as it's let go, so reloading doesn't undo it.

@@ -11,14 +11,15 @@ data Click { time: MonotonicTime, place: Vector }
 
 var last_click: Click? = none
 
-// Notes the clicks on all of the page but `canvas`, including its dialogs and notices.
+// Notes the clicks on all of the page but `canvas`, including its dialogs and notices. This
+// goes by the lift, since the browser sends no `click` if what was pressed has gone by then.
 pub fn watch_outside(canvas: HTMLCanvasElement) {
-  document.on_click(click => {
-    if not canvas.is_same_node(click.target_element) {
-      @last_click = Click { time: Clock.monotonic(), place: xy(click.client_x, click.client_y) }
-    }
+  document.on_pointerup(click => {
+    if not canvas.is_same_node(click.target_element) { note(xy(click.client_x, click.client_y)) }
   }, capture: true)
 }
+
+pub fn note(place: Vector) { @last_click = Click { time: Clock.monotonic(), place } }
 
 pub fn is_second_click(press: PointerEvent) -> Bool {
   first = @last_click else return false

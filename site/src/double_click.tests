@@ -77,9 +77,16 @@ type Gesture = click | double_click | slow_double_click | tap | double_tap | slo
 fn press(tab: BrowserTab, gesture: Gesture, place: Vector, meanwhile: fn()) {
   is_finger = gesture is :tap | :double_tap | :slow_double_tap
   held = if gesture is :slow_double_click | :slow_double_tap { 700ms } else { 50ms }
-  if not is_finger { tab.point_at(css("main"), place.x, place.y) }
   for count in 0..(if gesture is :click | :tap { 1 } else { 2 }) {
-    if is_finger { tab.finger_down(css("main"), place.x, place.y) } else { tab.pointer_down() }
+    surface = if tab.is_visible("Got it") { css("dialog") } else { css("main") }
+    box = tab.bounding_box(surface)
+    if is_finger {
+      tab.finger_down(surface, place.x - box.x, place.y - box.y)
+    } else {
+      tab.point_at(surface, place.x - box.x, place.y - box.y)
+      tab.pointer_down()
+    }
+
     if count == 0 { meanwhile() }
     wait(held)
     if is_finger { tab.finger_up() } else { tab.pointer_up() }

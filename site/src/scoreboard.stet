@@ -1,5 +1,6 @@
 // What the page says about the climb so far.
 import ./course { Shelf }
+import ./double_click
 import ./forecast { Forecast }
 import ./game { Game }
 import ./session
@@ -112,9 +113,23 @@ pub view Victory() {
       </div>
       <Bests/>
       <p class="note">"A lighter bottle flies far enough to skip some shelves."</p>
-      <button class="primary" on.click={session.start_over()}>"Climb again"</button>
+      <ClimbAgain/>
     </section>
   }
+}
+
+// A finger clicks whatever is under it as it lifts, even a button that has appeared since it came
+// down. So a click counts only if its press began here, or if it has no press, as with Enter.
+view ClimbAgain() {
+  var is_pressed = false
+
+  <button
+    class="primary"
+    on.pointerdown={@is_pressed = not double_click.is_second_click(event)}
+    on.click={if @is_pressed or event.click_count == 0 { session.start_over() }}
+  >
+    "Climb again"
+  </button>
 }
 
 pub view Bests() {

@@ -37,6 +37,9 @@ var clock = 0.0
 var camera = whole_kitchen
 var dragging_pointer: Int? = none
 
+// The pointer that ended a replay, until it lifts.
+var replay_pointer: Int? = none
+
 fn overlooking() -> Camera {
   message = page.rect(".message")?.height else 0.0
   screen = page.rect("canvas")?.height else 0.0
@@ -102,10 +105,14 @@ fn fit(canvas: HTMLCanvasElement, pen: Pen) {
 }
 
 fn start_drag(event: PointerEvent) {
-  // This press was meant for a button that has just gone from over the kitchen.
+  // This press was meant for a button or a replay that has just gone.
   if double_click.is_second_click(event) { return }
 
-  if session.game.phase is :replaying(_) | :paused(_) { return session.send(:cancel) }
+  if session.game.phase is :replaying(_) | :paused(_) {
+    @replay_pointer = event.id
+    return session.send(:cancel)
+  }
+
   if event.button != 0 or @dragging_pointer is not none or session.game.phase is not :aiming {
     return
   }
@@ -130,6 +137,12 @@ fn drag(event: PointerEvent) {
 
 fn end_drag(event: PointerEvent) {
   if @dragging_pointer == event.id { @dragging_pointer = none }
+
+  // After a replay a second click would aim, and at the top it might find Climb again.
+  if @replay_pointer == event.id or session.game.climb.is_finished() {
+    @replay_pointer = none
+    double_click.note(xy(event.client_x, event.client_y))
+  }
 }
 
 // A flight, a replay, another shelf or another game needs the view to move.
