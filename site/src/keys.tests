@@ -178,3 +178,32 @@ test "the keys can reach every arc that a pointer can" {
     }
   }
 }
+
+test "after a click on the toolbar, one Escape calls off a wind-up" {
+  set_time_limit(2m)
+  (tool, clicks) = each(("Sound", 1), ("Practice", 2), ("Steady hand", 2))
+  tab = open_game(has_steady_hand: false)
+  for _ in 0..clicks { tab.click(tool) }
+  tab.hover(css("canvas"))
+  tab.key_down("space")
+  wait(1s)
+  expect tab.is_visible("Let go to throw")
+  tab.press("escape")
+  tab.key_up("space")
+  wait(1s)
+  expect progress(tab)[1] == "0 throws"
+  tab.reload()
+  expect progress(tab)[1] == "0 throws"
+}
+
+test "after a click on the toolbar, one Escape ends a replay" {
+  tab = open_game()
+  throw(tab, 40)
+  tab.click("Sound")
+  tab.hover(css("canvas"))
+  tab.press("r")
+  wait(500ms)
+  expect tab.is_visible("Back to the climb")
+  tab.press("escape")
+  expect tab.is_visible("Throw")
+}
