@@ -1,5 +1,7 @@
 import test_tabs { BrowserTab, css, wait }
-import ./helpers { commentary, open_game, progress, saved_text, storage_key, throw }
+import ./helpers {
+  attend_to, commentary, controls, open_game, progress, saved_text, storage_key, throw,
+}
 
 with test_tabs
 
@@ -97,6 +99,21 @@ test "whatever holds the flick, the bottle is thrown when that lets go, and no s
   let_go(tab, holder)
   wait(200ms)
   expect progress(tab)[1] == "1 throw"
+}
+
+test "whatever holds the flick, and wherever the focus is, one Escape means no throw" {
+  set_time_limit(3m)
+  holder = each(Holder.all)
+  tab = open_game(has_steady_hand: false)
+  for control in controls {
+    hold(tab, holder)
+    attend_to(tab, control)
+    expect tab.is_visible("Let go to throw")
+    tab.press("escape")
+    let_go(tab, holder)
+    wait(200ms)
+    expect tab.is_visible("Hold to flick") and progress(tab)[1] == "0 throws"
+  }
 }
 
 test "a tool that's pressed in the middle of a wind-up calls it off" {

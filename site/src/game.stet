@@ -198,6 +198,11 @@ pub fn Game.handle(edit self, input: Input) {
 
   claim if old @phase is :swinging(_) { identical(self, old self) }
 
+  // A wind-up that's called off is over, so letting go afterward starts no swing.
+  claim if input is :cancel and old @phase is :winding(_, _) | :replaying(_) | :paused(_) {
+    @phase is :aiming
+  }
+
   // A throw is timed if, and only if, it comes of letting go of a wind-up.
   claim if @phase is :swinging(_) and old @phase is not :swinging(_) {
     @is_timed == (input is :release(_))

@@ -97,6 +97,19 @@ pub fn time_throw(tab: BrowserTab, flick: Int) {
   wait(200ms)
 }
 
+// Every control that has a tooltip, and one of each other kind.
+pub const controls: List<Text> = [
+  "Practice", "Steady hand", "Sound", "Start over", "Help", "Take a sip", "Replay",
+  "Set the water to 1 sip",
+]
+
+// Gives a control the focus and the pointer, for long enough that any tooltip shows.
+pub fn attend_to(tab: BrowserTab, control: Str) {
+  tab.focus(control)
+  tab.hover(control)
+  wait(500ms)
+}
+
 pub fn skip_ahead(tab: BrowserTab) {
   tab.press("space")
   wait(500ms)

@@ -1,6 +1,8 @@
 import test_tabs { css, open_tab, role, wait }
 import ./arc { Arc }
-import ./helpers { arc_words, open_game, progress, throw, wait_for_water, water }
+import ./helpers {
+  arc_words, attend_to, controls, open_game, progress, throw, wait_for_water, water,
+}
 
 with test_tabs
 
@@ -206,4 +208,18 @@ test "after a click on the toolbar, one Escape ends a replay" {
   expect tab.is_visible("Back to the climb")
   tab.press("escape")
   expect tab.is_visible("Throw")
+}
+
+test "wherever the focus is, one Escape ends a replay, whether it's playing or paused" {
+  set_time_limit(3m)
+  is_paused = each(false, true)
+  tab = open_game()
+  throw(tab, 40)
+  for control in controls + ["Flick", "Moment of the throw"] {
+    if is_paused { tab.type("Moment of the throw", "50") } else { tab.press("r") }
+    attend_to(tab, control)
+    expect tab.is_visible("Back to the climb")
+    tab.press("escape")
+    expect tab.is_visible("Throw") and not tab.is_visible(role(:tooltip))
+  }
 }

@@ -99,7 +99,7 @@ fn take_due_sip() {
 
 // What Escape does, and a dialog as it opens.
 pub fn call_off() {
-  claim @game.goal is none
+  claim @game.goal is none and @game.phase is not :winding(_, _) | :replaying(_) | :paused(_)
 
   send(:cancel)
   send(:stop_sipping)
