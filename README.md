@@ -18,7 +18,7 @@ It's written in Stet, whose pages are experimental, and has only been tried in C
 - **Press a drop** (1 to 8) to bring the bottle to that many sips.
 - **Replay** (R) shows the last throw again, with the water that it had then, and its slider stops at any moment.
 
-Outside a dialog, Space flicks wherever the focus is, so use Enter to press another button. The browser keeps your climb, your best scores and your landings.
+Outside a dialog, Space flicks wherever the focus is, so use Enter to press another button. One Escape stops the sips, a wind-up or a replay, even if it also hides a tooltip. The browser keeps your climb, your best scores and your landings.
 
 ## The drops
 
@@ -91,6 +91,7 @@ The proofs cover what the game does with each command and as time passes, and ho
 | The bottle holds ten drops of simulated water for each sip. | It holds them all at every moment of a throw. Between throws it has at most one sip more, which is being drunk. | That the water stays inside the plastic. |
 | A landing counts if, and only if, the bottle turned 360° before it touched anything, and ended with 0.4 seconds of rest on its base. | The verdict follows this rule, given the bottle's angle at each moment and whether it's touching, still and on its base. That angle is the one that's replayed. A throw gets four seconds, unless it has been still for those 0.4. | Telling whether the bottle is touching, still and on its base. |
 | In a climb, each throw counts once, and nothing else counts. | The score rises by one as the bottle leaves the hand, and at no other time. A throw begins only on Throw, or when the finger or key that began a wind-up lets go, and never at the top. Its arc and flick are then fixed. | That a throw which has begun does leave the hand. |
+| A wind-up that's called off never throws or counts. | Calling off ends any wind-up or replay. Letting go afterward throws nothing. | That one Escape calls it off, wherever the focus is. |
 | A landing on a higher shelf moves the climb there, and a miss leaves it at the last shelf reached. | All of it. The shelf that's cheered for is the one reached, and a flight or a replay plays the throw that was judged. | That the bottle starts from the player's shelf, and is put back there after a miss. |
 | The same shelf, water, arc and flick give the same throw and verdict, in practice as in a climb, and whatever the arc's color or the screen's size. | All of it, since a throw is worked out from those four alone. | That particular throws land where they always have. |
 | Only a confirmed Start over, or a new climb after a win, refills a climb's bottle or returns it to the floor. | No move adds water, loses height or takes back a throw, and no new climb begins without that yes or that win. | That the page never goes back to an earlier moment of the climb, and that Climb again takes only a press that began on it. |
@@ -142,4 +143,4 @@ It's all in site/src.
 | The page | `app`, `session`, `stage`, `keys`, `double_click`, `sound`, and the panels and other views |
 | Drawing | `art/` |
 
-The page uses Stet's look, icons, dialog, tooltips and shortcuts. It leaves out toasts, since advice has to stay up until the next throw, and extra/gestures, which pans and zooms where the arc needs only one pointer's position. Practice's shelves and sips are plain buttons, and not a select from widgets/menus, whose list would open over the kitchen and hide the locks until then. Space is handled by hand, because a shortcut doesn't report when its key is let go. Escape is also heard on the window, because a tooltip keeps the one that hides it.
+The page uses Stet's look, icons, dialog, tooltips and shortcuts. It leaves out toasts, since advice has to stay up until the next throw, and extra/gestures, which pans and zooms where the arc needs only one pointer's position. Practice's shelves and sips are plain buttons, and not a select from widgets/menus, whose list would open over the kitchen and hide the locks until then. Space is handled by hand, because a shortcut doesn't report when its key is let go. Escape is heard on the window, because a tooltip keeps the one that hides it.

@@ -105,8 +105,8 @@ pub const controls: List<Text> = [
 
 // Gives a control the focus and the pointer, for long enough that any tooltip shows.
 pub fn attend_to(tab: BrowserTab, control: Str) {
-  tab.focus(control)
   tab.hover(control)
+  tab.focus(control)
   wait(500ms)
 }
 

@@ -51,7 +51,8 @@ pub fn press(event: KeyEvent) {
     :replay => session.send(:replay)
     :remembered_arc => session.take_remembered_arc()
     :practice => if not event.repeat { session.toggle_practice() }
-    :cancel => session.call_off()
+    // `watch_escape` has already heard this.
+    :cancel => {}
   }
 }
 
@@ -75,12 +76,12 @@ pub fn release(event: KeyEvent) {
   }
 }
 
-// A tooltip that's showing keeps Escape from the page's handler. A sip can't be taken back, so that
-// Escape has to stop the sips too.
+// A tooltip that's showing keeps Escape from the page's handler, so it's heard on the window. In a
+// dialog there's nothing left to call off.
 pub fn watch_escape() {
   window.on_keydown(down => {
     is_chord = down.ctrl_key or down.alt_key or down.meta_key
-    if down.key == "Escape" and not is_chord { session.send(:stop_sipping) }
+    if down.key == "Escape" and not is_chord { session.call_off() }
   }, capture: true)
 }
 

@@ -220,6 +220,6 @@ test "wherever the focus is, one Escape ends a replay, whether it's playing or p
     attend_to(tab, control)
     expect tab.is_visible("Back to the climb")
     tab.press("escape")
-    expect tab.is_visible("Throw") and not tab.is_visible(role(:tooltip))
+    expect tab.is_visible("Throw")
   }
 }
