@@ -112,6 +112,37 @@ test "in a climb no drop refills the bottle, and the one for the level shown cha
   expect water(tab) == "5 sips"
 }
 
+test "a drop or its key that's pressed a moment late stops a climb's sips at the level shown" {
+  set_time_limit(3m)
+  uses_keys = each(true, false)
+  tab = open_game()
+  if uses_keys { tab.press("1") } else { tab.click(drop(1)) }
+  wait_for_water(tab, "5 sips")
+  offered = available(tab)
+  if uses_keys { tab.press("6") } else { press_anyway(tab, 6) }
+  wait(5s)
+  expect water(tab) == "5 sips" and offered.size == 8
+
+  before = tab.screen()
+  expect available(tab) == [1, 2, 3, 4, 5] and chosen(tab).is_empty()
+  press_anyway(tab, 6)
+  tab.press("8")
+  wait(1s)
+  expect tab.screen() == before
+  tab.reload()
+  expect water(tab) == "5 sips"
+}
+
+test "in practice, a drop that's pressed a moment late picks its bottle" {
+  set_time_limit(2m)
+  tab = open_game()
+  for key in ["p", "1"] { tab.press(key) }
+  wait_for_water(tab, "5 sips")
+  tab.press("6")
+  wait(5s)
+  expect water(tab) == "6 sips"
+}
+
 test "the ring moves to the drop that was chosen last, and the player can aim meanwhile" {
   set_time_limit(2m)
   tab = resume_game(saved_text(:floor, 8, 1))
