@@ -81,7 +81,10 @@ pub type Game {
   claim 0 <= @hand.bottle.drops.size - @climb.sips * drops_per_sip <= drops_per_sip
 
   // No goal outlasts the start of a wind-up, a throw or a replay, and none calls for a refill.
-  claim if @goal is some(level) { @phase is :aiming and level < @climb.sips }
+  claim if @goal is some(level) {
+    @phase is :aiming and level < @climb.sips and @climb.shelf != :fridge
+  }
+
   claim every pub method except [handle, pick] { @goal == old @goal }
 
   // The player stands on the shelf that was cheered for, or after a miss, where they threw from.

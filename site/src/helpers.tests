@@ -99,7 +99,13 @@ pub fn time_throw(tab: BrowserTab, flick: Int) {
 
 // Every control that has a tooltip, and one of each other kind.
 pub const controls: List<Text> = [
-  "Practice", "Steady hand", "Sound", "Start over", "Help", "Take a sip", "Replay",
+  "Practice",
+  "Steady hand",
+  "Sound",
+  "Start over",
+  "Help",
+  "Take a sip",
+  "Replay",
   "Set the water to 1 sip",
 ]
 
