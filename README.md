@@ -24,8 +24,8 @@ Outside a dialog, Space flicks wherever the focus is, so use Enter to press anot
 
 A drop below the level shown, or its key, takes the sips down to it, one after another. Each is the same as Take a sip. The first begins at once, or as soon as a sip that's going down has gone. The drop is ringed until its level shows, and you can aim meanwhile, or choose another.
 
-- **A climb has no refills,** so there the drops above the level are unavailable, and don't stop the sips either. In practice, one of those picks that bottle at once.
-- These stop the sips at the level shown: that level's drop, Escape, a wind-up, a throw, a replay, a dialog, going in or out of practice, another tab's move that this one follows, a reload, and a pick in practice, even of what's already picked. Once stopped, the water doesn't go on changing by itself, though the sip that's been counted still goes down.
+- **A climb has no refills,** so there a drop above the level never adds water. While the sips are on their way to a drop, it stops them, and with nothing under way it's unavailable. In practice, one of those picks that bottle at once.
+- These stop the sips at the level shown: that level's drop, a higher one in a climb, Escape, a wind-up, a throw, a replay, a dialog, going in or out of practice, another tab's move that this one follows, a reload, and a pick in practice, even of what's already picked. Once stopped, the water doesn't go on changing by itself, though the sip that's been counted still goes down.
 - Nothing else stops them, such as changing a setting or leaving the window. In a hidden tab they wait, as the rest of the game does.
 - With nothing under way, the drop for the level shown changes nothing.
 - Every drop is unavailable from a wind-up's start to the flight's end, in a replay and after a win. It and its key then do nothing, and aren't kept for later.
@@ -85,7 +85,7 @@ The proofs cover what the game does with each command and as time passes, and ho
 | Water is a whole number of sips, from 0 to 8. | All of it, even for a save that's been edited. | |
 | During a climb, water changes only when the player drinks, and then falls by one sip. | All of it. A sip on the way to a drop counts as drinking. | |
 | The player may drink while aiming, below the top, once the last sip has gone down. | A sip that's asked for is taken then, if there's water, and at no other time. | That a sip goes down within a second. |
-| A drop can be used while aiming, below the top, and in a climb only at or below the level. | Any other drop changes nothing. The game stops heading for a level once the water gets there. | That a drop does bring the water to its level, which in practice may be a refill. |
+| A drop can be used while aiming, below the top. In a climb, one above the level can be used only to stop the sips. | Any other drop changes nothing. Pressing a drop never leaves the game heading for a different one. In a climb, one at or above the level stops them, and neither adds water nor takes any. The game stops heading for a level once the water gets there. | That a drop does bring the water to its level, which in practice may be a refill. |
 | A level reached by its drop gives the same throws as one reached by Take a sip. | Heading for a level, or stopping, changes nothing that a throw depends on. | That each sip on the way is the same as Take a sip. |
 | Once stopped, the water doesn't go on changing by itself. | The level's own drop, a wind-up, a throw, a replay, a pick in practice, and going in or out of practice each stop the sips. After that, time spent aiming neither takes a sip nor starts them again. | That Escape, a dialog, a reload and another tab's move stop them too. |
 | The bottle holds ten drops of simulated water for each sip. | It holds them all at every moment of a throw. Between throws it has at most one sip more, which is being drunk. | That the water stays inside the plastic. |

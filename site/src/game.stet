@@ -187,6 +187,9 @@ pub fn Game.handle(edit self, input: Input) {
     else => if @phase is :aiming and old @goal != @climb.sips { old @goal } else { none }
   }
 
+  // Whichever drop is pressed, the sips never go on toward one that was pressed before it.
+  claim if input is :head_for(level) { @goal is none or @goal == level }
+
   // A goal leaves no other trace, so it can't change a throw.
   claim if input is :head_for(_) | :stop_sipping {
     identical(self, Game { ..old self, goal: @goal })
@@ -367,10 +370,11 @@ pub fn Game.can_sip(self) -> Bool {
 
 // Whether the drop for this level can be used.
 pub fn Game.can_choose(self, level: Sips) -> Bool {
-  // A climb has no refills.
-  claim result
-    == (@phase is :aiming and @climb.shelf != :fridge and (level <= @climb.sips or @is_practice()))
+  // A climb has no refills, so there a drop above the level is only for stopping the sips.
+  spec has_a_use = level <= @climb.sips or @is_practice() or @goal is not none
+  claim result == (@phase is :aiming and @climb.shelf != :fridge and has_a_use)
 
+  if @goal is not none { return true }
   @phase is :aiming and not @is_won() and (level <= @climb.sips or @is_practice())
 }
 

@@ -244,7 +244,7 @@ test "a level reached by its drop gives the same throw as one reached by Take a 
   expect chosen.attempt is not none and chosen.attempt == sipped.attempt
 }
 
-test "a goal ends with its level's drop, a wind-up, a throw or a replay, and nothing else" {
+test "a goal ends with a drop at or above the level, a wind-up, a throw or a replay, and no more" {
   set_time_limit(2m)
   (input, level) = each(
     (Input.stop_sipping, 7),
@@ -255,7 +255,7 @@ test "a goal ends with its level's drop, a wind-up, a throw or a replay, and not
     (Input.pause_at(3), 7),
     (Input.head_for(6), 6),
     (Input.head_for(4), 4),
-    (Input.head_for(8), 5),
+    (Input.head_for(8), 7),
     (Input.aim(xy(30.0, 50.0)), 5),
     (Input.set_flick(9), 5),
     (Input.sip, 5),

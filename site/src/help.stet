@@ -35,7 +35,7 @@ pub view Help(on.close) {
     <p>
       <b>"Press a drop,"</b>
       " or a key from 1 to 8, to sip down to that level while you aim. Escape stops it, and so does "
-      "the drop for the level shown. Only in practice can a drop add water."
+      "the drop for the level shown, or any above it. Only in practice can a drop add water."
     </p>
     <p>
       <b>"Practice"</b>

@@ -83,8 +83,8 @@ pub fn advance(seconds: F64) {
 pub fn choose_drop(level: Sips) {
   claim if not old @game.can_choose(level) { identical(@game, old @game) }
 
-  // Whichever drop is pressed, the sips never go on toward one that was pressed before it.
-  claim @game.goal is none or @game.goal == level
+  // Whichever drop is pressed, it stops the sips or the game hears of it.
+  claim @game.goal is none or send(input: :head_for(level)) called
 
   // In a climb, a drop that isn't below the level neither adds water nor takes any.
   claim if not old @game.is_practice() and level >= old @game.climb.sips {
@@ -92,7 +92,7 @@ pub fn choose_drop(level: Sips) {
   }
 
   if not @game.can_choose(level) { return }
-  if level > @game.climb.sips { return pick_sips(level) }
+  if @game.is_practice() and level > @game.climb.sips { return pick_sips(level) }
   send(:head_for(level))
   take_due_sip()
 }

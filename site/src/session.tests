@@ -268,6 +268,7 @@ test "another tab's move or new climb doesn't disturb a practice flight, and sho
 // Each of these is a key or a button, and they leave the player aiming in the climb.
 const interruptions: List<List<Text>> = [
   ["7"],
+  ["8"],
   ["escape"],
   ["space"],
   ["r", "Back to the climb"],
@@ -327,7 +328,7 @@ test "in practice, a pick stops the sips, and another tab's move doesn't" {
 test "the sips go on after aiming, a setting, time in another tab, or a key that can't be used" {
   set_time_limit(2m)
   tab = resume_game(saved_text(:floor, 8, 1))
-  for key in ["4", "up", "s", "8", "r"] { tab.press(key) }
+  for key in ["4", "up", "s", "r"] { tab.press(key) }
   for setting in ["Sound", "Steady hand"] { tab.click(setting) }
   tab.hide()
   wait(2s)
