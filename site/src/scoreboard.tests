@@ -1,5 +1,7 @@
 import test_tabs { css, role, wait }
-import ./helpers { aim, arc_words, commentary, point_at, progress, resume_game, saved_text, throw }
+import ./helpers {
+  aim, arc_words, commentary, point_at, progress, resume_game, saved_text, storage_key, throw,
+}
 
 with test_tabs
 
@@ -48,6 +50,39 @@ test "an amber arc is explained whatever was said before, and its landing counts
   throw(tab, 88)
   expect commentary(tab) == ["Landed on the step stool!", "Now aim for the chair."]
   expect progress(tab) == ["Shelf 1 of 8", "3 throws"]
+}
+
+test "a bad flick on a green arc is told about the flick, and its mark points to a better one" {
+  set_time_limit(2m)
+  tab = resume_game(saved_text(:stool, 4, 1))
+  aim(tab, :stool, 93.0, 65.0)
+  throw(tab, 30)
+  expect commentary(tab) == ["169° short of upright", "Flick harder, or raise the arc."]
+  expect tab.attribute(css(".marks .harder"), "style") == "left: 30%;"
+  throw(tab, 40)
+  expect commentary(tab)[0] == "110° short of upright"
+  throw(tab, 68)
+  expect commentary(tab)[0] == "Landed on the table!"
+
+  tab.store(:local, storage_key, saved_text(:chair, 8, 5))
+  wait(1s)
+  aim(tab, :chair, 30.0, 54.0)
+  throw(tab, 78)
+  expect commentary(tab) == ["150° past upright", "Flick more gently, or lower the arc."]
+  expect tab.attribute(css(".marks .gentler"), "style") == "left: 78%;"
+}
+
+test "an arc that reaches no higher shelf is told about the arc" {
+  set_time_limit(2m)
+  (shelf, across, rise, flick, headline) = each(
+    (Shelf.floor, 5.0, 30.0, 40, "Off target"),
+    (Shelf.dining_table, 38.0, 70.0, 50, "Mind the lamp!"),
+  )
+
+  tab = resume_game(saved_text(shelf, 8, 1))
+  aim(tab, shelf, across, rise)
+  throw(tab, flick)
+  expect commentary(tab)[0] == headline and tab.count(css(".marks .other")) == 1
 }
 
 test "the message names the shelf that a green or amber arc comes down on, or else the next" {
