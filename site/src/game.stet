@@ -296,6 +296,12 @@ pub fn Game.advance(edit self, seconds: F64) {
     }
   }
 
+  // A player whose arc was green is never told that it was off target.
+  spec forecast = Forecast.of(old @climb.shelf, old @arc)
+  claim if lets_go and forecast.target is not none and forecast.flaw is none {
+    @attempt is some(attempt) and attempt.outcome is not :off_target
+  }
+
   // The climb moves if, and only if, that film ends in a landing on a higher shelf.
   claim @climb.shelf == old @climb.shelf or @has_filmed_landing(@climb.shelf)
   claim every shelf: Shelf {

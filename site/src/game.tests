@@ -1,4 +1,5 @@
 import json
+import random
 
 fn resumed(shelf: Shelf, sips: Int) -> Game {
   Game(json.decode<Climb>("\{\"shelf\":\"{shelf.name}\",\"sips\":{sips},\"throws\":0}"))
@@ -192,6 +193,40 @@ test "a practice throw is the climb's throw, but the bottle comes back with its 
   expect practice.attempt == game.attempt and practice.tally == Tally { landed, thrown: 1 }
   expect practice.stands_at(from.spot, from.top) and practice.arc.peak() == peak
   expect practice.shelf() == from and not practice.is_won()
+}
+
+fn aim_any_green_arc(edit rng: random.Rng) -> Game {
+  loop {
+    (from, sips) = (Shelf.all[rng.below(8)], Sips(rng.below(9)))
+    arc = Arc.toward(xy(F64(rng.below(125)), F64(rng.below(125))), sips)
+    if Forecast.of(from, arc) is Forecast { target: some(_), flaw: none, .. } {
+      return practicing(from, sips, arc.peak())
+    }
+  }
+}
+
+test "a bottle that falls over on a green arc is told how it leaned, unless it hit the lamp" {
+  set_time_limit(5m)
+  var rng = random.new(1)
+  for _ in 0..100 {
+    var game = aim_any_green_arc(edit rng)
+    game.handle(:set_flick(Flick(rng.below(101))))
+    game.handle(:throw)
+    while game.phase is :swinging(_) { game.advance(0.05) }
+
+    Attempt { film, outcome, .. } = game.attempt else panic("the bottle has been let go")
+    is_standing = referee.judge(film.readings) is not :not_standing
+    degrees = film.poses[film.touchdown()].angle.to_degrees()
+    is_upright_after = match outcome {
+      :under_turned(short) => (degrees + F64(short)).to_radians().cos() > 0.999
+      :over_turned(past) => (degrees - F64(past)).to_radians().cos() > 0.999
+      :toppled => degrees.to_radians().cos() > 0.97
+      else => false
+    }
+
+    expect outcome is not :off_target
+    expect is_standing or outcome is :hit_lamp or is_upright_after
+  }
 }
 
 test "the tally and the marks last until the shelf or the water changes, and the replay longer" {
