@@ -72,6 +72,8 @@ That's a guide, and isn't always right. We drew 3,000 random arcs that come down
 
 A test in forecast.tests holds the rule to both limits, on 100 arcs that are drawn in the same way.
 
+The advice after a miss is a guide too, and following it may not land the bottle. A throw on a green arc is never "Off target". Wherever it came down, it gets the message and the mark that it would get on top of the shelf, though one that hits the lamp is still told so.
+
 ## The rules
 
 The proofs cover what the game does with each command and as time passes, and how a move changes the save. For every rule below, these three jobs are only tested:
@@ -102,6 +104,7 @@ The proofs cover what the game does with each command and as time passes, and ho
 | No throw, sip or choice in practice changes the climb, either best score, or which shelves are open. | In practice, no move is saved and no new climb begins, and a practice never turns into a climb. | That leaving brings back the climb, with its arc, marks and replay, and another tab's moves. |
 | Practice is from a shelf below the refrigerator that a climb has reached. | Practice is never on the refrigerator. The save records the highest shelf that a climb has reached, and never lowers it. | That the shelves which can be picked are just those up to that one. |
 | The landing that's remembered got highest, and of those is the latest. | This holds each time that a landing is added, and those for other shelves and water are left alone. | That each landing is added and offered, that a spoiled one is dropped alone, and that none shows before its flight ends. |
+| A throw on a green arc is never "Off target". | It's never judged so, if the arc's forecast was green as it was thrown. | Which arcs are green, and the message and the mark that it gets instead. |
 | Muting silences the game. | No sound starts while the game is muted. | That a sound which has started is cut off, and that each sound comes when it's due. |
 
 The proofs about the whole page rest on Stet's experimental model of pages. Apart from the first rule, they say nothing of someone who edits or clears the browser's storage. Nothing is proved about crashes.

@@ -39,6 +39,8 @@ pub fn Forecast.of(from: Shelf, arc: Arc) -> Forecast {
   }
 }
 
+pub fn Forecast.is_green(self) -> Bool { @target is not none and @flaw is none }
+
 fn is_in_the_way(solid: Solid, point: Vector) -> Bool {
   solid.block.has(point, margin: if solid.shelf is none { cap_distance } else { base_distance })
 }

@@ -484,11 +484,12 @@ fn Game.let_go(edit self) {
   proved require @phase is :swinging(_)
 
   from = @climb.shelf
-  was_amber = @flaw() is not none
+  forecast = Forecast.of(from, @arc)
   film = toss.throw(from, @climb.sips, @arc, @flick)
   if not @is_practice() { @climb.record_throw(film.readings, @is_timed) }
   @hand = Hand(film.last_bottle)
-  @attempt = Frozen.of(Attempt { from, outcome: Outcome.of(film, from), film, was_amber })
+  outcome = Outcome.of(film, from, forecast)
+  @attempt = Frozen.of(Attempt { from, outcome, film, was_amber: forecast.flaw is not none })
   @phase = :flying(0.0)
 }
 

@@ -3,6 +3,7 @@
 import math { tau }
 import ./climb
 import ./course { Shelf }
+import ./forecast { Forecast }
 import ./referee
 import ./shell { Shell }
 import ./toss { Film }
@@ -20,7 +21,7 @@ pub type Outcome =
 // A bottle that comes down within this many degrees of upright had about the right flick.
 const fair_lean = 12
 
-pub fn Outcome.of(film: Film, from: Shelf) -> Outcome {
+pub fn Outcome.of(film: Film, from: Shelf, forecast: Forecast) -> Outcome {
   // The page cheers for exactly those throws that move the climb.
   claim (result is :climbed(_, _)) == (any shelf: Shelf {
     shelf.is_above(from) and climb.is_landing(film.readings, shelf)
@@ -33,7 +34,8 @@ pub fn Outcome.of(film: Film, from: Shelf) -> Outcome {
     :landed(shelf) if shelf.is_above(from) => :climbed(shelf, degrees / 360)
     :landed(shelf) => :no_higher(shelf)
     _ if hits_lamp(film) => :hit_lamp
-    _ if not comes_down_higher(film, from) => :off_target
+    // On a green arc, it's the flick that brought the bottle down badly.
+    _ if not forecast.is_green() and not comes_down_higher(film, from) => :off_target
     :short_of_a_turn => :short_of_a_turn(degrees)
     :not_standing => judge_lean(film.poses[film.touchdown()].angle)
   }

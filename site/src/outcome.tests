@@ -3,8 +3,12 @@ import ./climb { Sips }
 import ./geometry { xy }
 import ./toss { Flick }
 
+fn thrown(from: Shelf, sips: Sips, arc: Arc, flick: Flick) -> Outcome {
+  Outcome.of(toss.throw(from, sips, arc, flick), from, Forecast.of(from, arc))
+}
+
 fn from_floor(across: F64, rise: F64, flick: Flick, sips: Sips = 8) -> Outcome {
-  Outcome.of(toss.throw(:floor, sips, Arc.toward(xy(across, rise), sips), flick), :floor)
+  thrown(:floor, sips, Arc.toward(xy(across, rise), sips), flick)
 }
 
 test "the advice about any flick points toward the ones that land" {
@@ -40,8 +44,7 @@ test "a bottle that finishes its turn on the shelf stands there, and doesn't cou
 }
 
 test "a lob from the table hits the lamp" {
-  film = toss.throw(:dining_table, 8, Arc.toward(xy(38.0, 70.0), 8), 50)
-  expect Outcome.of(film, :dining_table) == :hit_lamp
+  expect thrown(:dining_table, 8, Arc.toward(xy(38.0, 70.0), 8), 50) == :hit_lamp
 }
 
 test "a headline says which way the bottle was out" {
