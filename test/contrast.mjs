@@ -104,6 +104,49 @@ async function checkKey() {
   assert(differ(spin.color, spread.color) && 2 * spin.height < spread.height, "a line and an area");
 }
 
+// Finds every part of the page that has no words, other than the kitchen, and lets each be hidden.
+const findShapes = `{
+  const sheet = new CSSStyleSheet();
+  document.adoptedStyleSheets = [sheet];
+  const shapes = [...document.querySelectorAll("main :not(canvas, svg *)")].flatMap((it, i) => {
+    it.dataset.shape = i;
+    const box = it.getBoundingClientRect();
+    const name = it.cloneNode().outerHTML;
+    const isBare = it.matches("svg") || (it.childElementCount === 0 && it.textContent === "");
+    const parts = ["::before", "::after"].filter(at => getComputedStyle(it, at).content === '""');
+    return (box.width < 2 || box.height < 2 ? [] : [...parts, ...(isBare ? [""] : [])])
+      .map(part => ({ name: name + part, selector: "[data-shape='" + i + "']" + part }));
+  });
+  var hide = selector => sheet.replaceSync(selector + " { visibility: hidden !important }");
+  JSON.stringify(shapes);
+}`;
+
+// How many columns of pixels change when this shape is hidden.
+async function widthShown({ selector }, isChange) {
+  const [box] = await boxes(selector.split("::")[0]);
+  const shown = await picture(box);
+  await ask(`hide("${selector}")`);
+  const hidden = await picture(box);
+  await ask(`hide("nothing")`);
+  return shown[0].filter((_, x) => shown.some((row, y) => isChange(row[x], hidden[y][x]))).length;
+}
+
+// Whatever shows in ordinary colors, however faintly, has to show clearly in forced ones.
+async function checkEveryShape() {
+  await setColors("none", "light");
+  const shapes = JSON.parse(await ask(findShapes));
+  assert(shapes.length > 10, "the shapes were found");
+  for (const shape of shapes) shape.width = await widthShown(shape, (a, b) => `${a}` !== `${b}`);
+
+  const missing = new Set();
+  await inHighContrast(async () => {
+    for (const shape of shapes) {
+      if (2 * (await widthShown(shape, differ)) < shape.width) missing.add(shape.name);
+    }
+  });
+  assert.deepEqual([...missing], []);
+}
+
 async function inHighContrast(...checks) {
   for (const scheme of ["light", "dark"]) {
     await setColors("active", scheme);
@@ -115,6 +158,7 @@ await play(setup, async () => {
   const window = { width: 1366, height: 680, deviceScaleFactor: 1, mobile: false };
   await call("Emulation.setDeviceMetricsOverride", window);
   await until(`document.querySelectorAll(".stairs i").length === 8`);
+  await checkEveryShape();
   await inHighContrast(checkStairs);
 
   await click("Practice");
@@ -124,5 +168,6 @@ await play(setup, async () => {
   // The needle is moved clear of the marks.
   await setFlick(10);
   await until(`document.querySelectorAll(".marks i").length === 3`);
+  await checkEveryShape();
   await inHighContrast(checkMeter, checkKey);
 });
