@@ -113,6 +113,7 @@ Everything else is only tested:
 
 - **The physics:** angular momentum is kept, and water slows the spin and deadens a bounce. Some throw gets from each shelf to the next with any amount of water, and a light bottle can skip a shelf.
 - **The guidance:** the arc's colors, the advice and the tally. The view shows every green or amber arc, and no control covers it.
+- **High contrast:** test/contrast.mjs checks pictures from Chromium with forced colors, light and dark. The meter's bar, marks and star, the chart's key and the stairs all show.
 - **Suspended audio:** test/audio.mjs checks in Chromium that it comes back with the next sip or throw, unless the game is muted. No test hears what comes out of the browser.
 
 Where the brief is silent, these are the rules and limits:

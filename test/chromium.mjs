@@ -19,7 +19,7 @@ const profile = await mkdtemp(join(tmpdir(), "bottle-"));
 const chromium = spawn(
   process.env.CHROME_PATH ?? "chromium",
   ["--headless", "--no-sandbox", "--remote-debugging-pipe", `--user-data-dir=${profile}`],
-  { stdio: ["ignore", "ignore", "ignore", "pipe", "pipe"], timeout: 120_000 },
+  { stdio: ["ignore", "ignore", "ignore", "pipe", "pipe"], timeout: 300_000 },
 );
 
 // The DevTools protocol is JSON, with a zero byte after each message.

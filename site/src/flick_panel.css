@@ -111,3 +111,16 @@
   touch-action: none;
   -webkit-touch-callout: none;
 }
+
+/* Forced colors replace any background that isn't one of the theme's own. */
+@media (forced-colors: active) {
+  .meter input {
+    border: 1px solid CanvasText;
+  }
+
+  .marks i,
+  .star,
+  .marks .star {
+    background: CanvasText;
+  }
+}

@@ -170,3 +170,14 @@
     font-size: 1.15rem;
   }
 }
+
+/* Forced colors replace the stairs' own, so a step is hollow until it's reached. */
+@media (forced-colors: active) {
+  .stairs i {
+    border: 1px solid CanvasText;
+  }
+
+  .stairs .reached {
+    background: CanvasText;
+  }
+}

@@ -44,6 +44,9 @@ polyline {
   width: 0.7rem;
   margin-right: 0.25rem;
   vertical-align: middle;
+
+  /* Forced colors leave the chart alone, so its key has to keep the same colors. */
+  forced-color-adjust: none;
 }
 
 .turns::before {
