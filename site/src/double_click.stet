@@ -19,6 +19,7 @@ pub fn watch_outside(canvas: HTMLCanvasElement) {
   }, capture: true)
 }
 
+// Notes a click that has just lifted here. The canvas calls this for those of its own that count.
 pub fn note(place: Vector) { @last_click = Click { time: Clock.monotonic(), place } }
 
 pub fn is_second_click(press: PointerEvent) -> Bool {

@@ -377,11 +377,13 @@ pub fn Game.can_sip(self) -> Bool {
 // Whether the drop for this level can be used.
 pub fn Game.can_choose(self, level: Sips) -> Bool {
   // A climb has no refills, so there a drop above the level is only for stopping the sips.
-  spec has_a_use = level <= @climb.sips or @is_practice() or @goal is not none
-  claim result == (@phase is :aiming and @climb.shelf != :fridge and has_a_use)
+  claim result
+    == (@phase is :aiming
+      and @climb.shelf != :fridge
+      and (level <= @climb.sips or @is_practice() or @goal is not none))
 
-  if @goal is not none { return true }
-  @phase is :aiming and not @is_won() and (level <= @climb.sips or @is_practice())
+  has_a_use = level <= @climb.sips or @is_practice() or @goal is not none
+  @phase is :aiming and not @is_won() and has_a_use
 }
 
 // Whether it's time for the next sip on the way to the goal.
