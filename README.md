@@ -47,7 +47,7 @@ For each shelf and amount of water, the browser remembers one landing on a highe
 
 **My arc** (M) sets that landing's arc, and not its flick. Whenever that arc is set, a star on the meter marks the flick that landed, and the words under the meter give it too.
 
-A landing is saved as the bottle is let go, as the climb is, so a reload in mid-flight keeps it. Until the flight ends, the tab that threw shows the landings and the best scores as they were before. Other tabs show them at once, as they do the climb. If a landing can't be saved, its message says so.
+A landing is saved as the bottle is let go, as the climb is, so a reload in mid-flight keeps it. Until the flight ends, the tab that threw shows the landings and the best scores as they were before. Other tabs show them at once, as they do the climb. If a landing can't be saved, its message says so, unless the arc is amber.
 
 ## The timed best
 
@@ -126,14 +126,18 @@ Where the brief is silent, these are the rules and limits:
 - A tap or a click on a replay only ends it. Climb again takes only a press that began on it.
 - A press in the kitchen or on Climb again does nothing if it comes within half a second and 40 pixels of a click on a replay or on something else. So a double click on a replay, or on a button that vanishes, neither aims nor starts a new climb.
 - "Flip it onto" names the shelf on which a green or amber arc comes down, and the next shelf for any other arc.
-- While the arc is amber, its warning takes the place of any other advice. A miss with it leaves a mark that points to no other flick, and its message goes once the arc is no longer amber.
+- While the arc is amber, its warning takes the place of any other advice, and of the news that a landing wasn't saved. A miss with it leaves a mark that points to no other flick, and its message goes once the arc is no longer amber.
+- "Flick harder, or raise the arc" can be said at flick 100.
+- Leaving the page doesn't stop the sips on the way to a drop. They go on when the player returns, from another tab or by Back, unless the page has been reloaded.
+- With reduced motion, the view doesn't follow the bottle, which can leave it.
+- On the smallest phones, the result has to be scrolled to reach Climb again.
 - A throw counts as soon as it's let go, so reloading doesn't undo it.
-- A save can't be read if it has 9 sips, say, or a count of throws or either best score above a billion. The page then opens on a new climb, with the first settings, no best scores and only the floor open. Every throw counts, so that also goes for a climb that's played past a billion and then reloaded.
+- A save can't be read if it has 9 sips, say, or a count of throws or either best score above a billion. The page then opens on a new climb, with the first settings, no best scores and only the floor open, and doesn't say why. Every throw counts, so that also goes for a climb that's played past a billion and then reloaded.
 - Landings are saved apart from the climb, so neither is lost if the other can't be read. A landing that can't be read is dropped alone. That includes one that's no higher than its start, or whose arc is out of its bottle's reach.
 - A reload keeps the climb, the best scores, the open shelves, the landings and the settings. It doesn't keep the arc, the flick or the marks of misses, and a move in another tab resets those too.
 - There's no lock on storage, so of two tabs' saves within a few milliseconds, one may be lost.
 - If a tab moves before it has heard of another's move, its own is dropped, and it catches up.
-- If a save fails, the page says so and plays on. That tab stops following the others until it can save again, and if one of them saves first, it stays by itself until it's reloaded, which drops its moves.
+- If a save fails, the page says so and plays on. Its notice can cover part of the throw button, and once dismissed, doesn't come back for later failures. That tab stops following the others until it can save again, and if one of them saves first, it stays by itself until it's reloaded, which drops its moves.
 
 ## The code
 
