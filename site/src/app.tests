@@ -1,7 +1,7 @@
 import test_tabs { BrowserTab, css, wait }
-import ./course { Shelf }
 import ./helpers {
-  aim, commentary, open_game, progress, resume_game, saved_text, shows_water, storage_key, throw,
+  aim, commentary, follow_route, open_game, progress, resume_game, saved_text, shows_water,
+  storage_key, throw, water,
 }
 
 with test_tabs
@@ -29,7 +29,7 @@ test "a miss is explained, and returns the bottle with all its water" {
 
   wait(2s)
   expect progress(tab) == ["Shelf 0 of 8", "2 throws"]
-  expect tab.texts(css(".water b")) == ["8 sips"] and shows_water(tab, :floor, 10.5)
+  expect water(tab) == "8 sips" and shows_water(tab, :floor, 10.5)
 }
 
 test "each sip lowers the water, until there's none to drink" {
@@ -37,7 +37,7 @@ test "each sip lowers the water, until there's none to drink" {
   for left in reverse 0..8 {
     tab.click("Take a sip")
     wait(1s)
-    expect tab.texts(css(".water b")) == [if left == 1 { "1 sip" } else { "{left} sips" }]
+    expect water(tab) == if left == 1 { "1 sip" } else { "{left} sips" }
     expect tab.count(css(".drops .full")) == left
 
     // A sip is about 1.5 cm deep.
@@ -48,30 +48,10 @@ test "each sip lowers the water, until there's none to drink" {
   expect tab.is_disabled("Take a sip")
 }
 
-const route: List<(Shelf, F64, F64, Int)> = [
-  (:floor, 32.0, 41.0, 60),
-  (:stool, 45.0, 43.0, 60),
-  (:chair, 40.0, 48.0, 57),
-  (:dining_table, 46.0, 38.0, 63),
-  (:counter, 30.0, 49.0, 56),
-  (:microwave, 47.0, 37.0, 63),
-  (:spice_rack, 27.0, 39.0, 59),
-  (:bookshelf, 39.0, 67.0, 49),
-]
-
-fn climb_to_the_top(tab: BrowserTab) {
-  for i, (shelf, across, rise, flick) in route {
-    wait(1s)
-    aim(tab, shelf, across, rise)
-    throw(tab, flick)
-    expect progress(tab)[0] == "Shelf {i + 1} of 8"
-  }
-}
-
 test "a whole climb ends on the refrigerator, and a worse one leaves the record alone" {
   set_time_limit(3m)
   tab = open_game()
-  climb_to_the_top(tab)
+  follow_route(tab, :floor)
   for key in ["space", "s"] { tab.press(key) }
   wait(1s)
   expect tab.texts(css(".victory p"))[..2]
@@ -79,13 +59,12 @@ test "a whole climb ends on the refrigerator, and a worse one leaves the record 
 
   tab.click("Climb again")
   throw(tab, 0)
-  climb_to_the_top(tab)
+  follow_route(tab, :floor)
   expect tab.texts(css(".victory p"))[..2] == ["9 throws, with 8 sips left.", "Your best is 8."]
 }
 
 fn finish_from_bookshelf(tab: BrowserTab) -> List<Text> {
-  aim(tab, :bookshelf, 39.0, 67.0)
-  throw(tab, 49)
+  follow_route(tab, :bookshelf)
   tab.texts(css(".victory p"))[..2]
 }
 

@@ -1,35 +1,22 @@
-import test_tabs { BrowserTab, css, open_blank_tab, wait }
+import test_tabs { BrowserTab, css, wait }
 import ./geometry { Vector, xy }
-import ./helpers { aim, aims, progress, resume_game, saved_text, storage_key, throw }
+import ./helpers {
+  aim, aims, follow_route, place_of, progress, resume_game, saved_text, storage_key, throw,
+}
 
 with test_tabs
 
 const won: List<Text> = ["Shelf 8 of 8", "8 throws"]
 const begun: List<Text> = ["Shelf 0 of 8", "0 throws"]
 
-fn aim_at_the_fridge(width: Int, height: Int, has_touch: Bool) -> BrowserTab {
-  tab = open_blank_tab()
-  if has_touch { tab.add_touch_screen() }
-  tab.store(:local, storage_key, saved_text(:bookshelf, 8, 7))
-  tab.resize(width, height)
-  tab.visit("/")
-  tab.set_frame_rate(10)
-  wait(500ms)
-  aim(tab, :bookshelf, 39.0, 67.0)
-  tab
-}
-
-// Where the middle of this button is on the canvas.
-fn place_of(tab: BrowserTab, button: Str) -> Vector {
-  (box, kitchen) = (tab.bounding_box(button), tab.bounding_box(css("canvas")))
-  xy(box.x + box.width / 2.0 - kitchen.x, box.y + box.height / 2.0 - kitchen.y)
-}
-
 test "a tap on the winning replay brings back the result, and a later one climbs again" {
   set_time_limit(3m)
-  (width, height) = each((390, 844), (844, 390))
-  tab = aim_at_the_fridge(width, height, true)
-  throw(tab, 49)
+  tab = resume_game(
+    saved_text(:bookshelf, 8, 7),
+    size: each((390, 844), (844, 390)),
+    has_touch: true,
+  )
+  follow_route(tab, :bookshelf)
   place = place_of(tab, "Climb again")
   for (is_paused, held) in [(false, 0ms), (true, 0ms), (false, 333ms)] {
     tab.tap("Replay")
@@ -48,8 +35,8 @@ test "a tap on the winning replay brings back the result, and a later one climbs
 
 test "a double click on the winning replay brings back the result, which outlasts a reload" {
   set_time_limit(2m)
-  tab = aim_at_the_fridge(1366, 680, false)
-  throw(tab, 49)
+  tab = resume_game(saved_text(:bookshelf, 8, 7), size: (1366, 680))
+  follow_route(tab, :bookshelf)
   place = place_of(tab, "Climb again")
   tab.click("Replay")
   wait(600ms)
@@ -107,8 +94,8 @@ type Cover = replay | paused_replay | flight | practice | other_tabs_climb | hel
 test "however the result appears under a press, only a press that began on its button climbs again" {
   set_time_limit(5m)
   cover = each(Cover.all)
-  tab = aim_at_the_fridge(390, 844, true)
-  throw(tab, 49)
+  tab = resume_game(saved_text(:bookshelf, 8, 7), size: (390, 844), has_touch: true)
+  follow_route(tab, :bookshelf)
   (place, saved) = (middle(tab, "Climb again"), tab.stored(:local, storage_key))
   for gesture in Gesture.all {
     match cover {

@@ -1,5 +1,5 @@
 // Steps and questions that the page tests share.
-import test_tabs { BrowserTab, TestColor, css, open_blank_tab, open_tab, wait }
+import test_tabs { BrowserTab, TestColor, css, open_blank_tab, wait }
 import ./camera { Camera }
 import ./climb { Sips }
 import ./course { Shelf }
@@ -7,18 +7,8 @@ import ./forecast
 import ./geometry { Vector, xy }
 import ./toss { release_point }
 
-pub fn open_game(has_steady_hand: Bool = true) -> BrowserTab {
-  tab = open_tab("/")
-  tab.resize(900, 640)
-  tab.set_frame_rate(10)
-  if has_steady_hand { tab.click("Steady hand") }
-
-  // The camera opens on the whole kitchen, and then moves in.
-  wait(4500ms)
-  tab
-}
-
 pub const storage_key = "flip-the-bottle"
+pub const landings_key = "flip-the-bottle-landings"
 
 // What the browser holds after an earlier visit, by a player who likes a steady hand.
 pub fn saved_text(shelf: Shelf, sips: Int, throws: Int, best: Int? = none) -> Text {
@@ -27,13 +17,29 @@ pub fn saved_text(shelf: Shelf, sips: Int, throws: Int, best: Int? = none) -> Te
   "\{\"climb\":{climb},\"fewest_throws\":{fewest},\"has_steady_hand\":true}"
 }
 
-pub fn resume_game(saved: Str) -> BrowserTab {
+// Opens the page on this save, or with none, on whatever the browser already holds.
+pub fn resume_game(
+  saved: Str?,
+  size: (Int, Int) = (900, 640),
+  has_touch: Bool = false,
+  pixel_ratio: F64 = 1.0,
+) -> BrowserTab {
   tab = open_blank_tab()
-  tab.store(:local, storage_key, saved)
-  tab.resize(900, 640)
+  if has_touch { tab.add_touch_screen() }
+  if saved is some(text) { tab.store(:local, storage_key, text) }
+  tab.resize(size.0, size.1, pixel_ratio: pixel_ratio)
   tab.visit("/")
   tab.set_frame_rate(10)
   wait(500ms)
+  tab
+}
+
+pub fn open_game(has_steady_hand: Bool = true) -> BrowserTab {
+  tab = resume_game(none)
+  if has_steady_hand { tab.click("Steady hand") }
+
+  // The camera opens on the whole kitchen, and then moves in.
+  wait(4s)
   tab
 }
 
@@ -45,6 +51,15 @@ pub fn pixel(tab: BrowserTab, shelf: Shelf, x: F64, y: F64) -> Vector {
   Camera.overlooking(shelf, forecast.furthest(shelf, sips), covered)
     .to_screen(xy(x, y), xy(box.width, box.height))
 }
+
+// Where the middle of this button is on the canvas.
+pub fn place_of(tab: BrowserTab, button: Str) -> Vector {
+  (box, kitchen) = (tab.bounding_box(button), tab.bounding_box(css("canvas")))
+  xy(box.x + box.width / 2.0 - kitchen.x, box.y + box.height / 2.0 - kitchen.y)
+}
+
+pub const green = TestColor { r: 63, g: 148, b: 104, a: 255 }
+pub const amber = TestColor { r: 217, g: 127, b: 0, a: 255 }
 
 pub fn color(tab: BrowserTab, shelf: Shelf, x: F64, y: F64) -> TestColor {
   point = pixel(tab, shelf, x, y)
@@ -121,9 +136,10 @@ pub fn skip_ahead(tab: BrowserTab) {
   wait(500ms)
 }
 
-// With 8 sips, these throws climb the whole way.
+// With 8 sips, these throws climb the whole way. The first isn't the arc that a climb begins with,
+// so that every one needs its drag.
 const route: List<(Shelf, F64, F64, Int)> = [
-  (:floor, 33.0, 40.0, 62),
+  (:floor, 32.0, 41.0, 60),
   (:stool, 45.0, 43.0, 60),
   (:chair, 40.0, 48.0, 57),
   (:dining_table, 46.0, 38.0, 63),
@@ -143,6 +159,8 @@ pub fn follow_route(tab: BrowserTab, from: Shelf) {
       time_throw(tab, flick)
       skip_ahead(tab)
     }
+
+    expect progress(tab)[0] == "Shelf {Int(shelf) + 1} of 8"
   }
 }
 
@@ -161,7 +179,11 @@ pub fn bests_in_help(tab: BrowserTab) -> List<Text> {
 
 pub fn tally(tab: BrowserTab) -> Text { progress(tab)[1] }
 
-pub fn water(tab: BrowserTab) -> Text { tab.texts(css(".water b"))[0] }
+pub fn water(tab: BrowserTab) -> Text {
+  levels = tab.texts(css(".water b"))
+  expect levels.size == 1
+  levels[0]
+}
 
 // Waits no longer than it takes for this level to show.
 pub fn wait_for_water(tab: BrowserTab, level: Str) {
@@ -178,8 +200,6 @@ pub fn aims(tab: BrowserTab, from: Shelf, across: Int, rise: Int) -> Bool {
   arc_words(tab)
     .starts_with("From the {from.title}, the arc peaks {across} cm across and {rise} cm up")
 }
-
-pub const landings_key = "flip-the-bottle-landings"
 
 pub fn arcs_on_offer(tab: BrowserTab) -> List<Text> { tab.texts(css(".my-arc")) }
 

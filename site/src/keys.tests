@@ -1,8 +1,6 @@
 import test_tabs { css, open_tab, role, wait }
 import ./arc { Arc }
-import ./helpers {
-  arc_words, attend_to, controls, open_game, progress, throw, wait_for_water, water,
-}
+import ./helpers { aims, attend_to, controls, open_game, progress, throw, wait_for_water, water }
 
 with test_tabs
 
@@ -10,7 +8,7 @@ test "the arrow keys move the arc, unless a slider has the focus" {
   tab = open_game()
   for key in ["up", "up", "down", "right", "right", "right", "left"] { tab.press(key) }
   tab.press_in("Flick", "right")
-  expect arc_words(tab).contains("37 cm across and 42 cm up") and tab.value("Flick") == "1"
+  expect aims(tab, :floor, 37, 42) and tab.value("Flick") == "1"
 }
 
 test "holding S, or Enter on the sip button, takes just one sip" {
@@ -20,7 +18,7 @@ test "holding S, or Enter on the sip button, takes just one sip" {
   tab.key_down(key)
   wait(1s)
   tab.key_repeat(key)
-  expect tab.texts(css(".water b")) == ["7 sips"]
+  expect water(tab) == "7 sips"
 }
 
 test "a number key heads for its level, until Escape or another number" {
@@ -74,7 +72,7 @@ test "Space flicks, and doesn't press the sip button that has the focus" {
   tab.key_up("space")
   wait(300ms)
   tab.press("space")
-  expect progress(tab) == ["Shelf 1 of 8", "1 throw"] and tab.texts(css(".water b")) == ["8 sips"]
+  expect progress(tab) == ["Shelf 1 of 8", "1 throw"] and water(tab) == "8 sips"
 }
 
 test "keys do nothing to the game while the help is open" {
@@ -82,9 +80,9 @@ test "keys do nothing to the game while the help is open" {
   tab.click("Help")
   for key in ["s", "3"] { tab.press(key) }
   tab.click("Got it")
-  expect tab.texts(css(".water b")) == ["8 sips"]
+  expect water(tab) == "8 sips"
   tab.press("s")
-  expect tab.texts(css(".water b")) == ["7 sips"]
+  expect water(tab) == "7 sips"
 }
 
 test "Space presses a dialog's button, even after a flick" {
@@ -113,7 +111,7 @@ test "no game key does anything with Ctrl, Alt or Meta, wherever the focus is" {
   for modifier in ["ctrl", "alt", "meta"] {
     for command in commands {
       tab.press("{modifier}+{command.keys}")
-      expect progress(tab)[1] == "1 throw" and tab.texts(css(".water b")) == ["8 sips"]
+      expect progress(tab)[1] == "1 throw" and water(tab) == "8 sips"
     }
 
     wait(1s)
@@ -130,7 +128,7 @@ test "the arrow keys still set the flick after a throw" {
   }
 
   tab.press("right")
-  expect tab.value("Flick") == "2" and arc_words(tab).contains("33 cm across")
+  expect tab.value("Flick") == "2" and aims(tab, :floor, 33, 40)
 }
 
 test "a control keeps the focus while the game is busy, and does nothing until it's free" {

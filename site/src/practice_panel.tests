@@ -1,10 +1,10 @@
-import test_tabs { BrowserTab, TestColor, css, open_blank_tab, wait }
+import test_tabs { BrowserTab, css, wait }
 import ./forecast { Forecast }
 import ./arc { Arc }
 import ./geometry { xy }
 import ./toss { release_point }
 import ./helpers {
-  aim, aims, color, marked_flick, pixel, bests_in_help, commentary, open_game, progress,
+  aim, aims, bests_in_help, color, commentary, green, marked_flick, open_game, pixel, progress,
   resume_game, saved_text, shows_water, storage_key, tally, throw, water,
 }
 
@@ -137,19 +137,14 @@ fn expect_room(tab: BrowserTab, width: Int, height: Int) {
 test "on a phone either way up, a skip can be practiced by touch alone, with nothing in its way" {
   set_time_limit(4m)
   (width, height) = each((390, 844), (844, 390), (360, 640), (375, 553))
-  tab = open_blank_tab()
-  tab.add_touch_screen()
-  tab.store(:local, storage_key, saved_text(:floor, 8, 1, best: 9))
-  tab.resize(width, height, pixel_ratio: 2.0)
-  tab.visit("/")
-  tab.set_frame_rate(10)
+  saved = saved_text(:floor, 8, 1, best: 9)
+  tab = resume_game(saved, size: (width, height), has_touch: true, pixel_ratio: 2.0)
   for label in ["Practice", "counter", "3 sips"] { tab.tap(label) }
   wait(2s)
   drag_finger_to(tab, 79.0, 88.0)
   expect aims(tab, :counter, 79, 88)
   expect_room(tab, width, height)
 
-  green = TestColor { r: 63, g: 148, b: 104, a: 255 }
   (handle, path) = (
     release_point(:counter) + xy(79.0, 88.0),
     Forecast.of(:counter, Arc.toward(xy(79.0, 88.0), 3)).path,

@@ -1,7 +1,7 @@
 import test_tabs { BrowserTab, wait }
 import ./helpers {
-  aim, bests_in_help, follow_route, open_game, progress, result, resume_game, saved_text,
-  skip_ahead, throw, time_throw,
+  aim, bests_in_help, follow_route, open_game, result, resume_game, saved_text, skip_ahead, throw,
+  time_throw,
 }
 
 const timed = "This climb was timed."

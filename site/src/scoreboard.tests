@@ -1,6 +1,7 @@
 import test_tabs { css, role, wait }
 import ./helpers {
-  aim, arc_words, commentary, point_at, progress, resume_game, saved_text, storage_key, throw,
+  aim, amber, arc_words, commentary, point_at, progress, resume_game, saved_text, storage_key,
+  throw,
 }
 
 with test_tabs

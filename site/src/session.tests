@@ -1,4 +1,4 @@
-import test_tabs { css, open_blank_tab, open_tab, wait }
+import test_tabs { css, open_tab, wait }
 import ./course { Shelf }
 import ./helpers {
   aim, aims, commentary, open_game, progress, resume_game, saved_text, skip_ahead, storage_key,
@@ -15,7 +15,7 @@ test "a reload keeps the shelf and the water, and can't undo a throw that's in t
   tab.click("Throw")
   wait(1s)
   tab.reload()
-  expect progress(tab) == ["Shelf 1 of 8", "2 throws"] and tab.texts(css(".water b")) == ["7 sips"]
+  expect progress(tab) == ["Shelf 1 of 8", "2 throws"] and water(tab) == "7 sips"
 }
 
 test "starting over asks first" {
@@ -29,7 +29,7 @@ test "starting over asks first" {
   tab.click("Start over")
   tab.click("Back to the floor")
   tab.reload()
-  expect progress(tab) == ["Shelf 0 of 8", "0 throws"] and tab.texts(css(".water b")) == ["8 sips"]
+  expect progress(tab) == ["Shelf 0 of 8", "0 throws"] and water(tab) == "8 sips"
 }
 
 test "two tabs share one climb, even while one of them has the bottle in the air" {
@@ -42,7 +42,7 @@ test "two tabs share one climb, even while one of them has the bottle in the air
   second.click("Take a sip")
   wait(200ms)
   for tab in [first, second] {
-    expect progress(tab) == ["Shelf 1 of 8", "1 throw"] and tab.texts(css(".water b")) == ["7 sips"]
+    expect progress(tab) == ["Shelf 1 of 8", "1 throw"] and water(tab) == "7 sips"
   }
 }
 
@@ -60,9 +60,9 @@ test "a tab that hasn't yet heard from another can't bring back water or undo a 
   tab.store(:local, storage_key, saved_text(:chair, 2, 4), is_heard: false)
   tab.click(each("Take a sip", "Throw", "Sound"))
   wait(1s)
-  expect progress(tab) == ["Shelf 2 of 8", "4 throws"] and tab.texts(css(".water b")) == ["2 sips"]
+  expect progress(tab) == ["Shelf 2 of 8", "4 throws"] and water(tab) == "2 sips"
   tab.reload()
-  expect progress(tab) == ["Shelf 2 of 8", "4 throws"] and tab.texts(css(".water b")) == ["2 sips"]
+  expect progress(tab) == ["Shelf 2 of 8", "4 throws"] and water(tab) == "2 sips"
 }
 
 test "a tab that still shows an old win asks before it ends another tab's climb" {
@@ -83,15 +83,13 @@ test "a climb goes on while it can't be saved, and is saved once there's room" {
   tab.set_storage_full(false)
   tab.click("Take a sip")
   tab.reload()
-  expect progress(tab) == ["Shelf 1 of 8", "2 throws"] and tab.texts(css(".water b")) == ["6 sips"]
+  expect progress(tab) == ["Shelf 1 of 8", "2 throws"] and water(tab) == "6 sips"
 }
 
 test "a saved climb is used only if its water is a whole number of sips that fits" {
   (saved, shown) = each(("3", "3 sips"), ("9", "8 sips"), ("-1", "8 sips"), ("2.5", "8 sips"))
-  tab = open_blank_tab()
-  tab.store(:local, storage_key, `{"climb":{"shelf":"chair","throws":4,"sips":` + saved + "}}")
-  tab.visit("/")
-  expect tab.texts(css(".water b")) == [shown]
+  tab = resume_game(`{"climb":{"shelf":"chair","throws":4,"sips":` + saved + "}}")
+  expect water(tab) == shown
 }
 
 test "the settings outlast a reload" {
@@ -129,7 +127,7 @@ test "a setting's button changes it from what was showing, whatever another tab 
 
 test "a saved count that's too large to add to doesn't stop the game" {
   tab = resume_game(saved_text(:chair, 3, 72057594037927936))
-  expect progress(tab) == ["Shelf 0 of 8", "0 throws"] and tab.texts(css(".water b")) == ["8 sips"]
+  expect progress(tab) == ["Shelf 0 of 8", "0 throws"] and water(tab) == "8 sips"
 
   tab.click("Steady hand")
   throw(tab, 62)

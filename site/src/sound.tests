@@ -1,5 +1,5 @@
-import test_tabs { BrowserTab, css, wait }
-import ./helpers { open_game, progress, resume_game, saved_text, storage_key }
+import test_tabs { BrowserTab, wait }
+import ./helpers { open_game, progress, resume_game, saved_text, storage_key, water }
 
 data SilentSpeaker {}
 
@@ -44,7 +44,7 @@ test "muting silences the game, even after a reload, until the sound is turned b
   tab.reload()
   tab.click("Take a sip")
   wait(1s)
-  expect progress(tab) == ["Shelf 1 of 8", "1 throw"] and tab.texts(css(".water b")) == ["6 sips"]
+  expect progress(tab) == ["Shelf 1 of 8", "1 throw"] and water(tab) == "6 sips"
   expect Speaker.play.calls.is_empty()
 
   tab.click("Sound")

@@ -1,15 +1,12 @@
 import test_tabs { BrowserTab, TestColor, css, wait }
 import ./course { Shelf }
 import ./helpers {
-  aim, arc_words, color, commentary, open_game, pixel, point_at, progress, resume_game, saved_text,
-  shows_water, throw,
+  aim, aims, amber, arc_words, color, commentary, follow_route, green, open_game, pixel, place_of,
+  point_at, progress, resume_game, saved_text, shows_water, throw, water,
 }
 import ./shell { Shell }
 
 with test_tabs
-
-const green = TestColor { r: 63, g: 148, b: 104, a: 255 }
-const amber = TestColor { r: 217, g: 127, b: 0, a: 255 }
 
 test "the stool is drawn where the bottle will find it" {
   expect color(open_game(), :floor, 112.0, 19.0) == TestColor { r: 226, g: 84, b: 59, a: 255 }
@@ -172,19 +169,18 @@ test "however the arc is moved, its limit shows for a moment and then goes" {
 test "a double click on Climb again leaves the first arc alone" {
   set_time_limit(2m)
   tab = resume_game(saved_text(:bookshelf, 8, 7))
-  aim(tab, :bookshelf, 39.0, 67.0)
-  throw(tab, 49)
+  follow_route(tab, :bookshelf)
   wait(3s)
   tab.click("Climb again")
   wait(150ms)
   tab.pointer_down()
   tab.pointer_up()
-  expect progress(tab) == ["Shelf 0 of 8", "0 throws"] and tab.texts(css(".water b")) == ["8 sips"]
-  expect arc_words(tab).contains("33 cm across and 40 cm up")
+  expect progress(tab) == ["Shelf 0 of 8", "0 throws"] and water(tab) == "8 sips"
+  expect aims(tab, :floor, 33, 40)
 
   wait(1s)
   aim(tab, :floor, 35.0, 55.0)
-  expect arc_words(tab).contains("35 cm across and 55 cm up")
+  expect aims(tab, :floor, 35, 55)
 }
 
 // Opens a game in which this button is showing over the kitchen.
@@ -212,24 +208,28 @@ test "the second click or tap on any button that vanishes doesn't aim, and a lat
   set_time_limit(4m)
   button = each("Climb again", "Back to the floor", "Cancel", "Got it", "Dismiss")
   tab = open_with_button(button)
-  (box, kitchen) = (tab.bounding_box(button), tab.bounding_box(css("canvas")))
-  (x, y) = (box.x + box.width / 2.0 - kitchen.x, box.y + box.height / 2.0 - kitchen.y)
+  place = place_of(tab, button)
+  from: Shelf = if button == "Climb again" or button == "Back to the floor" {
+    :floor
+  } else {
+    :stool
+  }
 
   // A finger doesn't come down in quite the same place twice.
   is_finger = each(false, true)
   if is_finger { tab.tap(button) } else { tab.click(button) }
-  for (pause, aims) in [(400ms, false), (1500ms, true)] {
+  for (pause, moves_the_arc) in [(400ms, false), (1500ms, true)] {
     wait(pause)
     if is_finger {
-      tab.finger_down(css("canvas"), x + 12.0, y - 8.0)
+      tab.finger_down(css("canvas"), place.x + 12.0, place.y - 8.0)
       tab.finger_up()
     } else {
-      tab.point_at(css("canvas"), x, y)
+      tab.point_at(css("canvas"), place.x, place.y)
       tab.pointer_down()
       tab.pointer_up()
     }
 
-    expect arc_words(tab).contains("33 cm across and 40 cm up") != aims
+    expect aims(tab, from, 33, 40) != moves_the_arc
   }
 }
 
@@ -238,21 +238,13 @@ test "a quick press aims if it's away from the last button, or follows one in th
   tab.click("Cancel")
   for across in [20, 22] {
     aim(tab, :stool, F64(across), 60.0)
-    expect arc_words(tab).contains("{across} cm across and 60 cm up")
+    expect aims(tab, :stool, across, 60)
   }
-}
-
-fn resume_at_size(shelf: Shelf, sips: Int, width: Int, height: Int) -> BrowserTab {
-  tab = resume_game(saved_text(shelf, sips, 1))
-  tab.resize(width, height)
-  wait(1500ms)
-  tab
 }
 
 test "on a phone, a skip from the stool can be dragged to, seen and landed" {
   set_time_limit(2m)
-  (width, height) = each((390, 844), (844, 390))
-  tab = resume_at_size(:stool, 4, width, height)
+  tab = resume_game(saved_text(:stool, 4, 1), size: each((390, 844), (844, 390)))
   aim(tab, :stool, 93.0, 65.0)
   wait(200ms)
   expect arc_words(tab).ends_with("93 cm across and 65 cm up, and comes down on the table.")
@@ -266,7 +258,11 @@ test "on a phone, a skip from the stool can be dragged to, seen and landed" {
 test "the handle of a high skip is clear of the message, whether it's green or amber" {
   set_time_limit(2m)
   (width, height) = each((1366, 680), (844, 390), (360, 640))
-  tab = resume_at_size(:counter, 3, width, height)
+  tab = resume_game(saved_text(:counter, 3, 1))
+
+  // The view has to follow a window that changes size.
+  tab.resize(width, height)
+  wait(1500ms)
   for (across, rise, shade) in [(79.0, 88.0, green), (41.0, 101.0, amber)] {
     aim(tab, :counter, across, rise)
     wait(200ms)
@@ -280,14 +276,13 @@ test "the handle of a high skip is clear of the message, whether it's green or a
 
 test "a press during the opening only cuts it short, and a drag then aims in the widest view" {
   set_time_limit(2m)
-  tab = resume_game(saved_text(:chair, 0, 0))
-  tab.resize(390, 844)
+  tab = resume_game(saved_text(:chair, 0, 0), size: (390, 844))
   tab.click(css("canvas"))
-  expect arc_words(tab).contains("33 cm across and 40 cm up")
+  expect aims(tab, :chair, 33, 40)
 
   wait(3s)
   aim(tab, :chair, 90.0, 80.0)
-  expect arc_words(tab).contains("90 cm across and 80 cm up")
+  expect aims(tab, :chair, 90, 80)
 }
 
 type DragMoment = at_rest | after_a_sip | with_a_sip | after_a_throw
@@ -295,7 +290,8 @@ type DragMoment = at_rest | after_a_sip | with_a_sip | after_a_throw
 test "the view holds still during a drag, so a finger that's held still leaves the arc alone" {
   set_time_limit(3m)
   moment = each(DragMoment.all)
-  tab = resume_at_size(:chair, if moment is :after_a_sip | :with_a_sip { 1 } else { 0 }, 390, 844)
+  level = if moment is :after_a_sip | :with_a_sip { 1 } else { 0 }
+  tab = resume_game(saved_text(:chair, level, 1), size: (390, 844))
   if moment is :after_a_sip { tab.press("s") }
   if moment is :after_a_throw { throw(tab, 0) }
 
@@ -331,5 +327,5 @@ test "a throw ends a drag, which would otherwise aim in a moving view" {
   }
 
   point_at(tab, :floor, 20.0, 20.0)
-  expect progress(tab)[1] == "1 throw" and arc_words(tab).contains("35 cm across and 55 cm up")
+  expect progress(tab)[1] == "1 throw" and aims(tab, :floor, 35, 55)
 }

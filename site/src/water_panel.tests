@@ -1,4 +1,4 @@
-import test_tabs { BrowserTab, css, open_blank_tab, wait }
+import test_tabs { BrowserTab, css, wait }
 import ./helpers {
   aim, aims, arcs_on_offer, commentary, open_game, progress, resume_game, saved_text, skip_ahead,
   storage_key, tally, throw, wait_for_water, water,
@@ -171,11 +171,7 @@ test "after a win the drops are unavailable, and none is kept for the next climb
 test "on a phone either way up, each drop is big enough to tap, and the throw button shows" {
   set_time_limit(3m)
   (width, height) = each((390, 844), (844, 390))
-  tab = open_blank_tab()
-  tab.add_touch_screen()
-  tab.resize(width, height, pixel_ratio: 2.0)
-  tab.visit("/")
-  tab.set_frame_rate(10)
+  tab = resume_game(none, size: (width, height), has_touch: true, pixel_ratio: 2.0)
   tab.tap(drop(4))
   wait(4s)
   expect water(tab) == "4 sips"
