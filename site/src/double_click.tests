@@ -1,7 +1,8 @@
 import test_tabs { BrowserTab, css, wait }
 import ./geometry { Vector, xy }
 import ./helpers {
-  aim, aims, follow_route, place_of, progress, resume_game, saved_text, storage_key, throw,
+  aim, aims, arc_words, follow_route, place_of, progress, resume_game, saved_text, storage_key,
+  throw,
 }
 
 with test_tabs
@@ -152,4 +153,21 @@ test "any press on the replay of a miss only ends it, and a later one aims" {
 
   press(tab, :click, place, () => {})
   expect not aims(tab, :floor, 33, 40)
+}
+
+test "at the top, a click in the kitchen that's quickly followed by one on Climb again does nothing" {
+  tab = resume_game(saved_text(:fridge, 8, 8), size: (1366, 680))
+  expect arc_words(tab) == "The bottle stands on top of the refrigerator."
+  (left, height) = (tab.bounding_box(css(".victory")).x, place_of(tab, "Climb again").y)
+  for (pause, x, shown) in [
+    (0ms, left - 5.0, won),
+    (400ms, left + 25.0, won),
+    (1s, left + 25.0, begun),
+  ] {
+    wait(pause)
+    tab.point_at(css(".stage"), x, height)
+    tab.pointer_down()
+    tab.pointer_up()
+    expect progress(tab) == shown
+  }
 }

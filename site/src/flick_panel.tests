@@ -1,6 +1,6 @@
 import test_tabs { BrowserTab, css, wait }
 import ./helpers {
-  attend_to, commentary, controls, open_game, progress, saved_text, storage_key, throw,
+  attend_to, commentary, controls, open_game, progress, resume_game, saved_text, storage_key, throw,
 }
 
 with test_tabs
@@ -165,4 +165,20 @@ test "another window that turns on Steady hand doesn't leave this one winding up
   let_go(tab, :mouse)
   wait(1s)
   expect tab.is_enabled("Flick") and tab.is_enabled("Take a sip")
+}
+
+test "Steady hand or leaving the window ends a replay, and Sound doesn't" {
+  tab = resume_game(saved_text(:floor, 8, 1))
+  throw(tab, 40)
+  tab.press("r")
+  tab.click("Sound")
+  expect tab.is_visible("Back to the climb")
+  tab.click("Steady hand")
+  expect tab.is_visible("Hold to flick")
+
+  tab.press("r")
+  expect tab.is_visible("Back to the climb")
+  tab.hide()
+  tab.show()
+  expect tab.is_visible("Hold to flick")
 }

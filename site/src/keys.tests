@@ -221,3 +221,14 @@ test "wherever the focus is, one Escape ends a replay, whether it's playing or p
     expect tab.is_visible("Throw")
   }
 }
+
+test "Ctrl+Escape leaves a wind-up going, and letting go throws" {
+  tab = open_game(has_steady_hand: false)
+  tab.key_down("space")
+  wait(1s)
+  tab.press("ctrl+escape")
+  expect tab.is_visible("Let go to throw")
+  tab.key_up("space")
+  wait(200ms)
+  expect progress(tab)[1] == "1 throw"
+}

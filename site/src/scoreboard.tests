@@ -1,7 +1,7 @@
 import test_tabs { css, role, wait }
 import ./helpers {
-  aim, amber, arc_words, commentary, point_at, progress, resume_game, saved_text, storage_key,
-  throw,
+  aim, amber, arc_words, commentary, open_game, point_at, progress, resume_game, saved_text,
+  storage_key, throw,
 }
 
 with test_tabs
@@ -84,6 +84,58 @@ test "an arc that reaches no higher shelf is told about the arc" {
   aim(tab, shelf, across, rise)
   throw(tab, flick)
   expect commentary(tab)[0] == headline and tab.count(css(".marks .other")) == 1
+}
+
+test "a miss that's nearly a landing says what was missing" {
+  set_time_limit(2m)
+  tab = resume_game(saved_text(:floor, 1, 1))
+  throw(tab, 9)
+  expect commentary(tab)
+    == ["Upright, but not a full turn", "It turned 357° in the air, and needs 360°."]
+  expect tab.attribute(css(".marks .harder"), "style") == "left: 9%;"
+
+  throw(tab, 12)
+  expect commentary(tab)
+    == ["So close!", "It came down straight, but didn't stay. Try a slightly different arc."]
+  expect tab.attribute(css(".marks .other"), "style") == "left: 12%;"
+
+  throw(tab, 10)
+  expect commentary(tab)[0] == "Landed on the step stool!"
+}
+
+test "a clean flip onto the same shelf is a miss, and counts as a throw" {
+  tab = resume_game(saved_text(:floor, 8, 1))
+  aim(tab, :floor, 5.0, 30.0)
+  throw(tab, 58)
+  expect commentary(tab) == [
+    "A clean flip, but no higher",
+    "It stood on the floor. Bring the arc down on a higher shelf.",
+  ]
+  expect tab.attribute(css(".marks .other"), "style") == "left: 58%;"
+  expect progress(tab) == ["Shelf 0 of 8", "2 throws"]
+}
+
+test "a landing that wasn't saved is told of only once the arc is no longer amber" {
+  set_time_limit(2m)
+  tab = resume_game(saved_text(:floor, 8, 1))
+  tab.set_storage_full(true)
+  tab.click("Practice")
+  wait(1s)
+  aim(tab, :floor, 40.0, 24.0)
+  throw(tab, 93)
+  expect commentary(tab) == ["Landed on the step stool!", too_flat]
+  aim(tab, :floor, 34.0, 40.0)
+  expect commentary(tab) == ["Landed on the step stool!", "This landing couldn't be saved."]
+}
+
+test "the hint to keep holding goes once Steady hand is on" {
+  tab = open_game(has_steady_hand: false)
+  tab.click("Hold to flick")
+  expect commentary(tab)
+    == ["Keep holding", "Let go when the flick looks right, or turn on Steady hand."]
+  tab.click("Steady hand")
+  expect commentary(tab)
+    == ["Flip it onto the step stool", "Drag to shape the arc. Then set the flick, and throw."]
 }
 
 test "the message names the shelf that a green or amber arc comes down on, or else the next" {

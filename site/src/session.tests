@@ -32,6 +32,12 @@ test "starting over asks first" {
   expect progress(tab) == ["Shelf 0 of 8", "0 throws"] and water(tab) == "8 sips"
 }
 
+test "after a win, Start over doesn't ask" {
+  tab = resume_game(saved_text(:fridge, 8, 8))
+  tab.click("Start over")
+  expect progress(tab) == ["Shelf 0 of 8", "0 throws"] and not tab.is_visible("Start over?")
+}
+
 test "two tabs share one climb, even while one of them has the bottle in the air" {
   set_time_limit(2m)
   first = open_game()

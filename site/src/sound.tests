@@ -23,6 +23,19 @@ test "a throw and a sip are heard" {
   expect Speaker.play.calls.map(call => call.args.cue) == [:whoosh, :thud, :fanfare, :glug]
 }
 
+test "an empty bottle clatters as it lands, and one sip is enough for a thud" {
+  set_time_limit(2m)
+  (sips, flick) = each((0, 11), (1, 10))
+  tab = resume_game(saved_text(:floor, sips, 1))
+  tab.type("Flick", "{flick}")
+  tab.click("Throw")
+  wait(10s)
+  expect progress(tab) == ["Shelf 1 of 8", "2 throws"]
+
+  impacts: List<Cue> = if sips == 0 { List.filled(4, Cue.clatter) } else { [:thud] }
+  expect Speaker.play.calls.map(call => call.args.cue) == [Cue.whoosh] + impacts + [Cue.fanfare]
+}
+
 test "each sip on the way to a drop is heard and saved, after the last has gone down" {
   tab = resume_game(saved_text(:floor, 8, 1))
   tab.press("5")

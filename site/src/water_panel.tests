@@ -28,6 +28,24 @@ fn press_anyway(tab: BrowserTab, level: Int) {
   tab.pointer_up()
 }
 
+test "the note says how each amount of water behaves" {
+  tab = resume_game(saved_text(:floor, 8, 1))
+  for (level, note) in [
+    (8, "Heavy, with little room to spread."),
+    (7, "Heavy, with little room to spread."),
+    (6, "Room to spread. Flick hard."),
+    (5, "Room to spread. Flick hard."),
+    (4, "Room to spread. Flick hard."),
+    (3, "Slow to climb. Ease off the flick."),
+    (2, "Hardly climbs. Flick gently."),
+    (1, "Light and lively. Barely flick."),
+    (0, "Empty. Nothing stops the bounce."),
+  ] {
+    tab.store(:local, storage_key, saved_text(:floor, level, 1))
+    expect tab.texts(css(".water .note")) == [note]
+  }
+}
+
 test "the third drop brings a new climb to 3 sips, which can skip the stool" {
   set_time_limit(3m)
   tab = open_game()
