@@ -35,8 +35,8 @@ fn corners_to_show(from: Shelf, sips: Sips) -> List<Vector> {
     for rise in 10..130 {
       arc = Arc.toward(xy(F64(across), F64(rise)), sips)
       if arc.across != across or arc.rise != rise { continue }
-      Forecast { path, target, .. } = Forecast.of(from, arc)
-      shelf = target else continue
+      Forecast { path, color } = Forecast.of(from, arc)
+      shelf = color.target() else continue
       (handle, mark) = (release_point(from) + arc.peak(), xy(path[path.size - 1].x, shelf.top))
       corners.extend([handle - 5.4, handle + 5.4, mark - xy(6.0, 0.0), mark + xy(6.0, 8.5)])
     }

@@ -1,4 +1,5 @@
 // The flick's meter, and the button that throws.
+import ./forecast { ArcColor }
 import ./game { Phase }
 import ./keys
 import ./outcome { Outcome }
@@ -6,10 +7,11 @@ import ./session
 
 // A miss leaves a mark on the meter, which points toward a better flick, unless the arc is at
 // fault.
-table mark(outcome: Outcome, is_amber: Bool) -> Literal {
-  :under_turned(_) or :short_of_a_turn(_) | false => "harder"
-  :over_turned(_)                         | false => "gentler"
-  _                                       | _     => "other"
+table mark(outcome: Outcome, color: ArcColor) -> Literal {
+  _                                       | :amber(_, _) => "other"
+  :under_turned(_) or :short_of_a_turn(_) | _            => "harder"
+  :over_turned(_)                         | _            => "gentler"
+  _                                       | _            => "other"
 }
 
 table button_label(phase: Phase, has_steady_hand: Bool, is_practicing: Bool) -> Literal {
@@ -24,7 +26,7 @@ table button_label(phase: Phase, has_steady_hand: Bool, is_practicing: Bool) -> 
 live flick = session.game.flick
 live misses = session.game.similar_misses()
 live marked = if session.landing?.arc == session.game.arc { session.landing } else { none }
-live is_amber = session.game.flaw() is not none
+live arc_color = session.game.arc_color()
 live is_over = session.game.is_won() and session.game.phase is :aiming
 live label = button_label(session.game.phase, session.has_steady_hand, session.is_practicing)
 
@@ -82,7 +84,7 @@ view Meter() {
     />
     <div class="marks" aria-hidden="true">
       for i, miss in @misses key i {
-        <i class={mark(miss.outcome, @is_amber)} style.left="{miss.flick}%"></i>
+        <i class={mark(miss.outcome, @arc_color)} style.left="{miss.flick}%"></i>
       }
       if @marked is some(landing) { <i class="star" style.left="{landing.flick}%"></i> }
     </div>

@@ -23,10 +23,18 @@ pub table Flaw | advice: Str {
   too_short    | "The arc barely reaches the shelf. Move it right."
 }
 
-// `target` is the higher shelf that the path comes down on, if there is one. The arc is then green,
-// or amber if it has a flaw.
-pub data Forecast { path: List<Vector>, target: Shelf?, flaw: Flaw? }
-  where flaw is none or target is not none
+// An arc is green if it comes down on a higher shelf with room to land, amber if it comes down on
+// one without that room, and otherwise plain.
+pub type ArcColor = green(target: Shelf) | amber(target: Shelf, flaw: Flaw) | plain
+
+pub fn ArcColor.target(self) -> Shelf? {
+  match self {
+    :green(shelf) | :amber(shelf, _) => shelf
+    :plain => none
+  }
+}
+
+pub data Forecast { path: List<Vector>, color: ArcColor }
 
 pub fn Forecast.of(from: Shelf, arc: Arc) -> Forecast {
   var path = List<Vector>()
@@ -34,12 +42,10 @@ pub fn Forecast.of(from: Shelf, arc: Arc) -> Forecast {
     point = release_point(from) + arc.offset_after(F64(path.size) / F64(ticks_per_second))
     path.push(point)
     solid = course.solids.first_where(solid => is_in_the_way(solid, point)) else continue
-    shelf = target(solid, point, from) else return Forecast { path, target: none, flaw: none }
-    return Forecast { path, target: shelf, flaw: flaw(from, arc, shelf, point) }
+    shelf = target(solid, point, from) else return Forecast { path, color: :plain }
+    return Forecast { path, color: green_or_amber(from, arc, shelf, point) }
   }
 }
-
-pub fn Forecast.is_green(self) -> Bool { @target is not none and @flaw is none }
 
 fn is_in_the_way(solid: Solid, point: Vector) -> Bool {
   solid.block.has(point, margin: if solid.shelf is none { cap_distance } else { base_distance })
@@ -51,11 +57,11 @@ fn target(solid: Solid, point: Vector, from: Shelf) -> Shelf? {
   if is_on_top and shelf.is_above(from) { shelf } else { none }
 }
 
-fn flaw(from: Shelf, arc: Arc, to: Shelf, end: Vector) -> Flaw? {
+fn green_or_amber(from: Shelf, arc: Arc, to: Shelf, end: Vector) -> ArcColor {
   peak = release_point(from) + arc.peak()
-  if peak.y - to.top < least_fall { return :too_flat }
-  if to.right - end.x < far_margin_share * F64(arc.across) { return :too_long }
-  if end.x - to.left < near_margin { :too_short } else { none }
+  if peak.y - to.top < least_fall { return :amber(to, :too_flat) }
+  if to.right - end.x < far_margin_share * F64(arc.across) { return :amber(to, :too_long) }
+  if end.x - to.left < near_margin { :amber(to, :too_short) } else { :green(to) }
 }
 
 // The furthest end and the highest peak of any green or amber arc, from where the bottle stands.
@@ -66,8 +72,8 @@ pub fn furthest(from: Shelf, sips: Sips) -> Vector {
     // Of the arcs of one height, the widest goes furthest.
     for across in reverse 0..=widest(F64(rise), sips).floor().to_int_clamped() {
       peak = xy(F64(across), F64(rise))
-      Forecast { path, target, .. } = Forecast.of(from, Arc.toward(peak, sips))
-      if target is none { continue }
+      Forecast { path, color } = Forecast.of(from, Arc.toward(peak, sips))
+      if color is :plain { continue }
       found = found.max(xy(path[path.size - 1].x, release_point(from).y + peak.y))
       break
     }

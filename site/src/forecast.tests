@@ -4,7 +4,7 @@ import ./geometry { xy }
 import ./shell { Shell }
 
 fn target_of(from: Shelf, across: F64, rise: F64, sips: Sips = 8) -> Shelf? {
-  Forecast.of(from, Arc.toward(xy(across, rise), sips)).target
+  Forecast.of(from, Arc.toward(xy(across, rise), sips)).color.target()
 }
 
 test "only an arc that comes down on top of a higher shelf has a target" {
@@ -35,9 +35,7 @@ test "the real bottle follows the path that was forecast" (sips: Sips, flick: to
   expect (center_of_mass - Forecast.of(:stool, arc).path[100]).length() < 1.0
 }
 
-fn is_green(from: Shelf, arc: Arc) -> Bool {
-  Forecast.of(from, arc) is Forecast { target: some(_), flaw: none, .. }
-}
+fn is_green(from: Shelf, arc: Arc) -> Bool { Forecast.of(from, arc).color is :green(_) }
 
 test "an arc that's too flat to land, or too near an edge, isn't green" {
   (from, peak, expected) = each(
@@ -47,7 +45,7 @@ test "an arc that's too flat to land, or too near an edge, isn't green" {
   )
 
   arc = Arc.toward(peak, 8)
-  expect not is_green(from, arc) and Forecast.of(from, arc).flaw == expected
+  expect Forecast.of(from, arc).color is :amber(_, flaw) and flaw == expected
 }
 
 test "these good arcs are green, and land" {
@@ -78,7 +76,7 @@ fn try_random_arc(edit rng: random.Rng) -> Trial {
     (from, sips) = (Shelf.all[rng.below(8)], Sips(rng.below(9)))
     peak = xy(F64(rng.below(125)), F64(rng.below(125)))
     arc = Arc.toward(peak, sips)
-    if arc.peak() != peak or Forecast.of(from, arc).target is none { continue }
+    if arc.peak() != peak or Forecast.of(from, arc).color is :plain { continue }
     return Trial { is_green: is_green(from, arc), landings: count_landings(from, sips, arc) }
   }
 }

@@ -3,7 +3,7 @@ import ./arc { Arc }
 import ./bottle { Bottle }
 import ./climb { Climb, Sips, starting_sips }
 import ./course { Shelf }
-import ./forecast { Flaw, Forecast }
+import ./forecast { ArcColor, Forecast }
 import ./geometry { Vector, xy }
 import ./hand { Hand }
 import ./landings { Landing }
@@ -40,7 +40,7 @@ pub type Phase =
   | replaying(tick: F64)
   | paused(tick: F64)
 
-pub data Attempt { from: Shelf, film: Film, outcome: Outcome, was_amber: Bool }
+pub data Attempt { from: Shelf, color: ArcColor, film: Film, outcome: Outcome }
 
 pub data Miss { arc: Arc, flick: Flick, outcome: Outcome }
 
@@ -297,8 +297,7 @@ pub fn Game.advance(edit self, seconds: F64) {
   }
 
   // A player whose arc was green is never told that it was off target.
-  spec forecast = Forecast.of(old @climb.shelf, old @arc)
-  claim if lets_go and forecast.target is not none and forecast.flaw is none {
+  claim if lets_go and Forecast.of(old @climb.shelf, old @arc).color is :green(_) {
     @attempt is some(attempt) and attempt.outcome is not :off_target
   }
 
@@ -424,8 +423,7 @@ pub fn Game.pose(self) -> Pose {
   Pose { ..Pose.of(@hand.bottle), has_straw: @is_sipping() }
 }
 
-// What's wrong with the arc, if it's amber.
-pub fn Game.flaw(self) -> Flaw? { Forecast.of(@shelf(), @arc).flaw }
+pub fn Game.arc_color(self) -> ArcColor { Forecast.of(@shelf(), @arc).color }
 
 // The misses that tell the player something about the throw that they're lining up.
 pub fn Game.similar_misses(self) -> List<Miss> { @misses.filter(miss => miss.arc == @arc) }
@@ -486,12 +484,12 @@ fn Game.let_go(edit self) {
   proved require @phase is :swinging(_)
 
   from = @climb.shelf
-  forecast = Forecast.of(from, @arc)
+  color = @arc_color()
   film = toss.throw(from, @climb.sips, @arc, @flick)
   if not @is_practice() { @climb.record_throw(film.readings, @is_timed) }
   @hand = Hand(film.last_bottle)
-  outcome = Outcome.of(film, from, forecast)
-  @attempt = Frozen.of(Attempt { from, outcome, film, was_amber: forecast.flaw is not none })
+  outcome = Outcome.of(film, from, color)
+  @attempt = Frozen.of(Attempt { from, color, film, outcome })
   @phase = :flying(0.0)
 }
 

@@ -199,9 +199,7 @@ fn aim_any_green_arc(edit rng: random.Rng) -> Game {
   loop {
     (from, sips) = (Shelf.all[rng.below(8)], Sips(rng.below(9)))
     arc = Arc.toward(xy(F64(rng.below(125)), F64(rng.below(125))), sips)
-    if Forecast.of(from, arc) is Forecast { target: some(_), flaw: none, .. } {
-      return practicing(from, sips, arc.peak())
-    }
+    if Forecast.of(from, arc).color is :green(_) { return practicing(from, sips, arc.peak()) }
   }
 }
 

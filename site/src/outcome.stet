@@ -3,7 +3,7 @@
 import math { tau }
 import ./climb
 import ./course { Shelf }
-import ./forecast { Forecast }
+import ./forecast { ArcColor }
 import ./referee
 import ./shell { Shell }
 import ./toss { Film }
@@ -21,7 +21,7 @@ pub type Outcome =
 // A bottle that comes down within this many degrees of upright had about the right flick.
 const fair_lean = 12
 
-pub fn Outcome.of(film: Film, from: Shelf, forecast: Forecast) -> Outcome {
+pub fn Outcome.of(film: Film, from: Shelf, color: ArcColor) -> Outcome {
   // The page cheers for exactly those throws that move the climb.
   claim (result is :climbed(_, _)) == (any shelf: Shelf {
     shelf.is_above(from) and climb.is_landing(film.readings, shelf)
@@ -35,7 +35,7 @@ pub fn Outcome.of(film: Film, from: Shelf, forecast: Forecast) -> Outcome {
     :landed(shelf) => :no_higher(shelf)
     _ if hits_lamp(film) => :hit_lamp
     // On a green arc, it's the flick that brought the bottle down badly.
-    _ if not forecast.is_green() and not comes_down_higher(film, from) => :off_target
+    _ if color is not :green(_) and not comes_down_higher(film, from) => :off_target
     :short_of_a_turn => :short_of_a_turn(degrees)
     :not_standing => judge_lean(film.poses[film.touchdown()].angle)
   }

@@ -1,10 +1,11 @@
 import ./arc { Arc }
 import ./climb { Sips }
+import ./forecast { Forecast }
 import ./geometry { xy }
 import ./toss { Flick }
 
 fn thrown(from: Shelf, sips: Sips, arc: Arc, flick: Flick) -> Outcome {
-  Outcome.of(toss.throw(from, sips, arc, flick), from, Forecast.of(from, arc))
+  Outcome.of(toss.throw(from, sips, arc, flick), from, Forecast.of(from, arc).color)
 }
 
 fn from_floor(across: F64, rise: F64, flick: Flick, sips: Sips = 8) -> Outcome {

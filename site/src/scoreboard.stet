@@ -1,7 +1,6 @@
 // What the page says about the climb so far.
 import ./course { Shelf }
 import ./double_click
-import ./forecast { Forecast }
 import ./game { Game }
 import ./session
 
@@ -44,7 +43,7 @@ fn remark(game: Game, has_steady_hand: Bool, is_unsaved: Bool) -> Remark? {
 
   // Whatever has just happened, an amber arc is the next thing to put right.
   latest = try news(game, has_steady_hand, is_unsaved)
-  flaw = game.flaw() else return latest
+  :amber(_, flaw) = game.arc_color() else return latest
   Remark { headline: latest.headline, advice: flaw.advice, tone: :warning }
 }
 
@@ -68,10 +67,10 @@ fn news(game: Game, has_steady_hand: Bool, is_unsaved: Bool) -> Remark? {
     }
 
     // A miss with an amber arc says nothing about the flick for a better one.
-    if not attempt.was_amber or game.flaw() is not none { return told }
+    if attempt.color is not :amber(_, _) or game.arc_color() is :amber(_, _) { return told }
   }
 
-  target = Forecast.of(game.shelf(), game.arc).target else try game.shelf().next()
+  target = game.arc_color().target() else try game.shelf().next()
   how = if has_steady_hand { "set the flick, and throw" } else { "hold to flick, and let go" }
   Remark {
     headline: "Flip it onto the {target.title}",

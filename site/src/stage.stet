@@ -156,15 +156,14 @@ task let_go_of_the_view {
 fn describe(from: Shelf, aimed: Arc) -> Text {
   if from == :fridge { return "The bottle stands on top of the refrigerator." }
 
-  forecast = Forecast.of(from, aimed)
-  ending = match forecast.target {
-    some(target) => "comes down on the {target.title}"
-    none => "reaches no higher shelf"
+  ending = match Forecast.of(from, aimed).color {
+    :green(target) => "comes down on the {target.title}."
+    :amber(target, flaw) => "comes down on the {target.title}. It's amber. {flaw.advice}"
+    :plain => "reaches no higher shelf."
   }
 
   peak = "{aimed.across} cm across and {aimed.rise} cm up"
-  warning = if forecast.flaw is some(flaw) { " It's amber. {flaw.advice}" } else { "" }
-  "From the {from.title}, the arc peaks {peak}, and {ending}.{warning}"
+  "From the {from.title}, the arc peaks {peak}, and {ending}"
 }
 
 pub view Stage() {

@@ -3,27 +3,32 @@ import browser
 import math { pi }
 import ../arc { Arc, reach }
 import ../climb { Climb }
-import ../forecast { Forecast }
+import ../forecast { ArcColor, Forecast }
 import ../geometry { Vector, direction, xy }
 import ../toss { release_point }
 import ./pen { Pen, amber, box, cream, disc, ink, leaf, line, placed, polygon, stroke }
+
+table paint(color: ArcColor) -> Str {
+  :green(_)    => leaf
+  :amber(_, _) => amber
+  :plain       => ink
+}
 
 pub fn draw(pen: Pen, climb: Climb, arc: Arc, shows_reach: Bool) {
   origin = release_point(climb.shelf)
   if shows_reach { reach_limit(pen, origin, reach(climb.sips)) }
 
-  Forecast { path, target, flaw } = Forecast.of(climb.shelf, arc)
-  color = if target is none { ink } else if flaw is none { leaf } else { amber }
-  for i in 10..path.size by 5 { disc(pen, color, path[i].x, path[i].y, 0.75) }
+  Forecast { path, color } = Forecast.of(climb.shelf, arc)
+  for i in 10..path.size by 5 { disc(pen, paint(color), path[i].x, path[i].y, 0.75) }
 
   end = path[path.size - 1]
-  match target {
-    some(shelf) if flaw is not none => warning(pen, xy(end.x, shelf.top))
-    some(shelf) => box(pen, leaf, end.x - 6.0, shelf.top, 12.0, 1.8, round: 0.9)
-    none => cross(pen, end)
+  match color {
+    :green(shelf) => box(pen, leaf, end.x - 6.0, shelf.top, 12.0, 1.8, round: 0.9)
+    :amber(shelf, _) => warning(pen, xy(end.x, shelf.top))
+    :plain => cross(pen, end)
   }
 
-  handle(pen, color, origin + arc.peak())
+  handle(pen, paint(color), origin + arc.peak())
 }
 
 // The peaks of the hardest throws lie on an ellipse that's twice as wide as it's high.
