@@ -1,6 +1,7 @@
 // A game about flipping a bottle from a kitchen floor to the top of the refrigerator.
 import widgets/dialog
 import ./climb { Climb }
+import ./commentary { Commentary }
 import ./flick_panel { FlickPanel }
 import ./game { Game }
 import ./keys
@@ -8,7 +9,7 @@ import ./landings { Landings }
 import ./practice_panel { PracticePanel }
 import ./saved { Saved }
 import ./session
-import ./scoreboard { Commentary, Progress, Victory }
+import ./scoreboard { Progress, Victory }
 import ./sound { BrowserSpeaker, Speaker }
 import ./spin_panel { SpinPanel }
 import ./stage { Stage }
