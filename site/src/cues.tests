@@ -16,5 +16,5 @@ test "each event is heard once" {
   expect heard([:sip, :sip]) == [:glug]
   expect heard([:set_flick(62), :throw]) == [:whoosh, :thud, :fanfare]
   expect heard([:set_flick(20), :throw]).last() == :sigh
-  expect heard([:wind_up(:space), :cancel]).is_empty()
+  expect heard([:wind_up(:space), :stop_wind_up_or_replay]).is_empty()
 }

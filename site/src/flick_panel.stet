@@ -100,7 +100,7 @@ view HoldButton() {
     on.pointerdown={if event.button == 0 { session.press_flick(:pointer(event.id)) }}
     on.pointermove={}
     on.pointerup={session.send(:release(:pointer(event.id)))}
-    on.pointercancel={session.send(:cancel)}
+    on.pointercancel={session.send(:stop_wind_up_or_replay)}
     on.contextmenu={event.prevent_default()}
     on.keydown.enter={keys.hold_flick(event, :enter)}
   >

@@ -116,7 +116,7 @@ test "whatever holds the flick, and wherever the focus is, one Escape means no t
   }
 }
 
-test "a tool that's pressed in the middle of a wind-up calls it off" {
+test "a tool that's pressed in the middle of a wind-up stops it" {
   tab = open_game(has_steady_hand: false)
   tab.key_down("space")
   wait(1s)
@@ -148,7 +148,7 @@ test "a double click on Skip ahead doesn't throw again" {
   expect progress(tab)[1] == "1 throw"
 }
 
-test "leaving the tab in the middle of a wind-up calls it off" {
+test "leaving the tab in the middle of a wind-up stops it" {
   tab = open_game(has_steady_hand: false)
   tab.key_down("space")
   wait(1s)

@@ -21,7 +21,6 @@ pub type Input =
   | aim(peak: Vector)
   | wind_up(Grip)
   | release(Grip)
-  | cancel
   | set_flick(Flick)
   | throw
   | skip
@@ -29,7 +28,9 @@ pub type Input =
   | pause_at(tick: Int)
   | sip
   | head_for(level: Sips)
-  | stop_sipping
+  // Neither of these stops a swing or a flight, since nothing does.
+  | stop_sips
+  | stop_wind_up_or_replay
 
 // Winding goes on until the player lets go, and swinging ends by itself with the backswing.
 pub type Phase =
@@ -183,7 +184,7 @@ pub fn Game.handle(edit self, input: Input) {
   // Only a drop sets a goal. It lasts while the player aims, until it's reached or they stop it.
   claim @goal == match input {
     :head_for(level) if old @can_choose(level) => if level < @climb.sips { level } else { none }
-    :stop_sipping => none
+    :stop_sips => none
     else => if @phase is :aiming and old @goal != @climb.sips { old @goal } else { none }
   }
 
@@ -191,11 +192,9 @@ pub fn Game.handle(edit self, input: Input) {
   claim if input is :head_for(level) { @goal is none or @goal == level }
 
   // A goal leaves no other trace, so it can't change a throw.
-  claim if input is :head_for(_) | :stop_sipping {
-    identical(self, Game { ..old self, goal: @goal })
-  }
+  claim if input is :head_for(_) | :stop_sips { identical(self, Game { ..old self, goal: @goal }) }
 
-  // A swing starts when the player asks for one, and only then. Nothing calls it off.
+  // A swing starts when the player asks for one, and only then. Nothing stops it.
   claim (@phase is :swinging(_)) == match (old @phase, input) {
     (:aiming, :throw) => not old @climb.is_finished() and old @seconds_since_film >= grace_seconds
     (:winding(ticks, held), :release(lifted)) => lifted == held and ticks >= F64(backswing_ticks)
@@ -204,8 +203,9 @@ pub fn Game.handle(edit self, input: Input) {
 
   claim if old @phase is :swinging(_) { identical(self, old self) }
 
-  // A wind-up that's called off is over, so letting go afterward starts no swing.
-  claim if input is :cancel and old @phase is :winding(_, _) | :replaying(_) | :paused(_) {
+  // A wind-up that's stopped is over, so letting go afterward starts no swing.
+  claim if input is :stop_wind_up_or_replay
+      and old @phase is :winding(_, _) | :replaying(_) | :paused(_) {
     @phase is :aiming
   }
 
@@ -215,7 +215,9 @@ pub fn Game.handle(edit self, input: Input) {
   }
 
   // A wind-up belongs to the finger or key that began it, and no other can end it or take it over.
-  claim if old @phase is :winding(_, held) and input != :release(held) and input is not :cancel {
+  claim if old @phase is :winding(_, held)
+      and input != :release(held)
+      and input is not :stop_wind_up_or_replay {
     identical(self, old self)
   }
 
@@ -243,16 +245,16 @@ pub fn Game.handle(edit self, input: Input) {
     (:aiming, :aim(peak)) => @aim(peak)
     (:aiming, :wind_up(grip)) => @swing_back(:winding(0.0, grip))
     (:winding(done, held), :release(lifted)) if lifted == held => @release(done)
-    (:winding(_, _), :cancel) => @put_down()
+    (:winding(_, _), :stop_wind_up_or_replay) => @put_down()
     (:aiming, :set_flick(flick)) => @flick = flick
     (:aiming, :throw) if @seconds_since_film >= grace_seconds => @swing_back(:swinging(0.0))
     (:flying(_), :skip) => @finish_flight()
-    (:replaying(_) | :paused(_), :skip | :cancel) => @leave_film()
+    (:replaying(_) | :paused(_), :skip | :stop_wind_up_or_replay) => @leave_film()
     (_, :replay) if @can_replay() => @show_film(:replaying(0.0))
     (_, :pause_at(tick)) if @can_replay() => @show_film(:paused(F64(tick)))
     (_, :sip) if @can_sip() => @sip()
     (_, :head_for(level)) if @can_choose(level) => @head_for(level)
-    (_, :stop_sipping) => @goal = none
+    (_, :stop_sips) => @goal = none
     else => {}
   }
 }

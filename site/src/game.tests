@@ -154,7 +154,7 @@ test "after any play, the bottle is back on the last shelf reached, with all its
     }
   }
 
-  game.handle(:cancel)
+  game.handle(:stop_wind_up_or_replay)
   game.wait(0.5)
   game.handle(:skip)
   game.wait(1.1)
@@ -280,7 +280,7 @@ test "a level reached by its drop gives the same throw as one reached by Take a 
 test "a goal ends with a drop at or above the level, a wind-up, a throw or a replay, and no more" {
   set_time_limit(2m)
   (input, level) = each(
-    (Input.stop_sipping, 7),
+    (Input.stop_sips, 7),
     (Input.head_for(7), 7),
     (Input.wind_up(:space), 7),
     (Input.throw, 7),
@@ -292,7 +292,7 @@ test "a goal ends with a drop at or above the level, a wind-up, a throw or a rep
     (Input.aim(xy(30.0, 50.0)), 5),
     (Input.set_flick(9), 5),
     (Input.sip, 5),
-    (Input.cancel, 5),
+    (Input.stop_wind_up_or_replay, 5),
   )
 
   var game = Game(Climb())
@@ -300,7 +300,7 @@ test "a goal ends with a drop at or above the level, a wind-up, a throw or a rep
   game.handle(:head_for(5))
   game.sip_for(0.2)
   game.handle(input)
-  game.handle(:cancel)
+  game.handle(:stop_wind_up_or_replay)
   game.wait(0.5)
   game.handle(:skip)
   game.sip_for(4.0)

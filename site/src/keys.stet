@@ -14,7 +14,7 @@ type Action =
   | replay
   | practice
   | remembered_arc
-  | cancel
+  | stop
 
 const commands: List<Command<Action>> = [
   Command { id: Action.flick, label: "Flick", keys: "space" },
@@ -26,7 +26,7 @@ const commands: List<Command<Action>> = [
   Command { id: Action.replay, label: "Replay the last throw", keys: "r" },
   Command { id: Action.remembered_arc, label: "Take my remembered arc", keys: "m" },
   Command { id: Action.practice, label: "Go in or out of practice", keys: "p" },
-  Command { id: Action.cancel, label: "Stop the sips, a wind-up or a replay", keys: "escape" },
+  Command { id: Action.stop, label: "Stop the sips, a wind-up or a replay", keys: "escape" },
 ] + List.filled_by(starting_sips, i => drop_command(i + 1))
 
 fn drop_command(level: Sips) -> Command<Action> {
@@ -51,8 +51,8 @@ pub fn press(event: KeyEvent) {
     :replay => session.send(:replay)
     :remembered_arc => session.take_remembered_arc()
     :practice => if not event.repeat { session.toggle_practice() }
-    // `watch_escape` has already heard this.
-    :cancel => {}
+    // This is a command so that Help lists its key. `watch_escape` has already acted on it.
+    :stop => {}
   }
 }
 
@@ -77,11 +77,11 @@ pub fn release(event: KeyEvent) {
 }
 
 // A tooltip that's showing keeps Escape from the page's handler, so it's heard on the window. In a
-// dialog there's nothing left to call off.
+// dialog there's nothing left to stop.
 pub fn watch_escape() {
   window.on_keydown(down => {
     is_chord = down.ctrl_key or down.alt_key or down.meta_key
-    if down.key == "Escape" and not is_chord { session.call_off() }
+    if down.key == "Escape" and not is_chord { session.stop_everything() }
   }, capture: true)
 }
 

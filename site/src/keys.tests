@@ -179,7 +179,7 @@ test "the keys can reach every arc that a pointer can" {
   }
 }
 
-test "after a click on the toolbar, one Escape calls off a wind-up" {
+test "after a click on the toolbar, one Escape stops a wind-up" {
   set_time_limit(2m)
   (tool, clicks) = each(("Sound", 1), ("Practice", 2), ("Steady hand", 2))
   tab = open_game(has_steady_hand: false)

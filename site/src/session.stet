@@ -106,11 +106,11 @@ fn take_due_sip() {
 }
 
 // What Escape does, and a dialog as it opens.
-pub fn call_off() {
+pub fn stop_everything() {
   claim @game.goal is none and @game.phase is not :winding(_, _) | :replaying(_) | :paused(_)
 
-  send(:cancel)
-  send(:stop_sipping)
+  send(:stop_wind_up_or_replay)
+  send(:stop_sips)
 }
 
 // Saves and plays whatever has changed.
@@ -171,7 +171,7 @@ fn follow_other_tab() {
     if @game.is_practice() { @set_aside = saved_game() } else { @game = saved_game() }
   }
 
-  if @has_steady_hand and @game.phase is :winding(_, _) { send(:cancel) }
+  if @has_steady_hand and @game.phase is :winding(_, _) { send(:stop_wind_up_or_replay) }
 }
 
 pub fn toggle_practice() {
@@ -185,7 +185,7 @@ pub fn toggle_practice() {
   }
 
   // The climb may have been on its way to a drop when it was set aside.
-  send(:stop_sipping)
+  send(:stop_sips)
 }
 
 pub fn pick_shelf(shelf: Shelf) {
@@ -208,7 +208,7 @@ pub action start_over() {
   claim never uses toggle_steady_hand
 
   if @game.is_practice() { return }
-  call_off()
+  stop_everything()
   detail = "You'll be back on the floor, with a new bottle."
   if is_climb_over()
       or await dialog.confirm("Start over?", detail: detail, accept: "Back to the floor") {
@@ -235,7 +235,8 @@ fn begin_new_climb() {
 
 // These go by what the button shows, since another tab may have saved something else.
 pub fn toggle_steady_hand() {
-  send(:cancel)
+  // A steady hand has no button to let go of, so a wind-up can't go on. This ends a replay too.
+  send(:stop_wind_up_or_replay)
   save(:steady_hand(not @has_steady_hand))
 }
 
@@ -251,10 +252,11 @@ pub fn press_flick(grip: Grip) {
   send(if @has_steady_hand { :throw } else { :wind_up(grip) })
 }
 
-// A key or a button that's let go in another window is never reported.
-task cancel_on_blur {
+// A key or a button that's let go in another window is never reported, so leaving this one stops a
+// wind-up. It ends a replay too, but the sips go on.
+task stop_on_blur {
   loop {
     await Window.wait_for(["blur"])
-    send(:cancel)
+    send(:stop_wind_up_or_replay)
   }
 }

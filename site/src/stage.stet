@@ -110,7 +110,7 @@ fn start_drag(event: PointerEvent) {
 
   if session.game.phase is :replaying(_) | :paused(_) {
     @replay_pointer = event.id
-    return session.send(:cancel)
+    return session.send(:stop_wind_up_or_replay)
   }
 
   if event.button != 0 or @dragging_pointer is not none or session.game.phase is not :aiming {

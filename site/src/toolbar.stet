@@ -8,7 +8,7 @@ pub view Toolbar() {
   var shows_help = false
 
   fn open_help() {
-    session.call_off()
+    session.stop_everything()
     @shows_help = true
   }
 
