@@ -16,3 +16,13 @@ test "wherever the player points, the throw is no harder than the arm allows" (
   speed = Arc.toward(xy(F64(x), F64(y)), sips).velocity().length()
   expect speed * speed / (2.0 * gravity) <= reach(sips) + 1e-9
 }
+
+test "an arc that's within reach is never moved by setting it again" {
+  sips = each(0..=8)
+  for across in 0..130 {
+    for rise in 0..130 {
+      arc = Arc.toward(xy(F64(across), F64(rise)), sips)
+      for lighter in 0..=sips { expect Arc.toward(arc.peak(), lighter) == arc }
+    }
+  }
+}

@@ -1,7 +1,7 @@
 // One climb or practice as it's played: what each input does, and what happens as time passes.
 import ./arc { Arc }
 import ./bottle { Bottle }
-import ./climb { Climb, Sips, starting_sips }
+import ./climb { Climb, Sips }
 import ./course { Shelf }
 import ./forecast { ArcColor, Forecast }
 import ./geometry { Vector, xy }
@@ -48,29 +48,41 @@ pub data Miss { arc: Arc, flick: Flick, outcome: Outcome }
 // The practice throws from one shelf with one amount of water, whose flights have ended.
 pub data Tally { landed: Size = 0, thrown: Size = 0 }
 
+fn Tally.count(edit self, has_landed: Bool) {
+  @thrown += 1
+  if has_landed { @landed += 1 }
+}
+
+pub type Mode = climbing | practicing(Tally)
+
 pub type Game {
+  // First is what the rules go by.
+  pub readonly mode: Mode,
   // This includes the throw that's being shown, so that leaving early can't undo a miss.
   // In practice, it's only the chosen shelf and the water.
   pub readonly climb: Climb,
-  // There's a tally in practice, and none in a climb.
-  pub readonly tally: Tally? = none,
+  pub readonly phase: Phase = :aiming,
   pub readonly arc: Arc,
   pub readonly flick: Flick = 0,
-  pub readonly phase: Phase = :aiming,
-  pub readonly attempt: Frozen<Attempt>? = none,
-  // The last wind-up was let go before the flick had begun to build.
-  pub readonly was_hasty: Bool = false,
-  // The latest throw began with a wind-up. Steady hand may have been turned on or off since.
-  pub readonly is_timed: Bool = false,
   // The level of the drop that was chosen, until the water gets there or the sips are stopped.
   pub readonly goal: Sips? = none,
+  // The latest throw began with a wind-up. Steady hand may have been turned on or off since.
+  pub readonly is_timed: Bool = false,
+  pub readonly attempt: Frozen<Attempt>? = none,
+
+  // These move the picture, and also set the pace: a sip waits for the hand's bottle to drain, and
+  // Throw waits for a moment after a film.
+  hand: Hand,
+  // The part of one of the hand's ticks that the last frame left over.
+  spare_ticks: F64 = 0.0,
+  pub readonly seconds_since_film: F64 = grace_seconds,
+
+  // The rest is only for show.
+  seconds_since_aim: F64 = reach_seconds,
   // The misses from this shelf, with this much water.
   misses: List<Miss> = [],
-  pub readonly seconds_since_film: F64 = grace_seconds,
-  seconds_since_aim: F64 = reach_seconds,
-  hand: Hand,
-  // The part of a tick that the last frame left over.
-  spare_ticks: F64 = 0.0,
+  // The last wind-up was let go before the flick had begun to build.
+  pub readonly was_hasty: Bool = false,
 }
   // No throw is under way at the top, so nothing can add to a finished climb's score.
   claim if @climb.is_finished() { @phase is not :winding(_, _) | :swinging(_) }
@@ -89,7 +101,7 @@ pub type Game {
   claim every pub method except [handle, pick] { @goal == old @goal }
 
   // The player stands on the shelf that was cheered for, or after a miss, where they threw from.
-  claim if @tally is none and @attempt is some(attempt) {
+  claim if @mode is :climbing and @attempt is some(attempt) {
     @climb.shelf == match attempt.outcome {
       :climbed(shelf, _) => shelf
       else => attempt.from
@@ -97,7 +109,7 @@ pub type Game {
   }
 
   // Practice is never won, and never turns into a climb.
-  claim if @tally is not none { @climb.shelf != :fridge }
+  claim if @mode is :practicing(_) { @climb.shelf != :fridge }
   claim every pub method { @is_practice() == old @is_practice() }
 
   // Only an input drinks and only a frame throws, whatever methods are added later. `pick` does
@@ -128,13 +140,12 @@ pub fn Game.new(climb: Climb) -> Game {
   claim result.climb == climb and result.phase is :aiming and result.attempt is none
   claim not result.is_sipping() and not result.is_practice() and result.goal is none
 
-  hand = Hand(Bottle(climb.shelf.start(), climb.sips))
-  Game { climb, arc: Arc.toward(first_peak, climb.sips), hand }
+  set_up(:climbing, climb)
 }
 
 // The practice that begins from this climb.
 pub fn Game.practice(self) -> Game {
-  claim result.tally == Tally {} and result.phase is :aiming and result.goal is none
+  claim result.mode == :practicing(Tally {}) and result.phase is :aiming and result.goal is none
   claim (result.climb.shelf, result.climb.sips, result.arc)
     == if @climb.shelf == :fridge {
       (Shelf.floor, 8, Arc.toward(first_peak, 8))
@@ -142,13 +153,14 @@ pub fn Game.practice(self) -> Game {
       (@climb.shelf, @climb.sips, @arc)
     }
 
-  (climb, arc, flick) = if @climb.is_finished() {
-    (Climb(), Arc.toward(first_peak, starting_sips), Flick(0))
-  } else {
-    (Climb.for_practice(@climb.shelf, @climb.sips), @arc, @flick)
-  }
+  mode = Mode.practicing(Tally {})
+  if @climb.is_finished() { return set_up(mode, Climb()) }
+  Game { ..set_up(mode, Climb.for_practice(@climb.shelf, @climb.sips)), arc: @arc, flick: @flick }
+}
 
-  Game { climb, tally: Tally {}, arc, flick, hand: Hand(Bottle(climb.shelf.start(), climb.sips)) }
+fn set_up(mode: Mode, climb: Climb) -> Game {
+  hand = Hand(Bottle(climb.shelf.start(), climb.sips))
+  Game { mode, climb, arc: Arc.toward(first_peak, climb.sips), hand }
 }
 
 // Chooses the shelf and the water to practice with.
@@ -161,7 +173,7 @@ pub fn Game.pick(edit self, shelf: Shelf, sips: Sips) {
     @climb.shelf == shelf
       and @climb.sips == sips
       and @arc == Arc.toward((old @arc).peak(), sips)
-      and @tally == Tally {}
+      and @mode == :practicing(Tally {})
   }
 
   if not @is_practice() or @is_throwing() or shelf == :fridge { return }
@@ -338,7 +350,7 @@ spec fn Game.has_filmed_landing(self, shelf: Shelf) -> Bool {
   @attempt is some(attempt) and climb.is_landing(attempt.film.readings, shelf)
 }
 
-pub fn Game.is_practice(self) -> Bool { @tally is not none }
+pub fn Game.is_practice(self) -> Bool { @mode is :practicing(_) }
 
 // From a wind-up's start to the flight's end.
 pub fn Game.is_throwing(self) -> Bool { @phase is :winding(_, _) | :swinging(_) | :flying(_) }
@@ -453,7 +465,7 @@ fn Game.sip(edit self) {
 // The marks and the tally are of one shelf and one amount of water.
 fn Game.forget_throws(edit self) {
   @misses.clear()
-  if @is_practice() { @tally = Tally {} }
+  if @is_practice() { @mode = :practicing(Tally {}) }
 }
 
 fn Game.put_down(edit self) {
@@ -496,16 +508,15 @@ fn Game.let_go(edit self) {
 }
 
 fn Game.finish_flight(edit self) {
-  match @attempt?.outcome {
-    some(:climbed(_, _)) | none => if edit @tally is some(tally) {
-      tally.landed += 1
-    } else {
-      @misses.clear()
-    }
-    some(outcome) => @misses.push(Miss { arc: @arc, flick: @flick, outcome })
-  }
+  proved require @phase is :flying(_)
 
-  if edit @tally is some(tally) { tally.thrown += 1 }
+  Attempt { from, outcome, .. } = @attempt else never
+  has_landed = outcome is :climbed(_, _)
+  if edit @mode is :practicing(tally) { tally.count(has_landed) }
+
+  // A miss leaves its mark, and the marks stay for as long as the player stays on that shelf.
+  if not has_landed { @misses.push(Miss { arc: @arc, flick: @flick, outcome }) }
+  if @climb.shelf != from { @misses.clear() }
 
   @leave_film()
   @put_down()

@@ -190,7 +190,8 @@ test "a practice throw is the climb's throw, but the bottle comes back with its 
   game.handle(:aim(peak))
   game.play(flick)
   practice.play(flick)
-  expect practice.attempt == game.attempt and practice.tally == Tally { landed, thrown: 1 }
+  expect practice.attempt == game.attempt
+    and practice.mode == :practicing(Tally { landed, thrown: 1 })
   expect practice.stands_at(from.spot, from.top) and practice.arc.peak() == peak
   expect practice.shelf() == from and not practice.is_won()
 }
@@ -231,7 +232,8 @@ test "the tally and the marks last until the shelf or the water changes, and the
   var game = practicing(:floor, 8, first_peak)
   for flick in [20, 62] { game.play(flick) }
   game.pick(:floor, 8)
-  expect game.tally == Tally { landed: 1, thrown: 2 } and game.similar_misses().size == 1
+  expect game.mode == :practicing(Tally { landed: 1, thrown: 2 })
+    and game.similar_misses().size == 1
 
   match each("sip", "water", "shelf") {
     "sip" => game.handle(:sip)
@@ -239,7 +241,7 @@ test "the tally and the marks last until the shelf or the water changes, and the
     else => game.pick(:chair, 8)
   }
 
-  expect game.tally == Tally {} and game.similar_misses().is_empty()
+  expect game.mode == :practicing(Tally {}) and game.similar_misses().is_empty()
   game.handle(:pause_at(0))
   expect game.pose().water.size == 80
 }
@@ -248,16 +250,6 @@ test "a heavier bottle pulls the arc in, and shows all its water at once" {
   var game = practicing(:stool, 4, xy(93.0, 65.0))
   game.pick(:stool, 8)
   expect game.arc.peak() == xy(72.0, 50.0) and game.pose().water.size == 80
-}
-
-test "an arc that's within reach is never moved by setting it again" {
-  sips = each(0..=8)
-  for across in 0..130 {
-    for rise in 0..130 {
-      arc = Arc.toward(xy(F64(across), F64(rise)), sips)
-      for lighter in 0..=sips { expect Arc.toward(arc.peak(), lighter) == arc }
-    }
-  }
 }
 
 test "a level reached by its drop gives the same throw as one reached by Take a sip" {

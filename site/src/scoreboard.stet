@@ -4,13 +4,13 @@ import ./double_click
 import ./session
 
 pub view Progress() {
-  match session.game.tally {
-    some(tally) => {
+  match session.game.mode {
+    :practicing(tally) => {
       <div class="progress">
         <p><b>"Practicing"</b><span>"{tally.landed} of {tally.thrown} landed"</span></p>
       </div>
     }
-    none => <Score/>
+    :climbing => <Score/>
   }
 }
 
