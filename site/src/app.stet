@@ -10,6 +10,7 @@ import ./practice_panel { PracticePanel }
 import ./saved { Saved }
 import ./session
 import ./scoreboard { Progress, Victory }
+import ./slots
 import ./sound { BrowserSpeaker, Speaker }
 import ./spin_panel { SpinPanel }
 import ./stage { Stage }
@@ -29,20 +30,17 @@ claim never uses Saved.start_over except [session.begin_new_climb]
 // No handler goes round that, by making a game of its own or by writing to storage itself.
 claim never uses Game.new except [session.saved_game]
 
-claim never uses Storage.set except [
-  session.save,
-  session.begin_new_climb,
-  session.remember_landing,
-]
+claim never uses Storage.set except [slots.save, session.begin_new_climb, slots.remember_landing]
 
 // A landing is remembered only for a throw.
-claim never uses Landings.remember except [session.remember_landing, Landings.read]
+claim never uses Landings.remember except [slots.remember_landing, Landings.read]
+claim never uses slots.remember_landing except [session.follow_through]
 
 // Any other change is saved only for a move, or by a setting's own button.
-claim never uses Saved.apply except [session.save]
+claim never uses Saved.apply except [slots.save]
 
-claim never uses session.save except [
-  session.react,
+claim never uses slots.save except [
+  session.follow_through,
   session.toggle_sound,
   session.toggle_steady_hand,
 ]
@@ -58,8 +56,8 @@ claim never uses Game.handle except [session.send]
 claim never uses Game.advance except [session.advance]
 
 // Every sound goes by way of one function, which can't be called while the game is muted.
-claim never uses Speaker except [session.play, Speaker.stop]
-claim never uses sound.play_note except [session.play]
+claim never uses Speaker except [sound.play, Speaker.stop]
+claim never uses sound.play_note except [sound.play]
 
 view Page() {
   <main

@@ -3,7 +3,9 @@ import ./forecast { ArcColor }
 import ./game { Phase }
 import ./keys
 import ./outcome { Outcome }
+import ./records
 import ./session
+import ./slots
 
 // A miss leaves a mark on the meter, which points toward a better flick, unless the arc is at
 // fault.
@@ -25,15 +27,15 @@ table button_label(phase: Phase, has_steady_hand: Bool, is_practicing: Bool) -> 
 
 live flick = session.game.flick
 live misses = session.game.similar_misses()
-live marked = if session.landing?.arc == session.game.arc { session.landing } else { none }
+live marked = if records.landing?.arc == session.game.arc { records.landing } else { none }
 live arc_color = session.game.arc_color()
 live is_over = session.game.is_won() and session.game.phase is :aiming
-live label = button_label(session.game.phase, session.has_steady_hand, session.is_practicing)
+live label = button_label(session.game.phase, slots.has_steady_hand, session.is_practicing)
 
 pub view FlickPanel() {
   <section class="flick" aria-label="The throw">
     <h2>"Flick " <b>"{@flick}"</b></h2>
-    if session.landing is some(landing) {
+    if records.landing is some(landing) {
       <button
         class="my-arc"
         aria-disabled={session.game.phase is not :aiming}
@@ -54,7 +56,7 @@ pub view FlickPanel() {
       </span>
       <span>"hard"</span>
     </p>
-    if session.has_steady_hand {
+    if slots.has_steady_hand {
       <button
         class="primary"
         disabled={@is_over}
@@ -76,7 +78,7 @@ view Meter() {
       aria-describedby="landed-flick"
       min="0"
       max="100"
-      disabled={not session.has_steady_hand}
+      disabled={not slots.has_steady_hand}
       aria-disabled={session.game.phase is not :aiming}
       value={@flick}
       on.keydown={keys.keep_arrows(event)}

@@ -2,6 +2,7 @@
 import icons { Icon }
 import ./climb { starting_sips }
 import ./course { Shelf }
+import ./records
 import ./session
 
 live chosen_shelf = session.game.shelf()
@@ -12,7 +13,7 @@ pub view PracticePanel() {
   <section class="practice" aria-label="What to practice">
     <div class="shelves" role="group" aria-label="Shelf to throw from">
       for shelf in Shelf.all.filter(shelf => shelf != :fridge) {
-        is_locked = shelf.is_above(session.highest)
+        is_locked = shelf.is_above(records.highest)
         <button
           aria-label={if is_locked { "{shelf.title}, locked" } else { "{shelf.title}" }}
           aria-pressed={shelf == @chosen_shelf}

@@ -1,6 +1,7 @@
 // The score, the result of a climb, and the bests.
 import ./course { Shelf }
 import ./double_click
+import ./records
 import ./session
 
 pub view Progress() {
@@ -35,7 +36,7 @@ view Score() {
 
 pub view Victory() {
   live climb = session.game.climb
-  live best = session.fewest_throws else @climb.throws
+  live best = records.fewest_throws else @climb.throws
 
   if session.game.is_won() and session.game.phase is :aiming {
     <section class="victory" aria-label="The result">
@@ -74,8 +75,8 @@ view ClimbAgain() {
 
 pub view Bests() {
   <dl class="bests">
-    <Best label="Best" throws={session.fewest_throws}/>
-    <Best label="Timed best" throws={session.fewest_timed_throws}/>
+    <Best label="Best" throws={records.fewest_throws}/>
+    <Best label="Timed best" throws={records.fewest_timed_throws}/>
   </dl>
 }
 

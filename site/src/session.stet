@@ -1,29 +1,13 @@
 // The page's state. The views read it, and change it only through these functions.
-import storage
 import widgets/dialog
 import ./climb { Climb, Sips }
 import ./course { Shelf }
-import ./cues { Cue }
+import ./cues
 import ./game { Game, Grip, Input, Phase }
-import ./landings { Landings }
-import ./saved { Change, Saved }
-import ./sound { Speaker }
-
-live slot = storage.slot(
-  "flip-the-bottle",
-  Saved(),
-  from_text: Saved.read,
-  on.outside_change: follow_other_tab(),
-)
-
-// These have a slot of their own, so that no practice throw writes over the climb. The slot's
-// notice that a save has failed would give a landing away, so the commentary tells of that instead.
-live landings_slot = storage.slot(
-  "flip-the-bottle-landings",
-  Landings(),
-  from_text: Landings.read,
-  shows_notice: false,
-)
+import ./records
+import ./saved { Saved }
+import ./slots
+import ./sound
 
 // This is the game on the screen. During practice, the climb's game is set aside.
 pub var game = saved_game()
@@ -35,37 +19,21 @@ live current_climb = @set_aside?.climb else @game.climb
 tested claim @is_practicing == (@set_aside is not none)
 
 // The climb is always the saved one, so no older copy of the game can be put back.
-tested claim @current_climb == @slot.value.climb
+tested claim @current_climb == slots.latest.climb
 
 // A steady hand has no button to let go of, so a wind-up would never end.
-tested claim if @has_steady_hand { @game.phase is not :winding(_, _) }
-
-// A throw is saved as it's let go, so showing what's saved would give away how its flight will end.
-var saved_before_flight = Saved()
-var landings_before_flight = Landings()
-live is_flying = @game.phase is :flying(_)
-live known = if @is_flying { @saved_before_flight } else { @slot.value }
-live known_landings = if @is_flying { @landings_before_flight } else { @landings_slot.value }
-
-// The one that's remembered from where the player stands, with the water that they have.
-pub live landing = @known_landings.find(@game.shelf(), @game.climb.sips)
-pub live has_unsaved_landing = @landings_slot.has_failed
-pub live fewest_throws = @known.fewest_throws
-pub live fewest_timed_throws = @known.fewest_timed_throws
-pub live highest = @known.highest
-pub live has_steady_hand = @slot.value.has_steady_hand
-pub live has_sound = @slot.value.has_sound
+tested claim if slots.has_steady_hand { @game.phase is not :winding(_, _) }
 
 pub fn send(input: Input) {
-  claim react(old_climb: old @game.climb) called
+  claim follow_through(old_climb: old @game.climb) called
 
   (phase, climb) = (@game.phase, @game.climb)
   @game.handle(input)
-  react(phase, climb)
+  follow_through(phase, climb)
 }
 
 pub fn advance(seconds: F64) {
-  claim react(old_climb: old @game.climb) called
+  claim follow_through(old_climb: old @game.climb) called
 
   // Once the sips are stopped, time alone neither takes one nor starts them again. `Game` allows
   // a sip or a goal only while the player aims.
@@ -75,7 +43,7 @@ pub fn advance(seconds: F64) {
 
   (phase, climb) = (@game.phase, @game.climb)
   @game.advance(seconds)
-  react(phase, climb)
+  follow_through(phase, climb)
   take_due_sip()
 }
 
@@ -113,65 +81,37 @@ pub fn stop_everything() {
   send(:stop_sips)
 }
 
-// Saves and plays whatever has changed.
-fn react(old_phase: Phase, old_climb: Climb) {
+// What follows each input and each frame. If the bottle has just been let go, this hides how its
+// flight will end. It then saves what has changed, and plays any sound that's due.
+fn follow_through(old_phase: Phase, old_climb: Climb) {
   proved require @game.climb.follows(old_climb)
   claim if not old @game.is_practice() {
-    old @game.climb == old_climb or save(:move(old_climb, old @game.climb)) called
+    old @game.climb == old_climb or slots.save(:move(old_climb, old @game.climb)) called
   }
 
   lets_go = old_phase is :swinging(_) and @game.phase is :flying(_)
-  if lets_go {
-    (@saved_before_flight, @landings_before_flight) = (@slot.value, @landings_slot.value)
+  if lets_go { records.freeze_for_flight() }
+  if not @game.is_practice() and @game.climb != old_climb {
+    slots.save(:move(old_climb, @game.climb))
   }
 
-  if not @game.is_practice() and @game.climb != old_climb { save(:move(old_climb, @game.climb)) }
-  if lets_go { remember_landing() }
-  if @has_sound and cues.cue(old_phase, old_climb.sips, @game) is some(cue) { play(cue) }
-}
-
-fn play(cue: Cue) {
-  proved require @has_sound
-
-  Speaker.play(cue)
-}
-
-// This follows the setting and not its button, since another tab can mute this one.
-task fall_silent {
-  run while not @has_sound
-
-  Speaker.stop()
-}
-
-fn save(change: Change) {
-  // The only move that can be saved is the one that the game has made, and never in practice.
-  proved require if change is :move(from, to) {
-    to == @game.climb and to.follows(from) and not @game.is_practice()
-  }
-
-  claim Saved.apply(change: change) called
-
-  @slot.change(it => it.apply(change))
-}
-
-fn remember_landing() {
-  thrown = @game.landing() else return
-  @landings_slot.change(it => it.remember(thrown))
+  if lets_go { slots.remember_landing() }
+  if slots.has_sound and cues.cue(old_phase, old_climb.sips, @game) is some(cue) { sound.play(cue) }
 }
 
 fn saved_game() -> Game {
-  claim result.climb == @slot.value.climb and result.goal is none
+  claim result.climb == slots.latest.climb and result.goal is none
 
-  Game(@slot.value.climb)
+  Game(slots.latest.climb)
 }
 
 // Every tab plays the same climb, so an old one can't bring back water or undo a landing.
-fn follow_other_tab() {
-  if @slot.value.climb != @current_climb {
+pub fn follow_other_tab() {
+  if slots.latest.climb != @current_climb {
     if @game.is_practice() { @set_aside = saved_game() } else { @game = saved_game() }
   }
 
-  if @has_steady_hand and @game.phase is :winding(_, _) { send(:stop_wind_up_or_replay) }
+  if slots.has_steady_hand and @game.phase is :winding(_, _) { send(:stop_wind_up_or_replay) }
 }
 
 pub fn toggle_practice() {
@@ -189,9 +129,9 @@ pub fn toggle_practice() {
 }
 
 pub fn pick_shelf(shelf: Shelf) {
-  claim if shelf.is_above(old @highest) { identical(@game, old @game) }
+  claim if shelf.is_above(old records.highest) { identical(@game, old @game) }
 
-  if not shelf.is_above(@highest) { @game.pick(shelf, @game.climb.sips) }
+  if not shelf.is_above(records.highest) { @game.pick(shelf, @game.climb.sips) }
 }
 
 pub fn pick_sips(sips: Sips) {
@@ -220,7 +160,7 @@ pub action start_over() {
 fn is_climb_over() -> Bool {
   claim if result { @game.climb.shelf == :fridge }
 
-  @slot.read_again()
+  slots.read_again()
   follow_other_tab()
   @game.is_won()
 }
@@ -229,7 +169,7 @@ fn begin_new_climb() {
   proved require not @game.is_practice()
   claim Saved.start_over called
 
-  @slot.change(it => it.start_over())
+  slots.save_new_climb()
   @game = saved_game()
 }
 
@@ -237,19 +177,19 @@ fn begin_new_climb() {
 pub fn toggle_steady_hand() {
   // A steady hand has no button to let go of, so a wind-up can't go on. This ends a replay too.
   send(:stop_wind_up_or_replay)
-  save(:steady_hand(not @has_steady_hand))
+  slots.save(:steady_hand(not slots.has_steady_hand))
 }
 
-pub fn toggle_sound() { save(:sound(not @has_sound)) }
+pub fn toggle_sound() { slots.save(:sound(not slots.has_sound)) }
 
 pub fn take_remembered_arc() {
-  if @landing is some(remembered) { send(:aim(remembered.arc.peak())) }
+  if records.landing is some(remembered) { send(:aim(remembered.arc.peak())) }
 }
 
 // What the big button does as it goes down, and the space bar too.
 pub fn press_flick(grip: Grip) {
   if @game.film_tick() is not none { return send(:skip) }
-  send(if @has_steady_hand { :throw } else { :wind_up(grip) })
+  send(if slots.has_steady_hand { :throw } else { :wind_up(grip) })
 }
 
 // A key or a button that's let go in another window is never reported, so leaving this one stops a

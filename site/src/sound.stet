@@ -1,6 +1,7 @@
 // Every sound is a few sliding notes, so the page loads no recordings.
 import browser
 import ./cues { Cue }
+import ./slots
 
 // Tests listen here, since they can't hear the browser.
 pub port Speaker {
@@ -15,6 +16,19 @@ pub data BrowserSpeaker {}
 pub BrowserSpeaker is Speaker {
   fn play(self, cue: Cue) { play_notes(cue) }
   fn stop(self) { stop_notes() }
+}
+
+pub fn play(cue: Cue) {
+  proved require slots.has_sound
+
+  Speaker.play(cue)
+}
+
+// This follows the setting and not its button, since another tab can mute this one.
+task fall_silent {
+  run while not slots.has_sound
+
+  Speaker.stop()
 }
 
 // A browser allows sound only after a click or a key press, so this is made for the first note.

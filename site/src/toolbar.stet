@@ -3,6 +3,7 @@ import icons { Icon }
 import widgets/tooltips
 import ./help { Help }
 import ./session
+import ./slots
 
 pub view Toolbar() {
   var shows_help = false
@@ -28,7 +29,7 @@ pub view Toolbar() {
       class="ghost"
       data-tip="Set the flick on a slider, with no timing"
       aria-label="Steady hand"
-      aria-pressed={session.has_steady_hand}
+      aria-pressed={slots.has_steady_hand}
       on.click={session.toggle_steady_hand()}
     >
       <Icon name={icons.hand}/>
@@ -36,8 +37,8 @@ pub view Toolbar() {
     </button>
     <Tool
       label="Sound"
-      icon={if session.has_sound { icons.volume_2 } else { icons.volume_x }}
-      aria-pressed={session.has_sound}
+      icon={if slots.has_sound { icons.volume_2 } else { icons.volume_x }}
+      aria-pressed={slots.has_sound}
       on.click={session.toggle_sound()}
     />
     <Tool
