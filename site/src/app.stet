@@ -2,6 +2,7 @@
 import widgets/dialog
 import ./climb { Climb }
 import ./commentary { Commentary }
+import ./controls
 import ./flick_panel { FlickPanel }
 import ./game { Game }
 import ./keys
@@ -20,9 +21,11 @@ import ./water_panel { WaterPanel }
 with Speaker = BrowserSpeaker {}
 
 // Only a confirmed Start over, or a new climb after a win, refills the bottle or returns it to the
-// floor. `Saved` has the claim that none of its other methods can.
+// floor, and the win has to stand once the tab has caught up. `Saved` has the claim that none of
+// its other methods can.
 claim before session.begin_new_climb() {
-  dialog.confirm("Start over?") returned true or session.is_climb_over returned true
+  dialog.confirm("Start over?") returned true
+    or (session.catch_up called and session.game.climb.shelf == :fridge)
 }
 
 claim never uses Saved.start_over except [session.begin_new_climb]
@@ -41,8 +44,8 @@ claim never uses Saved.apply except [slots.save]
 
 claim never uses slots.save except [
   session.follow_through,
-  session.toggle_sound,
-  session.toggle_steady_hand,
+  controls.toggle_sound,
+  controls.toggle_steady_hand,
 ]
 
 // Practice has a stand-in for the climb, which nothing else can make.

@@ -1,4 +1,5 @@
 // The flick's meter, and the button that throws.
+import ./controls
 import ./forecast { ArcColor }
 import ./game { Phase }
 import ./keys
@@ -29,7 +30,7 @@ live flick = session.game.flick
 live misses = session.game.similar_misses()
 live marked = if records.landing?.arc == session.game.arc { records.landing } else { none }
 live arc_color = session.game.arc_color()
-live is_over = session.game.is_won() and session.game.phase is :aiming
+live shows_result = session.game.shows_result()
 live label = button_label(session.game.phase, slots.has_steady_hand, session.is_practicing)
 
 pub view FlickPanel() {
@@ -39,7 +40,7 @@ pub view FlickPanel() {
       <button
         class="my-arc"
         aria-disabled={session.game.phase is not :aiming}
-        on.click={session.take_remembered_arc()}
+        on.click={controls.take_remembered_arc()}
       >
         "My arc to the {landing.to.title}"
       </button>
@@ -59,8 +60,8 @@ pub view FlickPanel() {
     if slots.has_steady_hand {
       <button
         class="primary"
-        disabled={@is_over}
-        on.click={session.press_flick(:pointer(event.id))}
+        disabled={@shows_result}
+        on.click={controls.press_flick(:pointer(event.id))}
       >
         {@label}
       </button>
@@ -98,8 +99,8 @@ view Meter() {
 view HoldButton() {
   <button
     class="primary"
-    disabled={@is_over}
-    on.pointerdown={if event.button == 0 { session.press_flick(:pointer(event.id)) }}
+    disabled={@shows_result}
+    on.pointerdown={if event.button == 0 { controls.press_flick(:pointer(event.id)) }}
     on.pointermove={}
     on.pointerup={session.send(:release(:pointer(event.id)))}
     on.pointercancel={session.send(:stop_wind_up_or_replay)}

@@ -159,6 +159,8 @@ pub fn Game.practice(self) -> Game {
 }
 
 fn set_up(mode: Mode, climb: Climb) -> Game {
+  proved require mode is :climbing or climb.shelf != :fridge
+
   hand = Hand(Bottle(climb.shelf.start(), climb.sips))
   Game { mode, climb, arc: Arc.toward(first_peak, climb.sips), hand }
 }
@@ -421,11 +423,15 @@ pub fn Game.shelf(self) -> Shelf {
   if @phase is :flying(_) and @attempt is some(attempt) { attempt.from } else { @climb.shelf }
 }
 
+// The climb is finished as soon as the last throw is let go, but isn't won until that flight ends.
 pub fn Game.is_won(self) -> Bool {
   claim result == (@climb.shelf == :fridge and @phase is not :flying(_))
 
   @shelf() == :fridge
 }
+
+// A win shows its result, except during a replay.
+pub fn Game.shows_result(self) -> Bool { @is_won() and @phase is :aiming }
 
 pub fn Game.pose(self) -> Pose {
   // A flight or a replay shows the bottle as it was filmed, whatever has happened to it since.

@@ -2,6 +2,7 @@
 import browser
 import widgets/shortcuts { Command }
 import ./climb { Sips, starting_sips }
+import ./controls
 import ./game { Grip }
 import ./geometry { xy }
 import ./session
@@ -47,9 +48,9 @@ pub fn press(event: KeyEvent) {
     :nudge_arc(across, up) => session.send(:aim(session.game.arc.peak() + xy(across, up)))
     // A key that's held down mustn't empty the bottle.
     :sip => if not event.repeat { session.send(:sip) }
-    :drop(level) => if not event.repeat { session.choose_drop(level) }
+    :drop(level) => if not event.repeat { controls.choose_drop(level) }
     :replay => session.send(:replay)
-    :remembered_arc => session.take_remembered_arc()
+    :remembered_arc => controls.take_remembered_arc()
     :practice => if not event.repeat { session.toggle_practice() }
     // This is a command so that Help lists its key. `watch_escape` has already acted on it.
     :stop => {}
@@ -62,7 +63,7 @@ pub fn hold_flick(event: KeyEvent, grip: Grip) {
 
   // A chord such as Ctrl+Space is meant for the system.
   is_chord = event.ctrl or event.alt or event.meta
-  if not event.repeat and not is_chord { session.press_flick(grip) }
+  if not event.repeat and not is_chord { controls.press_flick(grip) }
 }
 
 pub fn release(event: KeyEvent) {
@@ -81,7 +82,7 @@ pub fn release(event: KeyEvent) {
 pub fn watch_escape() {
   window.on_keydown(down => {
     is_chord = down.ctrl_key or down.alt_key or down.meta_key
-    if down.key == "Escape" and not is_chord { session.stop_everything() }
+    if down.key == "Escape" and not is_chord { controls.stop_everything() }
   }, capture: true)
 }
 

@@ -1,4 +1,5 @@
 // The score, the result of a climb, and the bests.
+import ./controls
 import ./course { Shelf }
 import ./double_click
 import ./records
@@ -38,7 +39,7 @@ pub view Victory() {
   live climb = session.game.climb
   live best = records.fewest_throws else @climb.throws
 
-  if session.game.is_won() and session.game.phase is :aiming {
+  if session.game.shows_result() {
     <section class="victory" aria-label="The result">
       <h2>"Top of the fridge!"</h2>
       <p>
@@ -67,7 +68,7 @@ view ClimbAgain() {
   <button
     class="primary"
     on.pointerdown={@is_pressed = not double_click.is_second_click(event)}
-    on.click={if @is_pressed or event.click_count == 0 { session.start_over() }}
+    on.click={if @is_pressed or event.click_count == 0 { controls.start_over() }}
   >
     "Climb again"
   </button>

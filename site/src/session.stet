@@ -1,9 +1,8 @@
-// The page's state. The views read it, and change it only through these functions.
-import widgets/dialog
+// The game that this tab is playing. The views read it, and only these functions change it.
 import ./climb { Climb, Sips }
 import ./course { Shelf }
 import ./cues
-import ./game { Game, Grip, Input, Phase }
+import ./game { Game, Input, Phase }
 import ./records
 import ./saved { Saved }
 import ./slots
@@ -47,38 +46,12 @@ pub fn advance(seconds: F64) {
   take_due_sip()
 }
 
-// What a drop does, and its key too.
-pub fn choose_drop(level: Sips) {
-  claim if not old @game.can_choose(level) { identical(@game, old @game) }
-
-  // Whichever drop is pressed, it stops the sips or the game hears of it.
-  claim @game.goal is none or send(input: :head_for(level)) called
-
-  // In a climb, a drop that isn't below the level neither adds water nor takes any.
-  claim if not old @game.is_practice() and level >= old @game.climb.sips {
-    @game.climb == old @game.climb and @game.goal is none
-  }
-
-  if not @game.can_choose(level) { return }
-  if @game.is_practice() and level > @game.climb.sips { return pick_sips(level) }
-  send(:head_for(level))
-  take_due_sip()
-}
-
 // A sip on the way to a drop is the input that Take a sip sends, so it's shown, heard and saved
 // in the same way.
-fn take_due_sip() {
+pub fn take_due_sip() {
   claim if old @game.goal is none { identical(@game, old @game) }
 
   if @game.is_sip_due() { send(:sip) }
-}
-
-// What Escape does, and a dialog as it opens.
-pub fn stop_everything() {
-  claim @game.goal is none and @game.phase is not :winding(_, _) | :replaying(_) | :paused(_)
-
-  send(:stop_wind_up_or_replay)
-  send(:stop_sips)
 }
 
 // What follows each input and each frame. If the bottle has just been let go, this hides how its
@@ -114,6 +87,20 @@ pub fn follow_other_tab() {
   if slots.has_steady_hand and @game.phase is :winding(_, _) { send(:stop_wind_up_or_replay) }
 }
 
+// Follows another tab's move that this one hasn't yet been told of.
+pub fn catch_up() {
+  slots.read_again()
+  follow_other_tab()
+}
+
+pub fn begin_new_climb() {
+  proved require not @game.is_practice()
+  claim Saved.start_over called
+
+  slots.save_new_climb()
+  @game = saved_game()
+}
+
 pub fn toggle_practice() {
   claim if old @game.is_throwing() { identical(@game, old @game) }
   claim @game.goal is none
@@ -128,6 +115,9 @@ pub fn toggle_practice() {
   send(:stop_sips)
 }
 
+// The two picks go around `send` and `follow_through`, which are for moves. A pick may add water or
+// lose height, as no move can. It leaves nothing to save, and a lighter bottle mustn't sound like
+// a sip.
 pub fn pick_shelf(shelf: Shelf) {
   claim if shelf.is_above(old records.highest) { identical(@game, old @game) }
 
@@ -138,65 +128,4 @@ pub fn pick_sips(sips: Sips) {
   claim @game.climb.shelf == old @game.climb.shelf
 
   @game.pick(@game.climb.shelf, sips)
-}
-
-pub action start_over() {
-  skip if running
-
-  // A new climb leaves the settings alone.
-  claim never uses toggle_sound
-  claim never uses toggle_steady_hand
-
-  if @game.is_practice() { return }
-  stop_everything()
-  detail = "You'll be back on the floor, with a new bottle."
-  if is_climb_over()
-      or await dialog.confirm("Start over?", detail: detail, accept: "Back to the floor") {
-    if not @game.is_practice() { begin_new_climb() }
-  }
-}
-
-// The win that this tab shows may be one that another tab has already moved on from.
-fn is_climb_over() -> Bool {
-  claim if result { @game.climb.shelf == :fridge }
-
-  slots.read_again()
-  follow_other_tab()
-  @game.is_won()
-}
-
-fn begin_new_climb() {
-  proved require not @game.is_practice()
-  claim Saved.start_over called
-
-  slots.save_new_climb()
-  @game = saved_game()
-}
-
-// These go by what the button shows, since another tab may have saved something else.
-pub fn toggle_steady_hand() {
-  // A steady hand has no button to let go of, so a wind-up can't go on. This ends a replay too.
-  send(:stop_wind_up_or_replay)
-  slots.save(:steady_hand(not slots.has_steady_hand))
-}
-
-pub fn toggle_sound() { slots.save(:sound(not slots.has_sound)) }
-
-pub fn take_remembered_arc() {
-  if records.landing is some(remembered) { send(:aim(remembered.arc.peak())) }
-}
-
-// What the big button does as it goes down, and the space bar too.
-pub fn press_flick(grip: Grip) {
-  if @game.film_tick() is not none { return send(:skip) }
-  send(if slots.has_steady_hand { :throw } else { :wind_up(grip) })
-}
-
-// A key or a button that's let go in another window is never reported, so leaving this one stops a
-// wind-up. It ends a replay too, but the sips go on.
-task stop_on_blur {
-  loop {
-    await Window.wait_for(["blur"])
-    send(:stop_wind_up_or_replay)
-  }
 }

@@ -1,6 +1,7 @@
 // The settings, at the end of the header.
 import icons { Icon }
 import widgets/tooltips
+import ./controls
 import ./help { Help }
 import ./session
 import ./slots
@@ -9,7 +10,7 @@ pub view Toolbar() {
   var shows_help = false
 
   fn open_help() {
-    session.stop_everything()
+    controls.stop_everything()
     @shows_help = true
   }
 
@@ -30,7 +31,7 @@ pub view Toolbar() {
       data-tip="Set the flick on a slider, with no timing"
       aria-label="Steady hand"
       aria-pressed={slots.has_steady_hand}
-      on.click={session.toggle_steady_hand()}
+      on.click={controls.toggle_steady_hand()}
     >
       <Icon name={icons.hand}/>
       <span>"Steady hand"</span>
@@ -39,13 +40,13 @@ pub view Toolbar() {
       label="Sound"
       icon={if slots.has_sound { icons.volume_2 } else { icons.volume_x }}
       aria-pressed={slots.has_sound}
-      on.click={session.toggle_sound()}
+      on.click={controls.toggle_sound()}
     />
     <Tool
       label="Start over"
       icon={icons.rotate_ccw}
       aria-disabled={session.is_practicing}
-      on.click={session.start_over()}
+      on.click={controls.start_over()}
     />
     <Tool label="Help" icon={icons.circle_question_mark} on.click={open_help()}/>
     <tooltips.Tooltips/>

@@ -1,6 +1,7 @@
 // How much water is left, and the buttons that drink it.
 import icons { Icon }
 import ./climb { starting_sips, Sips }
+import ./controls
 import ./keys
 import ./session
 
@@ -26,7 +27,7 @@ pub view WaterPanel() {
           aria-label={keys.drop_label(level)}
           aria-pressed={session.game.goal == level}
           aria-disabled={not session.game.can_choose(level)}
-          on.click={session.choose_drop(level)}
+          on.click={controls.choose_drop(level)}
         >
           <Icon name={icons.droplet}/>
         </button>
