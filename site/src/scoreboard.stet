@@ -1,7 +1,7 @@
 // The score, the result of a climb, and the bests.
 import ./controls
 import ./course { Shelf }
-import ./double_click
+import ./presses { GuardedButton }
 import ./records
 import ./session
 
@@ -55,23 +55,9 @@ pub view Victory() {
       </div>
       <Bests/>
       <p class="note">"A lighter bottle flies far enough to skip some shelves."</p>
-      <ClimbAgain/>
+      <GuardedButton class="primary" on.press={controls.start_over()}>"Climb again"</GuardedButton>
     </section>
   }
-}
-
-// A finger clicks whatever is under it as it lifts, even a button that has appeared since it came
-// down. So a click counts only if its press began here, or if it has no press, as with Enter.
-view ClimbAgain() {
-  var is_pressed = false
-
-  <button
-    class="primary"
-    on.pointerdown={@is_pressed = not double_click.is_second_click(event)}
-    on.click={if @is_pressed or event.click_count == 0 { controls.start_over() }}
-  >
-    "Climb again"
-  </button>
 }
 
 pub view Bests() {

@@ -1,10 +1,13 @@
 import test_tabs { BrowserTab, TestColor, css, wait }
+import ./arc { Arc }
+import ./camera { Camera }
 import ./course { Shelf }
 import ./helpers {
   aim, aims, amber, arc_words, color, commentary, follow_route, green, open_game, pixel, place_of,
   point_at, progress, resume_game, saved_text, shows_water, throw, water,
 }
 import ./shell { Shell }
+import ./toss { release_point }
 
 with test_tabs
 
