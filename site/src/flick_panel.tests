@@ -139,15 +139,6 @@ test "misses leave marks on the meter that point toward a better flick" {
   expect tab.attribute(css(".gentler"), "style") == "left: 85%;"
 }
 
-test "a double click on Skip ahead doesn't throw again" {
-  tab = open_game()
-  tab.click("Throw")
-  wait(600ms)
-  tab.double_click("Skip ahead")
-  wait(1s)
-  expect progress(tab)[1] == "1 throw"
-}
-
 test "leaving the tab in the middle of a wind-up stops it" {
   tab = open_game(has_steady_hand: false)
   tab.key_down("space")

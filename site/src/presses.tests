@@ -1,8 +1,9 @@
 import test_tabs { BrowserTab, css, wait }
+import ./course { Shelf }
 import ./geometry { Vector, xy }
 import ./helpers {
-  aim, aims, arc_words, follow_route, place_of, progress, resume_game, saved_text, storage_key,
-  throw,
+  aim, aims, arc_words, follow_route, open_game, place_of, progress, resume_game, saved_text,
+  storage_key, throw, water,
 }
 
 with test_tabs
@@ -170,4 +171,110 @@ test "at the top, a click in the kitchen that's quickly followed by one on Climb
     tab.pointer_up()
     expect progress(tab) == shown
   }
+}
+
+test "a press in the kitchen ends a replay, and leaves the arc alone" {
+  tab = open_game()
+  throw(tab, 40)
+  before = arc_words(tab)
+  tab.press("r")
+  expect tab.is_visible("Back to the climb")
+  tab.click(css("canvas"))
+  expect tab.is_visible("Throw") and arc_words(tab) == before
+}
+
+test "a double click on Climb again leaves the first arc alone" {
+  set_time_limit(2m)
+  tab = resume_game(saved_text(:bookshelf, 8, 7))
+  follow_route(tab, :bookshelf)
+  wait(3s)
+  tab.click("Climb again")
+  wait(150ms)
+  tab.pointer_down()
+  tab.pointer_up()
+  expect progress(tab) == ["Shelf 0 of 8", "0 throws"] and water(tab) == "8 sips"
+  expect aims(tab, :floor, 33, 40)
+
+  wait(1s)
+  aim(tab, :floor, 35.0, 55.0)
+  expect aims(tab, :floor, 35, 55)
+}
+
+// Opens a game in which this button is showing over the kitchen.
+fn open_with_button(button: Str) -> BrowserTab {
+  tab = resume_game(saved_text(if button == "Climb again" { :fridge } else { :stool }, 8, 9))
+  match button {
+    "Back to the floor" | "Cancel" => tab.click("Start over")
+    "Got it" => {
+      tab.resize(900, 1300)
+      tab.click("Help")
+    }
+    "Dismiss" => {
+      tab.resize(1100, 400)
+      tab.set_storage_full(true)
+      tab.click("Sound")
+    }
+    else => {}
+  }
+
+  wait(500ms)
+  tab
+}
+
+test "the second click or tap on any button that vanishes doesn't aim, and a later one does" {
+  set_time_limit(4m)
+  button = each("Climb again", "Back to the floor", "Cancel", "Got it", "Dismiss")
+  tab = open_with_button(button)
+  place = place_of(tab, button)
+  from: Shelf = if button == "Climb again" or button == "Back to the floor" {
+    :floor
+  } else {
+    :stool
+  }
+
+  // A finger doesn't come down in quite the same place twice.
+  is_finger = each(false, true)
+  if is_finger { tab.tap(button) } else { tab.click(button) }
+  for (pause, moves_the_arc) in [(400ms, false), (1500ms, true)] {
+    wait(pause)
+    if is_finger {
+      tab.finger_down(css("canvas"), place.x + 12.0, place.y - 8.0)
+      tab.finger_up()
+    } else {
+      tab.point_at(css("canvas"), place.x, place.y)
+      tab.pointer_down()
+      tab.pointer_up()
+    }
+
+    expect aims(tab, from, 33, 40) != moves_the_arc
+  }
+}
+
+test "a quick press aims if it's away from the last button, or follows one in the kitchen" {
+  tab = open_with_button("Cancel")
+  tab.click("Cancel")
+  for across in [20, 22] {
+    aim(tab, :stool, F64(across), 60.0)
+    expect aims(tab, :stool, across, 60)
+  }
+}
+
+test "a press during the opening only cuts it short, and a drag then aims in the widest view" {
+  set_time_limit(2m)
+  tab = resume_game(saved_text(:chair, 0, 0), size: (390, 844))
+  tab.click(css("canvas"))
+  expect aims(tab, :chair, 33, 40)
+
+  wait(3s)
+  aim(tab, :chair, 90.0, 80.0)
+  expect aims(tab, :chair, 90, 80)
+}
+
+test "a double click on Skip ahead doesn't throw again" {
+  tab = open_game()
+  tab.click("Throw")
+  wait(600ms)
+  tab.double_click("Skip ahead")
+  wait(1s)
+  expect progress(tab)[1] == "1 throw"
 }

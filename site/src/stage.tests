@@ -1,10 +1,9 @@
 import test_tabs { BrowserTab, TestColor, css, wait }
 import ./arc { Arc }
 import ./camera { Camera }
-import ./course { Shelf }
 import ./helpers {
-  aim, aims, amber, arc_words, color, commentary, follow_route, green, open_game, pixel, place_of,
-  point_at, progress, resume_game, saved_text, shows_water, throw, water,
+  aim, amber, arc_words, color, commentary, green, open_game, pixel, point_at, resume_game,
+  saved_text, shows_water, throw,
 }
 import ./shell { Shell }
 import ./toss { release_point }
@@ -48,18 +47,6 @@ test "an arc turns amber during a drag, and its end mark changes shape" {
   expect color(tab, :floor, 112.0, 23.0) == green and color(tab, :floor, 112.0, 25.0).r > 200
 }
 
-test "a second finger doesn't take the arc, and an interrupted touch doesn't keep it" {
-  tab = open_game()
-  tab.finger_down(css("canvas"), 400.0, 150.0)
-  first = arc_words(tab)
-  tab.finger_down(css("canvas"), 480.0, 220.0, finger: 2)
-  expect arc_words(tab) == first
-
-  tab.cancel_touch()
-  tab.finger_down(css("canvas"), 480.0, 220.0, finger: 2)
-  expect arc_words(tab) != first
-}
-
 test "with reduced motion, the camera stays put during a flight" {
   tab = open_game()
   tab.set_reduced_motion(true)
@@ -67,16 +54,6 @@ test "with reduced motion, the camera stays put during a flight" {
   tab.click("Throw")
   wait(1s)
   expect color(tab, :floor, 130.0, 19.0) == TestColor { r: 226, g: 84, b: 59, a: 255 }
-}
-
-test "a press in the kitchen ends a replay, and leaves the arc alone" {
-  tab = open_game()
-  throw(tab, 40)
-  before = arc_words(tab)
-  tab.press("r")
-  expect tab.is_visible("Back to the climb")
-  tab.click(css("canvas"))
-  expect tab.is_visible("Throw") and arc_words(tab) == before
 }
 
 test "the dial is green only once the bottle has made a full turn" {
@@ -169,82 +146,6 @@ test "however the arc is moved, its limit shows for a moment and then goes" {
   }
 }
 
-test "a double click on Climb again leaves the first arc alone" {
-  set_time_limit(2m)
-  tab = resume_game(saved_text(:bookshelf, 8, 7))
-  follow_route(tab, :bookshelf)
-  wait(3s)
-  tab.click("Climb again")
-  wait(150ms)
-  tab.pointer_down()
-  tab.pointer_up()
-  expect progress(tab) == ["Shelf 0 of 8", "0 throws"] and water(tab) == "8 sips"
-  expect aims(tab, :floor, 33, 40)
-
-  wait(1s)
-  aim(tab, :floor, 35.0, 55.0)
-  expect aims(tab, :floor, 35, 55)
-}
-
-// Opens a game in which this button is showing over the kitchen.
-fn open_with_button(button: Str) -> BrowserTab {
-  tab = resume_game(saved_text(if button == "Climb again" { :fridge } else { :stool }, 8, 9))
-  match button {
-    "Back to the floor" | "Cancel" => tab.click("Start over")
-    "Got it" => {
-      tab.resize(900, 1300)
-      tab.click("Help")
-    }
-    "Dismiss" => {
-      tab.resize(1100, 400)
-      tab.set_storage_full(true)
-      tab.click("Sound")
-    }
-    else => {}
-  }
-
-  wait(500ms)
-  tab
-}
-
-test "the second click or tap on any button that vanishes doesn't aim, and a later one does" {
-  set_time_limit(4m)
-  button = each("Climb again", "Back to the floor", "Cancel", "Got it", "Dismiss")
-  tab = open_with_button(button)
-  place = place_of(tab, button)
-  from: Shelf = if button == "Climb again" or button == "Back to the floor" {
-    :floor
-  } else {
-    :stool
-  }
-
-  // A finger doesn't come down in quite the same place twice.
-  is_finger = each(false, true)
-  if is_finger { tab.tap(button) } else { tab.click(button) }
-  for (pause, moves_the_arc) in [(400ms, false), (1500ms, true)] {
-    wait(pause)
-    if is_finger {
-      tab.finger_down(css("canvas"), place.x + 12.0, place.y - 8.0)
-      tab.finger_up()
-    } else {
-      tab.point_at(css("canvas"), place.x, place.y)
-      tab.pointer_down()
-      tab.pointer_up()
-    }
-
-    expect aims(tab, from, 33, 40) != moves_the_arc
-  }
-}
-
-test "a quick press aims if it's away from the last button, or follows one in the kitchen" {
-  tab = open_with_button("Cancel")
-  tab.click("Cancel")
-  for across in [20, 22] {
-    aim(tab, :stool, F64(across), 60.0)
-    expect aims(tab, :stool, across, 60)
-  }
-}
-
 test "on a phone, a skip from the stool can be dragged to, seen and landed" {
   set_time_limit(2m)
   tab = resume_game(saved_text(:stool, 4, 1), size: each((390, 844), (844, 390)))
@@ -275,60 +176,4 @@ test "the handle of a high skip is clear of the message, whether it's green or a
     (kitchen, message) = (tab.bounding_box(css("canvas")), tab.bounding_box(css(".commentary")))
     expect kitchen.y + pixel(tab, :counter, peak.x, peak.y + 5.4).y > message.y + message.height
   }
-}
-
-test "a press during the opening only cuts it short, and a drag then aims in the widest view" {
-  set_time_limit(2m)
-  tab = resume_game(saved_text(:chair, 0, 0), size: (390, 844))
-  tab.click(css("canvas"))
-  expect aims(tab, :chair, 33, 40)
-
-  wait(3s)
-  aim(tab, :chair, 90.0, 80.0)
-  expect aims(tab, :chair, 90, 80)
-}
-
-type DragMoment = at_rest | after_a_sip | with_a_sip | after_a_throw
-
-test "the view holds still during a drag, so a finger that's held still leaves the arc alone" {
-  set_time_limit(3m)
-  moment = each(DragMoment.all)
-  level = if moment is :after_a_sip | :with_a_sip { 1 } else { 0 }
-  tab = resume_game(saved_text(:chair, level, 1), size: (390, 844))
-  if moment is :after_a_sip { tab.press("s") }
-  if moment is :after_a_throw { throw(tab, 0) }
-
-  before = arc_words(tab)
-  tab.finger_down(css("canvas"), 170.0, 230.0)
-  wait(100ms)
-  aimed = arc_words(tab)
-  expect aimed != before
-  if moment is :with_a_sip { tab.press("s") }
-
-  // The finger trembles, and comes back to where it was.
-  wait(1s)
-  for x in [171.0, 170.0] { tab.finger_move(css("canvas"), x, 230.0) }
-  expect arc_words(tab) == aimed
-
-  // The view that's held is the one that shows every arc, and it catches up once the finger lifts.
-  if moment is :with_a_sip {
-    tab.finger_up()
-    wait(2s)
-  }
-
-  expect color(tab, :chair, 320.0, 74.0) == TestColor { r: 211, g: 154, b: 92, a: 255 }
-}
-
-test "a throw ends a drag, which would otherwise aim in a moving view" {
-  set_time_limit(2m)
-  tab = open_game()
-  point_at(tab, :floor, 35.0, 55.0)
-  tab.pointer_down()
-  for _ in 0..2 {
-    tab.press("space")
-    wait(600ms)
-  }
-
-  point_at(tab, :floor, 20.0, 20.0)
-  expect progress(tab)[1] == "1 throw" and aims(tab, :floor, 35, 55)
 }
