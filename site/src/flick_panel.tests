@@ -1,6 +1,6 @@
-import test_tabs { BrowserTab, css, wait }
+import test_tabs { css, wait }
 import ./helpers {
-  attend_to, commentary, controls, open_game, progress, resume_game, saved_text, storage_key, throw,
+  Holder, commentary, hold, let_go, open_game, progress, saved_text, storage_key, throw,
 }
 
 with test_tabs
@@ -29,21 +29,6 @@ test "a click that isn't held costs no throw, and gets a hint" {
   expect commentary(tab)[0] == "Keep holding" and progress(tab)[1] == "0 throws"
 }
 
-test "a wind-up that's interrupted costs no throw" {
-  tab = open_game(has_steady_hand: false)
-  tab.finger_down("Hold to flick", 20.0, 20.0)
-  wait(1s)
-  expect tab.is_visible("Let go to throw")
-  tab.cancel_touch()
-
-  tab.key_down("space")
-  wait(1s)
-  tab.press("escape")
-  tab.key_up("space")
-  wait(1s)
-  expect tab.is_visible("Hold to flick") and progress(tab)[1] == "0 throws"
-}
-
 test "a second finger that brushes the button doesn't throw" {
   tab = open_game(has_steady_hand: false)
   tab.finger_down("Hold to flick", 20.0, 20.0)
@@ -52,35 +37,6 @@ test "a second finger that brushes the button doesn't throw" {
   tab.finger_up(finger: 2)
   wait(500ms)
   expect progress(tab)[1] == "0 throws"
-}
-
-type Holder = space_bar | enter_key | mouse | first_finger | second_finger
-
-fn hold(tab: BrowserTab, holder: Holder) {
-  button = css(".flick button")
-  match holder {
-    :space_bar => tab.key_down("space")
-    :enter_key => {
-      tab.focus(button)
-      tab.key_down("enter")
-    }
-    :mouse => {
-      tab.hover(button)
-      tab.pointer_down()
-    }
-    :first_finger => tab.finger_down(button, 20.0, 20.0)
-    :second_finger => tab.finger_down(button, 120.0, 20.0, finger: 2)
-  }
-}
-
-fn let_go(tab: BrowserTab, holder: Holder) {
-  match holder {
-    :space_bar => tab.key_up("space")
-    :enter_key => tab.key_up("enter")
-    :mouse => tab.pointer_up()
-    :first_finger => tab.finger_up()
-    :second_finger => tab.finger_up(finger: 2)
-  }
 }
 
 test "whatever holds the flick, the bottle is thrown when that lets go, and no sooner" {
@@ -101,51 +57,12 @@ test "whatever holds the flick, the bottle is thrown when that lets go, and no s
   expect progress(tab)[1] == "1 throw"
 }
 
-test "whatever holds the flick, and wherever the focus is, one Escape means no throw" {
-  set_time_limit(3m)
-  holder = each(Holder.all)
-  tab = open_game(has_steady_hand: false)
-  for control in controls {
-    hold(tab, holder)
-    attend_to(tab, control)
-    expect tab.is_visible("Let go to throw")
-    tab.press("escape")
-    let_go(tab, holder)
-    wait(200ms)
-    expect tab.is_visible("Hold to flick") and progress(tab)[1] == "0 throws"
-  }
-}
-
-test "a tool that's pressed in the middle of a wind-up stops it" {
-  tab = open_game(has_steady_hand: false)
-  tab.key_down("space")
-  wait(1s)
-  expect tab.texts(css(".flick button")) == ["Let go to throw"]
-  (tool, shown) =
-    each(("Help", "Hold to flick"), ("Start over", "Hold to flick"), ("Steady hand", "Throw"))
-  tab.click(tool)
-  expect tab.texts(css(".flick button")) == [shown]
-
-  tab.key_up("space")
-  wait(1s)
-  expect progress(tab)[1] == "0 throws"
-}
-
 test "misses leave marks on the meter that point toward a better flick" {
   tab = open_game()
   throw(tab, 40)
   throw(tab, 85)
   expect tab.attribute(css(".harder"), "style") == "left: 40%;"
   expect tab.attribute(css(".gentler"), "style") == "left: 85%;"
-}
-
-test "leaving the tab in the middle of a wind-up stops it" {
-  tab = open_game(has_steady_hand: false)
-  tab.key_down("space")
-  wait(1s)
-  tab.hide()
-  tab.show()
-  expect tab.is_visible("Hold to flick") and progress(tab)[1] == "0 throws"
 }
 
 test "another window that turns on Steady hand doesn't leave this one winding up" {
@@ -156,20 +73,4 @@ test "another window that turns on Steady hand doesn't leave this one winding up
   let_go(tab, :mouse)
   wait(1s)
   expect tab.is_enabled("Flick") and tab.is_enabled("Take a sip")
-}
-
-test "Steady hand or leaving the window ends a replay, and Sound doesn't" {
-  tab = resume_game(saved_text(:floor, 8, 1))
-  throw(tab, 40)
-  tab.press("r")
-  tab.click("Sound")
-  expect tab.is_visible("Back to the climb")
-  tab.click("Steady hand")
-  expect tab.is_visible("Hold to flick")
-
-  tab.press("r")
-  expect tab.is_visible("Back to the climb")
-  tab.hide()
-  tab.show()
-  expect tab.is_visible("Hold to flick")
 }

@@ -112,23 +112,33 @@ pub fn time_throw(tab: BrowserTab, flick: Int) {
   wait(200ms)
 }
 
-// Every control that has a tooltip, and one of each other kind.
-pub const controls: List<Text> = [
-  "Practice",
-  "Steady hand",
-  "Sound",
-  "Start over",
-  "Help",
-  "Take a sip",
-  "Replay",
-  "Set the water to 1 sip",
-]
+pub type Holder = space_bar | enter_key | mouse | first_finger | second_finger
 
-// Gives a control the focus and the pointer, for long enough that any tooltip shows.
-pub fn attend_to(tab: BrowserTab, control: Str) {
-  tab.hover(control)
-  tab.focus(control)
-  wait(500ms)
+pub fn hold(tab: BrowserTab, holder: Holder) {
+  button = css(".flick button")
+  match holder {
+    :space_bar => tab.key_down("space")
+    :enter_key => {
+      tab.focus(button)
+      tab.key_down("enter")
+    }
+    :mouse => {
+      tab.hover(button)
+      tab.pointer_down()
+    }
+    :first_finger => tab.finger_down(button, 20.0, 20.0)
+    :second_finger => tab.finger_down(button, 120.0, 20.0, finger: 2)
+  }
+}
+
+pub fn let_go(tab: BrowserTab, holder: Holder) {
+  match holder {
+    :space_bar => tab.key_up("space")
+    :enter_key => tab.key_up("enter")
+    :mouse => tab.pointer_up()
+    :first_finger => tab.finger_up()
+    :second_finger => tab.finger_up(finger: 2)
+  }
 }
 
 pub fn skip_ahead(tab: BrowserTab) {

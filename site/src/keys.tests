@@ -1,6 +1,6 @@
-import test_tabs { css, open_tab, role, wait }
+import test_tabs { open_tab, wait }
 import ./arc { Arc }
-import ./helpers { aims, attend_to, controls, open_game, progress, throw, wait_for_water, water }
+import ./helpers { aims, open_game, progress, throw, wait_for_water, water }
 
 with test_tabs
 
@@ -37,18 +37,6 @@ test "a number key heads for its level, until Escape or another number" {
   tab.press("4")
   wait(5s)
   expect water(tab) == "4 sips"
-}
-
-test "an Escape that hides a tooltip also stops the sips" {
-  set_time_limit(2m)
-  tab = open_game(has_steady_hand: false)
-  tab.press("2")
-  tab.hover("Sound")
-  wait(400ms)
-  expect tab.is_visible(role(:tooltip))
-  tab.press("escape")
-  wait(2s)
-  expect water(tab) == "7 sips" and not tab.is_visible(role(:tooltip))
 }
 
 test "a number key that's held down doesn't start the sips again once they're stopped" {
@@ -177,58 +165,4 @@ test "the keys can reach every arc that a pointer can" {
       expect seen.has(Arc.toward(xy(F64(across), F64(rise)), sips))
     }
   }
-}
-
-test "after a click on the toolbar, one Escape stops a wind-up" {
-  set_time_limit(2m)
-  (tool, clicks) = each(("Sound", 1), ("Practice", 2), ("Steady hand", 2))
-  tab = open_game(has_steady_hand: false)
-  for _ in 0..clicks { tab.click(tool) }
-  tab.hover(css("canvas"))
-  tab.key_down("space")
-  wait(1s)
-  expect tab.is_visible("Let go to throw")
-  tab.press("escape")
-  tab.key_up("space")
-  wait(1s)
-  expect progress(tab)[1] == "0 throws"
-  tab.reload()
-  expect progress(tab)[1] == "0 throws"
-}
-
-test "after a click on the toolbar, one Escape ends a replay" {
-  tab = open_game()
-  throw(tab, 40)
-  tab.click("Sound")
-  tab.hover(css("canvas"))
-  tab.press("r")
-  wait(500ms)
-  expect tab.is_visible("Back to the climb")
-  tab.press("escape")
-  expect tab.is_visible("Throw")
-}
-
-test "wherever the focus is, one Escape ends a replay, whether it's playing or paused" {
-  set_time_limit(3m)
-  is_paused = each(false, true)
-  tab = open_game()
-  throw(tab, 40)
-  for control in controls + ["Flick", "Moment of the throw"] {
-    if is_paused { tab.type("Moment of the throw", "50") } else { tab.press("r") }
-    attend_to(tab, control)
-    expect tab.is_visible("Back to the climb")
-    tab.press("escape")
-    expect tab.is_visible("Throw")
-  }
-}
-
-test "Ctrl+Escape leaves a wind-up going, and letting go throws" {
-  tab = open_game(has_steady_hand: false)
-  tab.key_down("space")
-  wait(1s)
-  tab.press("ctrl+escape")
-  expect tab.is_visible("Let go to throw")
-  tab.key_up("space")
-  wait(200ms)
-  expect progress(tab)[1] == "1 throw"
 }

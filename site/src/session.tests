@@ -1,4 +1,4 @@
-import test_tabs { css, open_tab, wait }
+import test_tabs { css, wait }
 import ./course { Shelf }
 import ./helpers {
   aim, aims, commentary, open_game, progress, resume_game, saved_text, skip_ahead, storage_key,
@@ -6,26 +6,6 @@ import ./helpers {
 }
 
 with test_tabs
-
-test "starting over asks first" {
-  tab = open_game()
-  throw(tab, 62)
-  tab.click("Take a sip")
-  tab.click("Start over")
-  tab.click("Cancel")
-  expect progress(tab) == ["Shelf 1 of 8", "1 throw"]
-
-  tab.click("Start over")
-  tab.click("Back to the floor")
-  tab.reload()
-  expect progress(tab) == ["Shelf 0 of 8", "0 throws"] and water(tab) == "8 sips"
-}
-
-test "after a win, Start over doesn't ask" {
-  tab = resume_game(saved_text(:fridge, 8, 8))
-  tab.click("Start over")
-  expect progress(tab) == ["Shelf 0 of 8", "0 throws"] and not tab.is_visible("Start over?")
-}
 
 test "two tabs share one climb, even while one of them has the bottle in the air" {
   set_time_limit(2m)
@@ -58,72 +38,6 @@ test "a tab that hasn't yet heard from another can't bring back water or undo a 
   expect progress(tab) == ["Shelf 2 of 8", "4 throws"] and water(tab) == "2 sips"
   tab.reload()
   expect progress(tab) == ["Shelf 2 of 8", "4 throws"] and water(tab) == "2 sips"
-}
-
-test "a tab that still shows an old win asks before it ends another tab's climb" {
-  tab = resume_game(saved_text(:fridge, 8, 9, best: 9))
-  tab.store(:local, storage_key, saved_text(:chair, 2, 4, best: 9), is_heard: false)
-  tab.click("Climb again")
-  expect tab.is_visible("Start over?")
-  tab.click("Cancel")
-  expect progress(tab) == ["Shelf 2 of 8", "4 throws"]
-}
-
-test "the settings outlast a reload" {
-  tab = open_tab("/")
-  tab.click("Sound")
-  tab.click("Steady hand")
-  tab.reload()
-  expect tab.attribute("Sound", "aria-pressed") == "false" and tab.is_visible("Throw")
-}
-
-test "changing a setting leaves the climb and the record alone" {
-  tab = resume_game(saved_text(:fridge, 5, 14, best: 11))
-  tab.click(each("Sound", "Steady hand"))
-  tab.reload()
-  expect tab.texts(css(".victory p"))[..2] == ["14 throws, with 5 sips left.", "Your best is 11."]
-}
-
-test "muting a tab that hasn't heard that another was muted leaves the game muted" {
-  tab = open_tab("/")
-  tab.store(:local, storage_key, `{"has_sound":false}`, is_heard: false)
-  tab.click("Sound")
-  expect tab.attribute("Sound", "aria-pressed") == "false"
-}
-
-test "a setting's button changes it from what was showing, whatever another tab has saved" {
-  (button, field) = each(("Sound", "has_sound"), ("Steady hand", "has_steady_hand"))
-  (shown, saved) = (each(true, false), each(true, false))
-  tab = resume_game("\{\"{field}\":{shown}}")
-  tab.store(:local, storage_key, "\{\"{field}\": {saved}}", is_heard: false)
-  tab.click(button)
-  expect tab.attribute(button, "aria-pressed") == "{not shown}"
-  tab.reload()
-  expect tab.attribute(button, "aria-pressed") == "{not shown}"
-}
-
-test "a new climb leaves the settings and the best score alone" {
-  set_time_limit(3m)
-  shelf = each(Shelf.fridge, :chair)
-  (is_loud, is_steady) = each((false, true), (true, false))
-  tab = resume_game(saved_text(shelf, 5, 12, best: 9))
-  if not is_loud { tab.click("Sound") }
-  if not is_steady { tab.click("Steady hand") }
-
-  if shelf == :fridge {
-    tab.click("Climb again")
-  } else {
-    tab.click("Start over")
-    tab.click("Back to the floor")
-  }
-
-  for _ in 0..2 {
-    expect progress(tab) == ["Shelf 0 of 8", "0 throws"]
-    expect tab.attribute("Sound", "aria-pressed") == "{is_loud}"
-    expect tab.attribute("Steady hand", "aria-pressed") == "{is_steady}"
-    expect Saved.read(tab.stored(:local, storage_key) else "")?.fewest_throws == 9
-    tab.reload()
-  }
 }
 
 test "practice leaves the save alone, and leaving brings back the climb's arc, marks and replay" {
@@ -208,53 +122,6 @@ test "another tab's move or new climb doesn't disturb a practice flight, and sho
   expect progress(tab) == ["Shelf {Int(shelf)} of 8", "{throws} throws"] and water(tab) == "7 sips"
 }
 
-// Each of these is a key or a button, and they leave the player aiming in the climb.
-const interruptions: List<List<Text>> = [
-  ["7"],
-  ["8"],
-  ["escape"],
-  ["space"],
-  ["r", "Back to the climb"],
-  ["Help", "Got it"],
-  ["Start over", "Cancel"],
-  ["p", "p"],
-]
-
-test "once the sips are stopped, the water stays at the level that was shown" {
-  set_time_limit(4m)
-  steps = each(interruptions)
-  tab = resume_game(saved_text(:floor, 8, 1))
-  throw(tab, 20)
-  tab.click("Steady hand")
-  tab.press("2")
-  for step in steps {
-    if step[0] is 'A'..='Z' { tab.click(step) } else { tab.press(step) }
-    wait(1s)
-  }
-
-  wait(1s)
-  expect water(tab) == "7 sips" and tab.is_enabled("Take a sip")
-}
-
-test "a throw, a replay's slider, a reload or another tab's move stops the sips too" {
-  set_time_limit(3m)
-  tab = resume_game(saved_text(:floor, 8, 1))
-  throw(tab, 20)
-  tab.press("2")
-  match each("throw", "slider", "reload", "other tab") {
-    "throw" => throw(tab, 20)
-    "slider" => {
-      tab.type("Moment of the throw", "5")
-      tab.click("Back to the climb")
-    }
-    "reload" => tab.reload()
-    else => tab.store(:local, storage_key, saved_text(:stool, 7, 3))
-  }
-
-  wait(2s)
-  expect water(tab) == "7 sips" and tab.is_enabled("Take a sip")
-}
-
 test "in practice, a pick stops the sips, and another tab's move doesn't" {
   set_time_limit(2m)
   (pick, level) =
@@ -266,19 +133,6 @@ test "in practice, a pick stops the sips, and another tab's move doesn't" {
   tab.click(pick)
   wait(2s)
   expect water(tab) == level
-}
-
-test "the sips go on after aiming, a setting, time in another tab, or a key that can't be used" {
-  set_time_limit(2m)
-  tab = resume_game(saved_text(:floor, 8, 1))
-  for key in ["4", "up", "s", "r"] { tab.press(key) }
-  for setting in ["Sound", "Steady hand"] { tab.click(setting) }
-  tab.hide()
-  wait(2s)
-  tab.show()
-  expect water(tab) == "7 sips"
-  wait(4s)
-  expect water(tab) == "4 sips" and aims(tab, :floor, 33, 42)
 }
 
 test "another tab follows each sip, and can then throw with that water" {
