@@ -6,6 +6,7 @@ import ./helpers {
 
 with test_tabs
 
+// This is the first throw that README.md gives.
 test "a good throw plays in slow motion, and ends with the bottle on the stool" {
   tab = open_game()
   tab.type("Flick", "62")
